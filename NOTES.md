@@ -1,0 +1,26 @@
+# Notes
+
+## Open questions
+SPEC.md is silent on these. Each has the answer that the program gives today.
+
+- **Does a waiting period cover every job?** Yes. A rejection bars new applications to any job, for
+  the rejecting job's `wait_days`. Applications that were already open carry on, even to an offer.
+- **When is a panel split?** When a skill has as many yeses as noes. Two against one needs no
+  further interview, but it does need a debrief.
+- **Can somebody get an offer in spite of a no?** Yes, even if every scorecard is a no, but only
+  after the hiring manager's debrief has seen each one.
+- **Who is eligible?** Those whom the job lists for that skill, apart from the candidate. A reused
+  scorecard is judged by the panel and `fresh_days` of the job that reuses it.
+- **What if a job's panel or limits change?** Jobs have no history, so the whole log is judged by
+  the jobs as they are now. Taking an interviewer off a panel can turn a past offer into a refusal.
+- **Does closing a job end an unanswered offer?** Yes.
+
+## Rules that must always hold
+1. Nobody gets an offer until every required skill has a current scorecard from an eligible
+   interviewer.
+2. A reused scorecard keeps its original date, and counts once for an application.
+3. Only a rejection starts a waiting period. Closing a job never does.
+4. Nobody can apply during a waiting period, and nobody is kept waiting after it.
+5. Nobody gets an offer while a panel is split, or over a no that no debrief has seen.
+6. Every open application has a next step, and one person who has to take it.
+7. A log entry that's refused changes nothing.
