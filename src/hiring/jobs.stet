@@ -1,0 +1,40 @@
+// What recruiters say about each opening: its stages, and the skills that they have to cover.
+import json { Json }
+import ./names { Name }
+
+pub type Days = Int where it >= 0
+pub type Quorum = Int where it >= 1
+
+pub data Skill {
+  name: Name,
+  panel: Set<Name>,        // Who may assess it. The first who hasn't yet is asked next.
+  scorecards: Quorum = 1,  // How many of them have to.
+} where scorecards <= panel.size, "needs more scorecards than its panel has interviewers"
+
+pub data Stage {
+  name: Name,
+  skills: List<Skill>,
+  debrief: Bool = false,  // Whether it ends in a debrief even when every scorecard says yes.
+} where not skills.is_empty(), "needs at least one skill"
+
+pub data Job {
+  id: Name,
+  recruiter: Name,
+  manager: Name,
+  fresh_days: Days,  // A scorecard counts until it's more than this many days old.
+  wait_days: Days,   // Somebody who is rejected may apply again this many days later.
+  stages: List<Stage>,
+}
+  where not stages.is_empty(), "needs at least one stage",
+    are_distinct(stages.map(stage => stage.name)), "has two stages with the same name",
+    // Otherwise one scorecard could pass two stages.
+    are_distinct(stages.flat_map(stage => stage.skills.map(skill => skill.name))),
+    "lists a skill twice"
+
+pub Job is Json
+
+fn are_distinct(names: [Name]) -> Bool { Set.of(names).size == names.size }
+
+// Reads a JSON list of jobs. An unknown field is refused, since a misspelled "debrief" or
+// "scorecards" would otherwise lower the bar without a word.
+pub fn parse(source: [u8]) -> List<Job> { json.decode_strict<List<Job>>(source) }

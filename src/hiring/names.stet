@@ -1,0 +1,30 @@
+// The names of people, jobs, stages, skills and scorecards.
+import unicode
+
+// A name has only one spelling, so that "Ada " can't get around a waiting period for "ada".
+pub type Name { key: Text }
+
+pub Name is Shown, FromText {
+  misfit = "must be a name that isn't blank, with no control characters"
+
+  fn text(self) -> Text { @key }
+
+  // Returns none for a blank name, and for one that would garble a report.
+  fn read(text: Str) -> Name? {
+    key = unicode.name_key(text)
+    if key.is_empty() or key.char_list().any(char => char.is_unsafe_to_print()) { return none }
+    Name { key }
+  }
+}
+
+pub Name is Ordered
+
+test "case and surrounding spaces don't make a different name" {
+  expect Name.read(" Zoë\n") is some(name) and name.text() == "zoë"
+  expect Name.read("ZOE\u{308}") == Name.read("zoë")
+  expect Name.read("zoe") != Name.read("zoë")
+}
+
+test "a name can't be blank or hold a control character" {
+  expect Name.read(each("", "  ", "a\nb", "a\u{1b}[2J")) is none
+}
