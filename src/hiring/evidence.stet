@@ -1,0 +1,163 @@
+// Decides which of a person's scorecards count for a job, and what they add up to.
+import time { Date }
+import ./jobs { Job, Skill }
+import ./names { Name }
+
+pub type Verdict = yes | no
+
+pub data Scorecard {
+  id: Name,
+  job: Name,  // The job that the interview was held for.
+  skill: Name,
+  interviewer: Name,
+  date: Date,  // The day of the interview.
+  verdict: Verdict,
+}
+
+// Scorecards belong to the person, and each of their applications reads them from here. So reusing
+// one makes no copy that could get a new date or be counted beside the original.
+pub data Dossier { candidate: Name, scorecards: List<Scorecard> = [] }
+
+pub type Finding =
+  | missing(Int)  // It needs this many more scorecards.
+  | split         // It has as many yeses as noes.
+  | settled
+
+// Why a scorecard doesn't count.
+pub type Flaw = ineligible | not_current | superseded
+
+pub data SetAside { scorecard: Scorecard, flaw: Flaw }
+
+// What's known about one of a job's skills.
+pub data Assessment {
+  skill: Name,
+  finding: Finding,
+  counted: List<Scorecard>,
+  set_aside: List<SetAside>,
+  unheard: List<Name>,  // The eligible interviewers with no scorecard that counts, in panel order.
+}
+
+// A current scorecard for this skill from an eligible interviewer, in the words of the spec.
+pub spec fn is_evidence(
+  card: Scorecard,
+  candidate: Name,
+  job: Job,
+  skill: Skill,
+  today: Date,
+) -> Bool {
+  card.skill == skill.name
+    and skill.panel.has(card.interviewer)
+    and card.interviewer != candidate
+    and 0 <= time.days_between(card.date, today) <= job.fresh_days
+}
+
+fn Dossier.is_eligible(self, interviewer: Name, skill: Skill) -> Bool {
+  skill.panel.has(interviewer) and interviewer != @candidate
+}
+
+fn Scorecard.is_current(self, job: Job, today: Date) -> Bool {
+  0 <= time.days_between(@date, today) <= job.fresh_days
+}
+
+// Of two interviews on one day, the one that was filed last wins.
+fn Dossier.latest_from(self, interviewer: Name, job: Job, skill: Skill, today: Date) -> Scorecard? {
+  claim if result is some(card) {
+    @scorecards.has(card)
+      and card.interviewer == interviewer
+      and card.skill == skill.name
+      and card.is_current(job, today)
+  }
+
+  claim every card in @scorecards {
+    if card.interviewer == interviewer
+        and card.skill == skill.name
+        and card.is_current(job, today) {
+      result is some(kept) and kept.date >= card.date
+    }
+  }
+
+  var latest: Scorecard? = none
+  for card in @scorecards {
+    if card.interviewer != interviewer or card.skill != skill.name { continue }
+    if not card.is_current(job, today) { continue }
+    if latest is some(other) and other.date > card.date { continue }
+    latest = card
+  }
+
+  latest
+}
+
+// Returns the scorecards that count for a skill today, whichever job they were written for.
+pub fn Dossier.counted(self, job: Job, skill: Skill, today: Date) -> List<Scorecard> {
+  // Each is evidence, and is just as it was filed, with its original date.
+  claim every card in result {
+    @scorecards.has(card) and is_evidence(card, @candidate, job, skill, today)
+  }
+
+  // No interviewer counts twice, and so no scorecard does.
+  claim every i in 0..result.size {
+    every j in 0..i { result[i].interviewer != result[j].interviewer }
+  }
+
+  // Evidence is only left out in favor of the same interviewer's latest, whatever its verdict.
+  claim every card in @scorecards {
+    if is_evidence(card, @candidate, job, skill, today) {
+      any kept in result {
+        kept.interviewer == card.interviewer and kept.date >= card.date
+      }
+    }
+  }
+
+  var counted = List<Scorecard>()
+  for interviewer in skill.panel {
+    invariant every card in counted { not _rest.has(card.interviewer) }
+    invariant every card in @scorecards {
+      if is_evidence(card, @candidate, job, skill, today) and not _rest.has(card.interviewer) {
+        any kept in counted {
+          kept.interviewer == card.interviewer and kept.date >= card.date
+        }
+      }
+    }
+
+    if not @is_eligible(interviewer, skill) { continue }
+    if @latest_from(interviewer, job, skill, today) is some(card) { counted.push(card) }
+  }
+
+  counted
+}
+
+pub fn finding(skill: Skill, counted: [Scorecard]) -> Finding {
+  spec yeses = counted.count(card => card.verdict == :yes)
+  spec noes = counted.count(card => card.verdict == :no)
+
+  claim match result {
+    :missing(more) => more > 0 and counted.size + more == skill.scorecards
+    :split => counted.size >= skill.scorecards and yeses == noes
+    :settled => counted.size >= skill.scorecards and yeses != noes
+  }
+
+  if counted.size < skill.scorecards { return :missing(skill.scorecards - counted.size) }
+  if 2 * counted.count(card => card.verdict == :yes) == counted.size { :split } else { :settled }
+}
+
+pub fn Dossier.assess(self, job: Job, skill: Skill, today: Date) -> Assessment {
+  counted = @counted(job, skill, today)
+  heard = Map.of(counted, card => (card.interviewer, card.id))
+
+  var set_aside = List<SetAside>()
+  for card in @scorecards {
+    if card.skill != skill.name or heard.get(card.interviewer) == card.id { continue }
+    flaw: Flaw = if not @is_eligible(card.interviewer, skill) {
+      :ineligible
+    } else if card.is_current(job, today) {
+      :superseded
+    } else {
+      :not_current
+    }
+
+    set_aside.push(SetAside { scorecard: card, flaw })
+  }
+
+  unheard = skill.panel.keys().filter(name => @is_eligible(name, skill) and not heard.has(name))
+  Assessment { skill: skill.name, finding: finding(skill, counted), counted, set_aside, unheard }
+}
