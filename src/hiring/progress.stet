@@ -1,0 +1,102 @@
+// Works out what an application needs next, and from whom. Nothing here is stored, so an
+// application falls back to an earlier stage when a scorecard expires.
+import time { Date }
+import ./evidence { Dossier, Scorecard }
+import ./jobs { Job, Skill, Stage }
+import ./names { Name }
+
+// Those that hold a name are about that skill.
+pub type Action =
+  | interview(Name)
+  | break_tie(Name)
+  | find_interviewer(Name)  // Another interview is needed, and the whole panel has been heard.
+  | debrief
+  | make_offer
+  | answer_offer
+
+pub data Step {
+  stage: Name?,  // This is none once every stage is passed.
+  action: Action,
+  holder: Name,
+}
+
+pub Action is Shown {
+  fn text(self) -> Text {
+    match self {
+      :interview(skill) => "interview for {skill}"
+      :break_tie(skill) => "break the tie on {skill}"
+      :find_interviewer(skill) => "find another interviewer for {skill}"
+      :debrief => "hold the debrief"
+      :make_offer => "make the offer"
+      :answer_offer => "answer the offer"
+    }
+  }
+}
+
+// Enough interviewers have been heard, they aren't split, and a debrief has seen what it has to.
+// `debriefed` holds the ids of the scorecards that this application's debriefs have seen.
+pub spec fn is_passed(
+  stage: Stage,
+  skill: Skill,
+  counted: [Scorecard],
+  debriefed: Set<Name>,
+) -> Bool {
+  counted.size >= skill.scorecards
+    and counted.count(card => card.verdict == :yes) != counted.count(card => card.verdict == :no)
+    and every card in counted {
+      if stage.debrief or card.verdict == :no { debriefed.has(card.id) }
+    }
+}
+
+// Returns the step toward the first interview that a stage still needs.
+pub fn next_interview(job: Job, stage: Stage, dossier: Dossier, today: Date) -> Step? {
+  claim (result is none) == every skill in stage.skills {
+    evidence.finding(skill, dossier.counted(job, skill, today)) == :settled
+  }
+
+  claim if result is some(step) { step.action != :make_offer }
+
+  for skill in stage.skills {
+    assessment = dossier.assess(job, skill, today)
+    action: Action = match assessment.finding {
+      :missing(_) => :interview(skill.name)
+      :split => :break_tie(skill.name)
+      :settled => continue
+    }
+
+    interviewer = assessment.unheard.first() else return Step {
+      stage: stage.name,
+      action: :find_interviewer(skill.name),
+      holder: job.manager,
+    }
+
+    return Step { stage: stage.name, action, holder: interviewer }
+  }
+
+  none
+}
+
+fn needs_debrief(stage: Stage, counted: [Scorecard], debriefed: Set<Name>) -> Bool {
+  counted.any(card => (stage.debrief or card.verdict == :no) and not debriefed.has(card.id))
+}
+
+// Returns the next step of an application that has no offer yet.
+pub fn next_step(job: Job, dossier: Dossier, debriefed: Set<Name>, today: Date) -> Step {
+  // The offer is next exactly when every skill of every stage is passed.
+  claim (result.action == :make_offer) == every stage in job.stages {
+    every skill in stage.skills {
+      is_passed(stage, skill, dossier.counted(job, skill, today), debriefed)
+    }
+  }
+
+  for stage in job.stages {
+    if next_interview(job, stage, dossier, today) is some(step) { return step }
+    if stage.skills.any(
+      skill => needs_debrief(stage, dossier.counted(job, skill, today), debriefed)
+    ) {
+      return Step { stage: stage.name, action: :debrief, holder: job.manager }
+    }
+  }
+
+  Step { stage: none, action: :make_offer, holder: job.recruiter }
+}
