@@ -1,0 +1,29 @@
+// The reasons why something can't be recorded.
+import time { Date }
+import ./jobs { Days }
+import ./names { Name }
+
+// The waiting period that a rejection starts.
+pub data Wait { job: Name, rejected: Date, days: Days }
+
+// Returns the first day on which the candidate may apply, or none if that's after the year 9999.
+pub fn Wait.ends(self) -> Date? { @rejected.plus_days(@days) }
+
+pub Wait is Shown {
+  fn text(self) -> Text {
+    until = if @ends() is some(date) { "until {date}" } else { "for {@days} days" }
+    "was rejected for {@job} on {@rejected}, and has to wait {until}"
+  }
+}
+
+pub type Refusal = already_applied | waiting(Wait) | no_open_application
+
+pub Refusal is Shown {
+  fn text(self) -> Text {
+    match self {
+      :already_applied => "the candidate already has an open application for this job"
+      :waiting(wait) => "the candidate {wait}"
+      :no_open_application => "the candidate has no open application for this job"
+    }
+  }
+}
