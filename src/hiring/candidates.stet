@@ -1,22 +1,27 @@
 // One person's applications and scorecards, and the rules for changing them.
 import time { Date }
-import ./evidence { Dossier }
+import ./evidence { Dossier, Scorecard }
 import ./jobs { Job }
 import ./names { Name }
+import ./progress { Step }
 import ./refusals { Refusal, Wait }
 
-pub table Status | is_open: Bool {
-  in_progress    | true
-  withdrawn      | false
-  rejected       | false
-  job_closed     | false
+pub table Status  | is_open: Bool {
+  in_progress     | true
+  offered         | true
+  hired           | false
+  hired_elsewhere | false
+  withdrawn       | false
+  rejected        | false
+  job_closed      | false
 }
 
 pub data Application {
   job: Frozen<Job>,
   applied: Date,
   status: Status,
-  since: Date,  // The day on which it got that status.
+  since: Date,                   // The day on which it got that status.
+  debriefed: Set<Name> = Set(),  // The ids of the scorecards that its debriefs have seen.
 }
 
 fn Application.is_open_for(self, job: Name) -> Bool { @status.is_open and @job.id == job }
@@ -30,6 +35,14 @@ pub type Candidate {
   pub readonly dossier: Dossier,
   pub readonly applications: List<Application> = [],
 }
+  // However an application came to have an offer, its skills were covered on that day.
+  claim every application in @applications {
+    if application.status == :offered { @dossier.covers(application.job, application.since) }
+  }
+
+  // Nothing but filing one touches the scorecards, so applying again can't copy or refresh them.
+  claim every method except [file] { identical(@dossier, old @dossier) }
+
   // Only a rejection starts a waiting period, and nothing cuts one short.
   claim every method except [reject] {
     every day: Date { @is_waiting(day) == (old self).is_waiting(day) }
@@ -82,6 +95,91 @@ pub fn Candidate.apply(edit self, take job: Frozen<Job>, today: Date) {
   @applications.push(Application { job, applied: today, status: :in_progress, since: today })
 }
 
+// An interview still took place if its application has since ended, so its scorecard is kept.
+pub fn Candidate.file(edit self, take card: Scorecard) {
+  claim @dossier.scorecards
+    == if succeeds { old @dossier.scorecards + [old card] } else { old @dossier.scorecards }
+
+  if not @applications.any(application => application.job.id == card.job) {
+    fail Refusal.never_applied
+  }
+
+  @dossier.scorecards.push(card)
+}
+
+// Returns an application's next step, or none if it has ended.
+pub fn Candidate.next_step(self, application: Application, today: Date) -> Step? {
+  claim (result is not none) == application.status.is_open
+
+  match application.status {
+    :in_progress => progress.next_step(application.job, @dossier, application.debriefed, today)
+    :offered => Step { stage: none, action: :answer_offer, holder: @dossier.candidate }
+    :hired | :hired_elsewhere | :withdrawn | :rejected | :job_closed => none
+  }
+}
+
+fn Candidate.find_in_progress(self, job: Name) -> Int {
+  at = @find_open(job) else fail Refusal.no_open_application
+  if @applications[at].status == :offered { fail Refusal.already_offered }
+  at
+}
+
+// Records that the manager has seen a stage's scorecards, and wants to go on.
+pub fn Candidate.debrief(edit self, job: Name, stage_name: Name, today: Date) {
+  at = @find_in_progress(job)
+  opening = @applications[at].job
+  stage = opening.stages.first_where(stage => stage.name == stage_name)
+    else fail Refusal.unknown_stage(stage_name)
+  if progress.next_interview(opening, stage, @dossier, today) is some(step) {
+    fail Refusal.too_early(step)
+  }
+
+  seen =
+    stage.skills.flat_map(skill => @dossier.counted(opening, skill, today).map(card => card.id))
+  @applications[at].debriefed.extend(seen)
+}
+
+spec fn Candidate.is_ready(self, application: Application, today: Date) -> Bool {
+  application.status == :in_progress and every stage in application.job.stages {
+    every skill in stage.skills {
+      progress.is_passed(
+        stage,
+        skill,
+        @dossier.counted(application.job, skill, today),
+        application.debriefed,
+      )
+    }
+  }
+}
+
+pub fn Candidate.offer(edit self, job: Name, today: Date) {
+  // An open application gets its offer exactly when every skill of every stage is passed.
+  claim succeeds
+    == ((old self).find_open(job) is some(at)
+      and (old self).is_ready((old @applications)[at], today))
+
+  at = @find_in_progress(job)
+  application = @applications[at]
+  step = progress.next_step(application.job, @dossier, application.debriefed, today)
+  if step.action != :make_offer { fail Refusal.too_early(step) }
+  @applications[at].change_status(:offered, today)
+}
+
+// Accepting an offer ends the candidate's other applications, so nobody goes on interviewing them.
+pub fn Candidate.accept(edit self, job: Name, today: Date) {
+  claim if succeeds {
+    every application in @applications { not application.status.is_open }
+  }
+
+  at = @find_open(job) else fail Refusal.no_open_application
+  if @applications[at].status != :offered { fail Refusal.no_offer }
+  @applications[at].change_status(:hired, today)
+  for edit other in @applications {
+    if other.status.is_open { other.change_status(:hired_elsewhere, today) }
+  }
+}
+
+// This is also how a candidate declines an offer.
 pub fn Candidate.withdraw(edit self, job: Name, today: Date) {
   at = @find_open(job) else fail Refusal.no_open_application
   @applications[at].change_status(:withdrawn, today)

@@ -51,6 +51,17 @@ pub spec fn is_evidence(
     and 0 <= time.days_between(card.date, today) <= job.fresh_days
 }
 
+pub spec fn Dossier.has_evidence(self, job: Job, skill: Skill, today: Date) -> Bool {
+  any card in @scorecards { is_evidence(card, @candidate, job, skill, today) }
+}
+
+// What the spec asks of every offer.
+pub spec fn Dossier.covers(self, job: Job, today: Date) -> Bool {
+  every stage in job.stages {
+    every skill in stage.skills { @has_evidence(job, skill, today) }
+  }
+}
+
 fn Dossier.is_eligible(self, interviewer: Name, skill: Skill) -> Bool {
   skill.panel.has(interviewer) and interviewer != @candidate
 }
@@ -93,6 +104,8 @@ pub fn Dossier.counted(self, job: Job, skill: Skill, today: Date) -> List<Scorec
   claim every card in result {
     @scorecards.has(card) and is_evidence(card, @candidate, job, skill, today)
   }
+
+  claim if result.size > 0 { @has_evidence(job, skill, today) }
 
   // No interviewer counts twice, and so no scorecard does.
   claim every i in 0..result.size {

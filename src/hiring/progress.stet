@@ -89,6 +89,9 @@ pub fn next_step(job: Job, dossier: Dossier, debriefed: Set<Name>, today: Date) 
     }
   }
 
+  // Whatever it takes to pass, nobody is sent on to an offer without evidence of every skill.
+  claim if result.action == :make_offer { dossier.covers(job, today) }
+
   for stage in job.stages {
     if next_interview(job, stage, dossier, today) is some(step) { return step }
     if stage.skills.any(

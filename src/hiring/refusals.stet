@@ -2,6 +2,7 @@
 import time { Date }
 import ./jobs { Days }
 import ./names { Name }
+import ./progress { Step }
 
 // The waiting period that a rejection starts.
 pub data Wait { job: Name, rejected: Date, days: Days }
@@ -16,14 +17,27 @@ pub Wait is Shown {
   }
 }
 
-pub type Refusal = already_applied | waiting(Wait) | no_open_application
+pub type Refusal =
+  | already_applied
+  | waiting(Wait)
+  | never_applied
+  | no_open_application
+  | unknown_stage(Name)
+  | too_early(Step)  // This step has to come first.
+  | already_offered
+  | no_offer
 
 pub Refusal is Shown {
   fn text(self) -> Text {
     match self {
       :already_applied => "the candidate already has an open application for this job"
       :waiting(wait) => "the candidate {wait}"
+      :never_applied => "the candidate never applied for this job"
       :no_open_application => "the candidate has no open application for this job"
+      :unknown_stage(stage) => "the job has no stage called {stage}"
+      :too_early(step) => "{step.holder} has yet to {step.action}"
+      :already_offered => "the candidate already has an offer for this job"
+      :no_offer => "the candidate has no offer for this job"
     }
   }
 }
