@@ -1,0 +1,74 @@
+// The log of what has happened, which has one JSON object on each line.
+import json { Json }
+import time { Date }
+import ./evidence { Scorecard, Verdict }
+import ./names { Name }
+
+pub type Entry =
+  | apply(Change)
+  | scorecard(Filing)
+  | debrief(Debrief)
+  | offer(Change)
+  | accept(Change)
+  | withdraw(Change)
+  | reject(Change)
+  | close(Closing)
+
+pub Entry is Json { tag = :member("event") }
+
+pub data Change { date: Date, job: Name, candidate: Name }
+pub data Debrief { date: Date, job: Name, candidate: Name, stage: Name }
+pub data Closing { date: Date, job: Name }
+
+pub data Filing {
+  date: Date,
+  job: Name,
+  candidate: Name,
+  id: Name,
+  skill: Name,
+  interviewer: Name,
+  verdict: Verdict,
+  interviewed: Date? = none,  // The day of the interview, if the scorecard was filed later.
+}
+
+pub fn Filing.scorecard(self) -> Scorecard {
+  Scorecard {
+    id: @id,
+    job: @job,
+    skill: @skill,
+    interviewer: @interviewer,
+    date: @interviewed else @date,
+    verdict: @verdict,
+  }
+}
+
+pub fn Entry.date(self) -> Date {
+  match self {
+    :apply(change) | :offer(change) | :accept(change) | :withdraw(change) | :reject(change) =>
+      change.date
+    :scorecard(filing) => filing.date
+    :debrief(debrief) => debrief.date
+    :close(closing) => closing.date
+  }
+}
+
+pub data Line { number: Int, entry: Entry }
+pub data BadLine { number: Int, reason: Text }
+
+pub BadLine is Shown {
+  fn text(self) -> Text { "line {@number}: {@reason}" }
+}
+
+// Skips blank lines. One line that can't be read fails the whole log, since it might be a rejection
+// or a no that later entries depend on.
+pub fn parse(source: Str) -> List<Line> {
+  var lines = List<Line>()
+  for index, text in source.lines() {
+    if text.is_blank() { continue }
+    number = index + 1
+    entry = json.decode_strict<Entry>(text) catch e { fail BadLine { number, reason: "{e}" } }
+    lines.push(Line { number, entry })
+  }
+
+  lines
+}

@@ -1,0 +1,41 @@
+import ./samples { card, day, name }
+
+const applied: Str =
+  `{"date": "2027-01-02", "event": "apply", "job": "backend", "candidate": "Ada"}`
+
+const filed: Str = `{"date": "2027-01-05", "event": "scorecard", "job": "backend", "candidate": "ada", "id": "s1", "skill": "coding", "interviewer": "ann", "verdict": "no"}`
+
+test "entries keep their line numbers, and blank lines are skipped" {
+  entry = Entry.apply(Change { date: day(2), job: name("backend"), candidate: name("ada") })
+  expect parse("{applied}\r\n \n{applied}")
+    == [Line { number: 1, entry }, Line { number: 3, entry }]
+  expect parse("").is_empty()
+}
+
+test "a scorecard is dated by its interview, however late it's filed" {
+  late = filed.replace(`"id"`, `"interviewed": "2027-01-03", "id"`)
+  for (text, on) in [(copy filed, 5), (late, 3)] {
+    expect parse(text)[0].entry is :scorecard(filing)
+      and filing.scorecard() == Scorecard { ..card("coding", "ann", on, :no), id: name("s1") }
+  }
+}
+
+test "a line that isn't exactly an entry fails the log" {
+  bad = each(
+    "hello",
+    applied.replace("apply", "hire"),
+    applied.replace("01-02", "02-30"),
+    applied.replace("Ada", ""),
+    applied.replace(`, "candidate": "Ada"`, ""),
+    filed.replace(`"no"`, `"maybe"`),
+    filed.replace(`"id"`, `"intervewed": "2027-01-03", "id"`),
+  )
+  expect parse("{applied}\n{bad}\n{applied}") fails BadLine { number: 2, .. }
+}
+
+test "a damaged line is read or refused, and never panics" (position: u8, byte: u8) {
+  var damaged = copy filed.bytes
+  damaged[Int(position) % damaged.size] = byte
+  lines = parse(damaged.utf8_lossy()) catch BadLine(_) { return }
+  expect lines.size == 1
+}
