@@ -33,6 +33,10 @@ pub data Job {
 
 pub Job is Json
 
+pub fn Job.requires(self, skill_name: Name) -> Bool {
+  @stages.any(stage => stage.skills.any(skill => skill.name == skill_name))
+}
+
 fn are_distinct(names: [Name]) -> Bool { Set.of(names).size == names.size }
 
 // Reads a JSON list of jobs. An unknown field is refused, since a misspelled "debrief" or

@@ -18,6 +18,12 @@ pub Wait is Shown {
 }
 
 pub type Refusal =
+  | out_of_order(Date)  // An entry with this later date has been recorded.
+  | unknown_job(Name)
+  | job_closed(Date)
+  | unknown_skill(Name)
+  | filed_before_interview
+  | already_filed(Name)
   | already_applied
   | waiting(Wait)
   | never_applied
@@ -30,6 +36,12 @@ pub type Refusal =
 pub Refusal is Shown {
   fn text(self) -> Text {
     match self {
+      :out_of_order(latest) => "the log has already reached {latest}"
+      :unknown_job(job) => "there's no job called {job}"
+      :job_closed(date) => "the job closed on {date}"
+      :unknown_skill(skill) => "the job has no skill called {skill}"
+      :filed_before_interview => "the scorecard was filed before its interview"
+      :already_filed(id) => "scorecard {id} has been filed already"
       :already_applied => "the candidate already has an open application for this job"
       :waiting(wait) => "the candidate {wait}"
       :never_applied => "the candidate never applied for this job"

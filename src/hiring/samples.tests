@@ -2,6 +2,7 @@
 import time { Date }
 import ./evidence { Scorecard, Verdict }
 import ./jobs { Job, Quorum, Skill, Stage }
+import ./log { Change, Closing, Entry, Filing }
 import ./names { Name }
 
 pub fn name(text: Str) -> Name { Name.read(text) else panic("a test's names are valid") }
@@ -57,4 +58,24 @@ pub fn card(skill_name: Str, interviewer: Str, on: Int, verdict: Verdict = :yes)
     date: day(on),
     verdict,
   }
+}
+
+pub fn change(candidate: Str, job: Str, on: Int) -> Change {
+  Change { date: day(on), job: name(job), candidate: name(candidate) }
+}
+
+pub fn closing(job: Str, on: Int) -> Entry { :close(Closing { date: day(on), job: name(job) }) }
+
+pub fn filing(candidate: Str, scorecard: Scorecard, on: Int) -> Entry {
+  Scorecard { id, job, skill: assessed, interviewer, date, verdict } = scorecard
+  :scorecard(Filing {
+    date: day(on),
+    job,
+    candidate: name(candidate),
+    id,
+    skill: assessed,
+    interviewer,
+    verdict,
+    interviewed: date,
+  })
 }

@@ -1,0 +1,107 @@
+// Every job and every candidate. This is where a user of the library starts.
+import time { Date }
+import ./candidates { Candidate }
+import ./jobs { Job }
+import ./log { Change, Closing, Entry, Filing }
+import ./names { Name }
+import ./refusals { Refusal }
+
+type Opening { job: Frozen<Job>, closed: Date? = none, applicants: Set<Name> = Set() }
+
+pub type Pipeline {
+  openings: Map<Name, Opening>,
+  pub readonly candidates: Map<Name, Candidate> = Map(),
+  scorecard_ids: Set<Name> = Set(),
+  pub readonly latest: Date? = none,  // The date of the last entry that was recorded.
+}
+
+pub data DuplicateJob { id: Name }
+
+pub DuplicateJob is Shown {
+  fn text(self) -> Text { "two jobs have the id {@id}" }
+}
+
+pub fn Pipeline.new(all_jobs: [Job]) -> Pipeline {
+  var openings = Map<Name, Opening>()
+  for job in all_jobs {
+    if openings.has(job.id) { fail DuplicateJob { id: job.id } }
+    openings[job.id] = Opening { job: Frozen.of(job) }
+  }
+
+  Pipeline { openings }
+}
+
+pub spec fn Pipeline.is_waiting(self, person: Name, day: Date) -> Bool {
+  @candidates.get(person) is some(candidate) and candidate.is_waiting(day)
+}
+
+// Records what happened, or fails with a Refusal. Entries have to come in order of date.
+pub fn Pipeline.record(edit self, entry: Entry) {
+  claim if fails { identical(self, old self) }
+
+  // Nobody's waiting period starts or ends early, unless this entry rejects them. So closing a job
+  // never starts one.
+  claim every person: Name {
+    every day: Date {
+      (entry is :reject(change) and change.candidate == person)
+        or @is_waiting(person, day) == (old self).is_waiting(person, day)
+    }
+  }
+
+  claim if succeeds and entry is :apply(change) {
+    not (old self).is_waiting(change.candidate, change.date)
+  }
+
+  if @latest is some(latest) and entry.date() < latest { fail Refusal.out_of_order(latest) }
+  match entry {
+    :apply(change) => @apply(change)
+    :scorecard(filing) => @file(filing)
+    :debrief(debrief) =>
+      @applicant(debrief.job, debrief.candidate).debrief(debrief.job, debrief.stage, debrief.date)
+    :offer(change) => @applicant(change.job, change.candidate).offer(change.job, change.date)
+    :accept(change) => @applicant(change.job, change.candidate).accept(change.job, change.date)
+    :withdraw(change) => @applicant(change.job, change.candidate).withdraw(change.job, change.date)
+    :reject(change) => @applicant(change.job, change.candidate).reject(change.job, change.date)
+    :close(closing) => @close(closing)
+  }
+
+  @latest = entry.date()
+}
+
+fn Pipeline.check_open(self, job: Name) {
+  opening = @openings.get(job) else fail Refusal.unknown_job(job)
+  if opening.closed is some(date) { fail Refusal.job_closed(date) }
+}
+
+// Returns a candidate whose application for an open job is about to change.
+fn Pipeline.applicant(self, job: Name, person: Name) -> edit Candidate fails Refusal {
+  @check_open(job)
+  @candidates.get(person) else fail Refusal.no_open_application
+}
+
+fn Pipeline.apply(edit self, change: Change) {
+  @check_open(change.job)
+  edit opening = @openings[change.job]
+  @candidates.get_or_insert(change.candidate, Candidate.new(change.candidate))
+    .apply(opening.job, change.date)
+  opening.applicants.add(change.candidate)
+}
+
+// A scorecard is accepted after its job has closed, since other jobs can reuse it.
+fn Pipeline.file(edit self, filing: Filing) {
+  card = filing.scorecard()
+  opening = @openings.get(card.job) else fail Refusal.unknown_job(card.job)
+  if not opening.job.requires(card.skill) { fail Refusal.unknown_skill(card.skill) }
+  if card.date > filing.date { fail Refusal.filed_before_interview }
+  if @scorecard_ids.has(card.id) { fail Refusal.already_filed(card.id) }
+  edit candidate = @candidates.get(filing.candidate) else fail Refusal.never_applied
+  candidate.file(card)
+  @scorecard_ids.add(filing.id)
+}
+
+fn Pipeline.close(edit self, closing: Closing) {
+  @check_open(closing.job)
+  edit opening = @openings[closing.job]
+  opening.closed = closing.date
+  for person in opening.applicants { @candidates[person].close_job(closing.job, closing.date) }
+}

@@ -1,0 +1,66 @@
+import ./evidence { Scorecard }
+import ./samples { backend, card, change, closing, day, filing, mobile, name }
+
+// Ada and Ben applied for backend on day 1.
+fn started() -> Pipeline {
+  var hiring = Pipeline.new([backend(), mobile()])
+  hiring.record(:apply(change("ada", "backend", 1)))
+  hiring.record(:apply(change("ben", "backend", 1)))
+  hiring
+}
+
+test "two jobs can't share an id" {
+  expect Pipeline.new([backend(), backend()]) fails DuplicateJob { .. }
+}
+
+test "an entry has to be in order, and about a job and an applicant that exist" {
+  var hiring = started()
+  expect hiring.record(:withdraw(change("ada", "backend", 0))) fails :out_of_order(_)
+  expect hiring.record(:apply(change("ada", "sales", 9))) fails :unknown_job(_)
+  expect hiring.record(:reject(change("zed", "backend", 9))) fails :no_open_application
+  expect hiring.record(filing("zed", card("coding", "ann", 9), 9)) fails :never_applied
+  expect hiring.latest == day(1) and hiring.candidates.size == 2
+}
+
+test "a scorecard has to be for one of the job's skills, and follow its interview" {
+  var hiring = started()
+  expect hiring.record(filing("ada", card("design", "dee", 2), 2)) fails :unknown_skill(_)
+  expect hiring.record(filing("ada", card("coding", "ann", 3), 2)) fails :filed_before_interview
+}
+
+test "a scorecard can't be filed again to give it a new date" {
+  var hiring = started()
+  original = card("coding", "bob", 2)
+  hiring.record(filing("ada", original, 2))
+  hiring.record(:apply(change("ada", "mobile", 20)))
+  again = Scorecard { ..original, job: name("mobile"), date: day(20) }
+  expect hiring.record(filing("ada", again, 20)) fails :already_filed(_)
+  expect hiring.candidates[name("ada")].dossier.scorecards == [original]
+}
+
+test "a rejection's waiting period holds under another spelling, and only for that person" {
+  var hiring = started()
+  hiring.record(:reject(change("ada", "backend", 2)))
+  expect hiring.record(:apply(change(" ADA", "mobile", 3))) fails :waiting(_)
+  hiring.record(:apply(change("ben", "mobile", 3)))
+}
+
+test "a closed job's candidates can't be rejected, and may apply elsewhere at once" {
+  var hiring = started()
+  hiring.record(closing("backend", 2))
+  expect hiring.candidates.all((_, candidate) => candidate.applications[0].status == :job_closed)
+  expect hiring.record(:reject(change("ada", "backend", 2))) fails :job_closed(_)
+  expect hiring.record(:apply(change("zed", "backend", 2))) fails :job_closed(_)
+  expect hiring.record(closing("backend", 2)) fails :job_closed(_)
+  hiring.record(:apply(change("ada", "mobile", 2)))
+}
+
+test "a scorecard that's filed after its job closed supports an offer for another" {
+  var hiring = started()
+  hiring.record(closing("backend", 2))
+  hiring.record(filing("ada", card("coding", "bob", 1), 3))
+  hiring.record(:apply(change("ada", "mobile", 3)))
+  expect hiring.record(:offer(change("ada", "mobile", 4))) fails :too_early(_)
+  hiring.record(filing("ada", Scorecard { ..card("design", "dee", 4), job: name("mobile") }, 4))
+  hiring.record(:offer(change("ada", "mobile", 4)))
+}
