@@ -1,0 +1,103 @@
+// Says where every application stands on a given day.
+import time { Date }
+import ./candidates { Application, Candidate, Status }
+import ./evidence { Assessment }
+import ./jobs { Job }
+import ./log { Line }
+import ./names { Name }
+import ./pipeline { Pipeline }
+import ./progress { Step }
+import ./refusals { Refusal, Wait }
+
+pub data Standing {
+  job: Name,
+  candidate: Name,
+  applied: Date,
+  status: Status,
+  since: Date,
+  next: Step?,               // This is none once the application has ended.
+  skills: List<Assessment>,  // One for each of the job's skills, while it's in progress.
+}
+
+pub data Waiting { candidate: Name, wait: Wait }
+
+pub data Report {
+  date: Date,
+  standings: List<Standing>,  // In order of job, then candidate, then when they applied.
+  waiting: List<Waiting>,     // In order of candidate.
+}
+
+fn standing_of(candidate: Candidate, application: Application, today: Date) -> Standing {
+  claim (result.next is not none) == result.status.is_open
+
+  job = application.job
+  var skills = List<Assessment>()
+  if application.status == :in_progress {
+    for stage in job.stages {
+      for skill in stage.skills { skills.push(candidate.dossier.assess(job, skill, today)) }
+    }
+  }
+
+  Standing {
+    job: job.id,
+    candidate: candidate.dossier.candidate,
+    applied: application.applied,
+    status: application.status,
+    since: application.since,
+    next: candidate.next_step(application, today),
+    skills,
+  }
+}
+
+// Fails for a day before the pipeline's latest entry. To look back, use `replay`.
+pub fn report(hiring: Pipeline, today: Date) -> Report {
+  // Every open application that's listed has a next step, and so somebody who has to take it.
+  claim if succeeds {
+    every standing in result.standings { (standing.next is not none) == standing.status.is_open }
+  }
+
+  if hiring.latest is some(latest) and today < latest { fail Refusal.out_of_order(latest) }
+  var standings = List<Standing>(), waiting = List<Waiting>()
+  for name, candidate in hiring.candidates {
+    for application in candidate.applications {
+      standings.push(standing_of(candidate, application, today))
+    }
+
+    if candidate.wait(today) is some(wait) { waiting.push(Waiting { candidate: name, wait }) }
+  }
+
+  standings.sort_with((a, b) => if a.job == b.job {
+    a.candidate < b.candidate
+  } else {
+    a.job < b.job
+  })
+
+  waiting.sort_with((a, b) => a.candidate < b.candidate)
+  Report { date: today, standings, waiting }
+}
+
+pub data Refused { line: Line, refusal: Refusal }
+
+pub data Replay {
+  report: Report,
+  refused: List<Refused>,
+  later: Int,  // How many entries were left out for being dated after the report.
+}
+
+// Plays a log up to the end of a day. It goes in order of date, and within a day in the order of
+// the lines, so that several recruiters' logs can be joined end to end.
+pub fn replay(all_jobs: [Job], lines: [Line], today: Date) -> Replay {
+  var due = lines.filter(line => line.entry.date() <= today)
+  due.sort_by_int(line => line.entry.date().day_number())
+
+  var hiring = Pipeline.new(all_jobs), refused = List<Refused>()
+  for line in due {
+    hiring.record(line.entry) catch refusal { refused.push(Refused { line, refusal }) }
+  }
+
+  Replay {
+    report: report(hiring, today) catch _ { panic("no later entry was recorded") },
+    refused,
+    later: lines.size - due.size,
+  }
+}

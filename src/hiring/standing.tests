@@ -1,0 +1,52 @@
+import ./log { Entry }
+import ./samples { backend, card, change, day, filing, mobile, name }
+
+fn replay_on(today: Int, entries: [Entry]) -> Replay {
+  var lines = List<Line>()
+  for index, entry in entries { lines.push(Line { number: index + 1, entry }) }
+  replay([backend(), mobile()], lines, day(today))
+}
+
+test "an empty log has nothing to report" {
+  expect replay_on(1, []).report == Report { date: day(1), standings: [], waiting: [] }
+}
+
+test "applications are listed by job and candidate, with what each is missing" {
+  standings = replay_on(3, [
+    :apply(change("ben", "mobile", 1)),
+    :apply(change("ben", "backend", 1)),
+    :apply(change("ada", "mobile", 2)),
+    filing("ben", card("coding", "bob", 2), 2),
+    :withdraw(change("ada", "mobile", 3)),
+  ]).report.standings
+  expect standings.map(row => "{row.job} {row.candidate} {row.status}")
+    == ["backend ben in_progress", "mobile ada withdrawn", "mobile ben in_progress"]
+  expect standings[0].skills.map(skill => skill.finding) == [:missing(1), :missing(1)]
+  expect standings[1].next is none and standings[1].skills.is_empty()
+  expect standings[2].skills.map(skill => skill.finding) == [:settled, :missing(1)]
+  expect standings[2].next?.holder == name("dee")
+}
+
+test "a log is played in order of date, and goes on past a refusal" {
+  played = replay_on(9, [
+    :apply(change("ada", "mobile", 5)),
+    :apply(change("ada", "backend", 1)),
+    :reject(change("ada", "backend", 1)),
+    :apply(change("ben", "mobile", 6)),
+  ])
+  expect played.refused.map(each => each.line.number) == [1]
+  expect played.report.standings.map(row => row.status) == [:rejected, :in_progress]
+  expect played.report.waiting.map(each => each.candidate) == [name("ada")]
+}
+
+test "an entry dated far in the future is counted, and holds up no other" {
+  played =
+    replay_on(2, [:apply(change("ada", "mobile", 900_000)), :apply(change("ben", "mobile", 2))])
+  expect played.later == 1 and played.refused.is_empty() and played.report.standings.size == 1
+}
+
+test "a pipeline can't report on a day that it has passed" {
+  var hiring = Pipeline.new([backend()])
+  hiring.record(:apply(change("ada", "backend", 2)))
+  expect report(hiring, day(1)) fails :out_of_order(_)
+}
