@@ -1,14 +1,99 @@
 // These tests run the real main on a simulated machine.
-import server/scenarios { CommandResult, run_command }
+import server/scenarios { CommandResult, run_command, start_command, write_file }
 
-test "a file that can't be read, or isn't a list of jobs, ends the command with 2" with scenarios {
-  scenarios.run(main, autostart: false, files: [("empty", "[]"), ("bad", `[{"id": " "}]`)], () => {
-    expect run_command("empty") == CommandResult { stdout: "0 jobs\n" }
-    expect run_command("x")
-      == CommandResult { exit_code: 2, stderr: "standing: \"x\": no such file or folder\n" }
-    expect run_command("bad") == CommandResult {
-      exit_code: 2,
-      stderr: "standing: bad: \"[0].id\": must be a name that isn't blank, with no control characters\n",
-    }
+const example_jobs: [u8] = embed "../example/jobs.json"
+const example_log: [u8] = embed "../example/log.jsonl"
+
+fn with_example(scene: fn()) {
+  scenarios.run(
+    main,
+    autostart: false,
+    files: [("jobs", example_jobs), ("log", example_log)],
+    scene,
+  )
+}
+
+fn bad_input(message: Str) -> CommandResult {
+  CommandResult { exit_code: 2, stderr: "standing: {message}\n" }
+}
+
+const before_offers: Str = """
+  Standing on 2027-01-06, without 5 later entries
+
+  JOB      CANDIDATE  STAGE                  HELD UP BY  NEXT STEP                MISSING
+  backend  ada        onsite                 mona        hold the debrief
+  backend  ben        onsite                 ann         break the tie on coding  coding (split)
+  backend  eve        onsite                 bob         interview for coding     coding (2)
+  backend  finn       rejected 2026-12-07
+  mobile   ada        panel                  dee         interview for design     design (1)
+  support  eve        job closed 2026-12-01
+
+  Waiting periods
+    finn was rejected for backend on 2026-12-07, and has to wait until 2027-03-07
+
+  """
+
+const after_offers: Str = """
+  Standing on 2027-01-12
+
+  JOB      CANDIDATE  STAGE                        HELD UP BY  NEXT STEP                MISSING
+  backend  ada        hired 2027-01-12
+  backend  ben        onsite                       ann         break the tie on coding  coding (split)
+  backend  eve        onsite                       bob         interview for coding     coding (2)
+  backend  finn       rejected 2026-12-07
+  mobile   ada        took another job 2027-01-12
+  support  eve        job closed 2026-12-01
+
+  Waiting periods
+    finn was rejected for backend on 2026-12-07, and has to wait until 2027-03-07
+
+  Refused
+    line 19: ann has yet to break the tie on coding
+    line 20: the candidate was rejected for backend on 2026-12-07, and has to wait until 2027-03-07
+
+  """
+
+test "the report lists each application, and exits with 1 if an entry was refused" with scenarios {
+  with_example(() => {
+    expect run_command("jobs log --on 2027-01-06") == CommandResult { stdout: before_offers }
+    expect run_command("jobs log --on 2027-01-12")
+      == CommandResult { exit_code: 1, stdout: after_offers }
+    expect run_command("jobs log --on 2027-01-07").stdout.contains("ready for offer")
+    expect run_command("jobs log --on 2027-01-08").stdout.contains("offered 2027-01-08")
+  })
+}
+
+test "the report is for today in the user's time zone" with scenarios {
+  with_example(() => {
+    write_file("log", "\u{feff}")
+    (zone_rule, offset) = each(("EAST-14", 14h), ("WEST12", -12h))
+    today = time.date(Clock.now() + offset)
+    expect run_command("TZ={zone_rule} jobs log")
+      == CommandResult { stdout: "Standing on {today}\n\nNo applications.\n" }
+  })
+}
+
+test "input that can't be read ends the command with 2, and no report" with scenarios {
+  with_example(() => {
+    expect run_command("x log") == bad_input("\"x\": no such file or folder")
+    expect run_command("jobs log --on 2027-02-30").exit_code == 2
+
+    write_file("bad", `[{"id": " "}]`)
+    expect run_command("bad log")
+      == bad_input("bad: \"[0].id\": must be a name that isn't blank, with no control characters")
+
+    write_file("bad", example_jobs.replace("mobile", "Backend"))
+    expect run_command("bad log") == bad_input("bad: two jobs have the id backend")
+
+    write_file("bad", example_log.replace(`"verdict": "no"`, `"verdict": "maybe"`))
+    expect run_command("jobs bad") == bad_input("bad: line 10: \"verdict\": must be yes or no")
+  })
+}
+
+test "a reader that goes away ends the command with 141" with scenarios {
+  with_example(() => {
+    process = start_command("jobs log")
+    process.close_output()
+    expect process.wait_for_exit(1m) == 141
   })
 }

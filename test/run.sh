@@ -18,11 +18,16 @@ expect_text() {
   grep -qF -- "$2" "$1" || { echo "expected '$2' in $1, but got: $(cat "$1")"; exit 1; }
 }
 
-echo '[]' > jobs.json
-expect_exit 0 "$PROGRAM" jobs.json
-expect_text out '0 jobs'
+example=$(dirname "$0")/../example
+cp "$example/jobs.json" "$example/log.jsonl" .
 
-expect_exit 2 "$PROGRAM" missing
+expect_exit 0 "$PROGRAM" jobs.json log.jsonl --on 2027-01-06
+expect_text out 'break the tie on coding'
+
+expect_exit 1 "$PROGRAM" jobs.json log.jsonl --on 2027-01-12
+expect_text out 'line 19: ann has yet to break the tie on coding'
+
+expect_exit 2 "$PROGRAM" jobs.json missing
 expect_text err 'no such file or folder'
 
 expect_exit 0 "$PROGRAM" --help
