@@ -12,9 +12,10 @@ import ./render
 
 // Lists each application's stage, its missing evidence and the person who is holding it up.
 data Options {
-  jobs: cli.File,  // the jobs, as a JSON list
-  log: cli.File,   // what has happened, with one JSON entry on each line
-  on: Date?,       // report as of the end of this day, instead of today
+  jobs: cli.File,    // the jobs, as a JSON list
+  log: cli.File,     // what has happened, with one JSON entry on each line
+  on: Date?,         // report as of the end of this day, instead of today
+  scorecards: Bool,  // also list the scorecards behind each application in progress
 }
 
 Options is cli.Cli { jobs as "JOBS", log as "LOG", on as "--on DATE" }
@@ -54,7 +55,9 @@ fn report_error(exit_code: u8, message: Str) -> u8 {
 fn main() -> u8 {
   options = cli.read<Options>("standing") catch e { return cli.report(e) }
   played = play(options) catch e { return report_error(2, e.message) }
-  io.with_stdout(add => add(render.overview(played))) catch e {
+  var text = render.overview(played)
+  if options.scorecards { text += render.scorecards(played.report.standings) }
+  io.with_stdout(add => add(text)) catch e {
     return report_error(3, "the output is incomplete: {e}")
   }
 

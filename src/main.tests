@@ -63,6 +63,43 @@ test "the report lists each application, and exits with 1 if an entry was refuse
   })
 }
 
+const scorecards: Str = """
+
+  ada for backend
+    teamwork: yes from ann on 2026-12-04 (s2)
+    coding: yes from bob on 2026-12-10 (s5)
+    coding: yes from cy on 2026-12-10 (s6)
+
+  ben for backend
+    teamwork: yes from ann on 2026-12-04 (s3)
+    coding: yes from bob on 2026-12-15 (s7)
+    coding: no from cy on 2026-12-15 (s8)
+    coding: needs a tie-breaker; ask ann
+
+  eve for backend
+    teamwork: yes from bob on 2026-11-25 (s1, from support)
+    coding: needs 2 more scorecards; ask bob or cy or ann
+
+  ada for mobile
+    coding: yes from cy on 2026-12-10 (s6, from backend)
+    coding: yes from bob on 2026-12-10 (s5, from backend) doesn't count, as the interviewer isn't eligible
+    design: needs 1 more scorecard; ask dee
+
+  """
+
+test "--scorecards shows what was reused, and why a scorecard doesn't count" with scenarios {
+  with_example(() => {
+    expect run_command("jobs log --on 2027-01-06 --scorecards")
+      == CommandResult { stdout: before_offers + scorecards }
+    expect run_command("jobs log --on 2027-01-10 --scorecards").stdout
+      .contains("(s6, from backend) doesn't count, as it has expired")
+
+    write_file("jobs", example_jobs.replace(`["bob", "cy", "ann"]`, `["bob", "cy"]`))
+    expect run_command("jobs log --on 2027-01-06 --scorecards").stdout
+      .contains("needs a tie-breaker; everyone who is eligible has been heard")
+  })
+}
+
 test "the report is for today in the user's time zone" with scenarios {
   with_example(() => {
     write_file("log", "\u{feff}")

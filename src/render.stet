@@ -1,6 +1,6 @@
 // Writes a report as text for people to read.
 import unicode
-import ./hiring/evidence { Assessment }
+import ./hiring/evidence { Assessment, Flaw, Scorecard }
 import ./hiring/standing { Replay, Standing }
 
 fn stage(row: Standing) -> Text {
@@ -53,5 +53,50 @@ pub fn overview(played: Replay) -> Text {
   text += "\n\n{applications(report.standings)}"
   text += section("Waiting periods", report.waiting.map(each => "{each.candidate} {each.wait}"))
   text += section("Refused", played.refused.map(each => "line {each.line.number}: {each.refusal}"))
+  text
+}
+
+table why_not_counted(flaw: Flaw) -> Str {
+  :ineligible  => "the interviewer isn't eligible"
+  :not_current => "it has expired"
+  :superseded  => "the interviewer has a later one"
+}
+
+fn describe(card: Scorecard, row: Standing) -> Text {
+  origin = if card.job == row.job { "" } else { ", from {card.job}" }
+  "{card.skill}: {card.verdict} from {card.interviewer} on {card.date} ({card.id}{origin})"
+}
+
+fn skill_lines(assessment: Assessment, row: Standing) -> List<Text> {
+  var lines = assessment.counted.map(card => describe(card, row))
+  for each in assessment.set_aside {
+    lines.push("{describe(each.scorecard, row)} doesn't count, as {why_not_counted(each.flaw)}")
+  }
+
+  need = match assessment.finding {
+    :missing(count) => "needs {count.with_noun("more scorecard", "more scorecards")}"
+    :split => "needs a tie-breaker"
+    :settled => return lines
+  }
+
+  who = if assessment.unheard.is_empty() {
+    "everyone who is eligible has been heard"
+  } else {
+    "ask {assessment.unheard.map(name => "{name}").join(" or ")}"
+  }
+
+  lines + ["{assessment.skill}: {need}; {who}"]
+}
+
+// Lists the scorecards behind each application that's in progress.
+pub fn scorecards(standings: [Standing]) -> Text {
+  var text = ""
+  for row in standings {
+    text += section(
+      "{row.candidate} for {row.job}",
+      row.skills.flat_map(skill => skill_lines(skill, row)),
+    )
+  }
+
   text
 }
