@@ -40,6 +40,15 @@ pub type Candidate {
     if application.status == :offered { @dossier.covers(application.job, application.since) }
   }
 
+  // There's no other way to an offer than `offer`, which also waits for ties and debriefs.
+  claim every method except [offer] {
+    every at, application in @applications {
+      if application.status == :offered {
+        at < (old @applications).size and (old @applications)[at].status == :offered
+      }
+    }
+  }
+
   // Nothing but filing one touches the scorecards, so applying again can't copy or refresh them.
   claim every method except [file] { identical(@dossier, old @dossier) }
 
@@ -83,6 +92,16 @@ pub fn Candidate.wait(self, today: Date) -> Wait? {
 }
 
 fn Candidate.find_open(self, job: Name) -> Int? {
+  claim (result is not none) == any each in @applications {
+    each.job.id == job and each.status is :in_progress | :offered
+  }
+
+  claim if result is some(at) {
+    0 <= at < @applications.size
+      and @applications[at].job.id == job
+      and @applications[at].status is :in_progress | :offered
+  }
+
   @applications.find_where(application => application.is_open_for(job))
 }
 
@@ -139,7 +158,9 @@ pub fn Candidate.debrief(edit self, job: Name, stage_name: Name, today: Date) {
   @applications[at].debriefed.extend(seen)
 }
 
-spec fn Candidate.is_ready(self, application: Application, today: Date) -> Bool {
+pub spec fn Candidate.is_ready(self, job: Name, today: Date) -> Bool {
+  at = @find_open(job) else return false
+  application = @applications[at]
   application.status == :in_progress and every stage in application.job.stages {
     every skill in stage.skills {
       progress.is_passed(
@@ -154,9 +175,7 @@ spec fn Candidate.is_ready(self, application: Application, today: Date) -> Bool 
 
 pub fn Candidate.offer(edit self, job: Name, today: Date) {
   // An open application gets its offer exactly when every skill of every stage is passed.
-  claim succeeds
-    == ((old self).find_open(job) is some(at)
-      and (old self).is_ready((old @applications)[at], today))
+  claim succeeds == (old self).is_ready(job, today)
 
   at = @find_in_progress(job)
   application = @applications[at]

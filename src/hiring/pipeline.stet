@@ -52,6 +52,11 @@ pub fn Pipeline.record(edit self, entry: Entry) {
     not (old self).is_waiting(change.candidate, change.date)
   }
 
+  claim if succeeds and entry is :offer(change) {
+    (old @candidates).get(change.candidate) is some(candidate)
+      and candidate.is_ready(change.job, change.date)
+  }
+
   if @latest is some(latest) and entry.date() < latest { fail Refusal.out_of_order(latest) }
   match entry {
     :apply(change) => @apply(change)
