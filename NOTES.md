@@ -21,6 +21,23 @@ SPEC.md is silent on these. Each has the answer that the program gives today.
 2. A reused scorecard keeps its original date, and counts once for an application.
 3. Only a rejection starts a waiting period. Closing a job never does.
 4. Nobody can apply during a waiting period, and nobody is kept waiting after it.
-5. Nobody gets an offer while a panel is split, or over a no that no debrief has seen.
+5. Nobody gets an offer while a panel is split, or over a no that counts and that no debrief has
+   seen.
 6. Every open application has a next step, and one person who has to take it.
 7. A log entry that's refused changes nothing.
+
+## Other rules
+- Names ignore case and surrounding spaces, and are shown in lower case. Two people need two names,
+  so an e-mail address suits a candidate. A name can't be blank or hold a control character.
+- A scorecard covers one skill, which has to be one of its job's. Its `id` is used once in the log.
+- A scorecard needs an application for its job, but is still accepted after that application has
+  ended or the job has closed. One from an ineligible interviewer is kept, and doesn't count there.
+- Of one interviewer's two scorecards for the same skill and day, the one filed last counts.
+- Noes are reused as yeses are, even from a rejected application. Debriefs aren't reused.
+- A debrief is refused until its stage has enough scorecards and no tie. Stages may be interviewed
+  and debriefed out of order.
+- An offer stands once it's made, even if a scorecard then expires or a no comes in.
+- Accepting an offer doesn't close the job, which may have several seats.
+- A closed job can't be reopened, and refuses every entry but a scorecard, including a rejection.
+- A refused application isn't queued. The candidate applies again when the waiting period is over.
+- An unknown field, or a log line that can't be read, stops the command with no report.
