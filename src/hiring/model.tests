@@ -1,258 +1,268 @@
-// Compares the library with a slow, plain model of README.md's rules, which calls none of its code.
-import random
-import ./evidence { Scorecard }
-import ./log { Debrief, Entry }
-import ./pipeline { Pipeline }
-import ./samples { backend, change, closing, day, filing, mobile, name }
-import ./standing { Standing }
+// A slow, plain model of the rules in README.md and NOTES.md. It shares the library's data types,
+// so that whole reports can be compared, but calls none of its code.
+import time { Date }
+import ./candidates { Status }
+import ./evidence { Assessment, Finding, Flaw, Scorecard, SetAside }
+import ./jobs { Job, Skill, Stage }
+import ./log { Change, Closing, Debrief, Entry, Filing }
+import ./names { Name }
+import ./progress { Action, Step }
+import ./refusals { Refusal, Wait }
+import ./standing { Report, Standing, Waiting }
 
-// The two sample jobs again, as plain tables.
-table Role | fresh: Int | wait: Int | recruiter: Str | manager: Str {
-  backend  | 30         | 20        | "rita"         | "mona"
-  mobile   | 10         | 5         | "raj"          | "max"
+data Row {
+  person: Name,
+  job: Name,
+  applied: Date,
+  status: Status,
+  since: Date,
+  seen: List<Scorecard> = [],
 }
 
-table Need       | role: Role | stage: Str | skill: Str | panel: Str   | quorum: Int | debrief: Bool {
-  teamwork       | :backend   | "screen"   | "teamwork" | "ann bob"    | 1           | false
-  backend_coding | :backend   | "onsite"   | "coding"   | "ann bob cy" | 2           | true
-  mobile_coding  | :mobile    | "panel"    | "coding"   | "cy bob"     | 1           | false
-  design         | :mobile    | "panel"    | "design"   | "dee"        | 1           | false
-}
-
-type Person = ada | bob  // Bob is also an interviewer.
-type Kind = apply | scorecard | debrief | offer | accept | withdraw | reject | close
-
-data Card { id: Int, person: Person, skill: Text, by: Text, day: Int, is_yes: Bool }
-data Row { person: Person, role: Role, status: Text = "in_progress", seen: List<Int> = [] }
-
-data Model {
-  today: Int = 1,
+pub data Model {
+  all_jobs: List<Job>,
   rows: List<Row> = [],
-  cards: List<Card> = [],
-  closed: List<Role> = [],
-  barred_until: List<(Person, Int)> = [],
+  filings: List<Filing> = [],
+  closings: List<Closing> = [],
+  latest: Date? = none,
 }
 
-fn Row.is_open(self) -> Bool { @status == "in_progress" or @status == "offered" }
+fn Row.is_open(self) -> Bool { @status == :in_progress or @status == :offered }
 
-fn Model.is_barred(self, person: Person) -> Bool {
-  @barred_until.any(((who, until)) => who == person and @today < until)
+fn Row.move_to(edit self, status: Status, today: Date) {
+  @status = status
+  @since = today
 }
 
-fn Model.votes(self, person: Person, need: Need) -> List<Card> {
-  theirs = @cards.filter(card => card.person == person and card.skill == need.skill)
-  theirs.filter(card => {
-    is_latest =
-      theirs.all(other => other.by != card.by or (other.day, other.id) <= (card.day, card.id))
-    is_latest
-      and need.panel.words().has(card.by)
-      and card.by != person.name
-      and card.day + need.role.fresh >= @today
-  })
+pub fn Model.job(self, id: Name) -> read Job? { @all_jobs.first_where(job => job.id == id) }
+
+fn Model.job_of(self, row: Row) -> read Job { @job(row.job) else panic("a row's job exists") }
+
+fn Model.find_open(self, person: Name, job: Name) -> Int? {
+  @rows.find_where(row => row.person == person and row.job == job and row.is_open())
 }
 
-fn stage_needs(role: Role, stage: Str) -> List<Need> {
-  Need.all.filter(need => need.role == role and need.stage == stage)
+fn end_of(wait: Wait) -> Int { wait.rejected.day_number() + wait.days }
+
+fn Model.wait(self, person: Name, today: Date) -> Wait? {
+  waits = @rows
+    .filter(row => row.person == person and row.status == :rejected)
+    .map(row => Wait { job: row.job, rejected: row.since, days: @job_of(row).wait_days })
+    .filter(wait => today.day_number() < end_of(wait))
+  waits.first_where(wait => waits.all(other => end_of(other) <= end_of(wait)))
 }
 
-fn Model.interview_due(self, row: Row, stage: Str) -> Text? {
-  for need in stage_needs(row.role, stage) {
-    votes = @votes(row.person, need)
-    is_short = votes.size < need.quorum
-    if not is_short and votes.sum(card => if card.is_yes { 1 } else { -1 }) != 0 { continue }
-    free =
-      need.panel.words().filter(who => who != row.person.name and votes.all(card => card.by != who))
-    if free.is_empty() {
-      return "{row.role.manager}: find another interviewer for {need.skill}"
-    }
-
-    return "{free[0]}: {if is_short { "interview for" } else { "break the tie on" }} {need.skill}"
-  }
-
-  none
-}
-
-fn Model.next(self, row: Row) -> Text {
-  if row.status == "offered" { return "{row.person}: answer the offer" }
-  if not row.is_open() { return "" }
-  for need in Need.all.filter(need => need.role == row.role) {
-    if @interview_due(row, need.stage) is some(step) { return step }
-    unseen = @votes(row.person, need).filter(card => not row.seen.has(card.id))
-    if unseen.any(card => need.debrief or not card.is_yes) {
-      return "{row.role.manager}: hold the debrief"
-    }
-  }
-
-  "{row.role.recruiter}: make the offer"
-}
-
-// Returns whether the step is allowed.
-fn Model.take_step(edit self, kind: Kind, need: Need, card: Card) -> Bool {
-  (person, role) = (card.person, need.role)
-  open = @rows.find_where(row => row.person == person and row.role == role and row.is_open())
-  if kind == :scorecard {
-    if not @rows.any(row => row.person == person and row.role == role) { return false }
-    if @cards.any(other => other.id == card.id) { return false }
-    @cards.push(card)
-    return true
-  }
-
-  if @closed.has(role) { return false }
-  if kind == :close {
-    @closed.push(role)
-    for edit row in @rows {
-      if row.role == role and row.is_open() { row.status = "job_closed" }
-    }
-
-    return true
-  }
-
-  if kind == :apply {
-    if open is not none or @is_barred(person) { return false }
-    @rows.push(Row { person, role })
-    return true
-  }
-
-  at = open else return false
-  match kind {
-    :debrief => {
-      if @rows[at].status == "offered" or @interview_due(@rows[at], need.stage) is not none {
-        return false
-      }
-
-      seen =
-        stage_needs(role, need.stage).flat_map(each => @votes(person, each).map(vote => vote.id))
-      @rows[at].seen.extend(seen)
-    }
-    :offer => {
-      if not @next(@rows[at]).ends_with("make the offer") { return false }
-      @rows[at].status = "offered"
-    }
-    :accept => {
-      if @rows[at].status != "offered" { return false }
-      for edit row in @rows {
-        if row.person == person and row.is_open() { row.status = "hired_elsewhere" }
-      }
-
-      @rows[at].status = "hired"
-    }
-    :withdraw => @rows[at].status = "withdrawn"
-    :reject => {
-      @rows[at].status = "rejected"
-      @barred_until.push((person, @today + role.wait))
-    }
-    :apply | :scorecard | :close => panic("handled above")
-  }
-
-  true
-}
-
-fn Model.describe(self, row: Row) -> Text {
-  needs = Need.all.filter(need => need.role == row.role and row.status == "in_progress")
-  votes = needs.flat_map(need => @votes(row.person, need).map(card => "{card.id}@{day(card.day)}"))
-  "{row.role} {row.person} {row.status} {@next(row)} {votes.sorted()}"
-}
-
-fn describe(row: Standing) -> Text {
-  next = row.next.map(step => "{step.holder}: {step.action}") else ""
-  votes = row.skills.flat_map(skill => skill.counted.map(card => "{card.id}@{card.date}"))
-  "{row.job} {row.candidate} {row.status} {next} {votes.sorted()}"
-}
-
-fn entry_for(kind: Kind, need: Need, card: Card, today: Int) -> Entry {
-  about = change(card.person.name, need.role.name, today)
-  match kind {
-    :apply => :apply(about)
-    :scorecard => filing(
-      card.person.name,
-      Scorecard {
-        id: name("{card.id}"),
-        job: about.job,
-        skill: name(card.skill),
-        interviewer: name(card.by),
-        date: day(card.day),
-        verdict: if card.is_yes { :yes } else { :no },
-      },
-      today,
-    )
-    :debrief => :debrief(Debrief {
-      date: about.date,
-      job: about.job,
-      candidate: about.candidate,
-      stage: name(need.stage),
+// A person's scorecards for a skill, in the order that they were filed.
+fn Model.cards(self, person: Name, skill: Skill) -> List<Scorecard> {
+  @filings
+    .filter(each => each.candidate == person and each.skill == skill.name)
+    .map(each => Scorecard {
+      id: each.id,
+      job: each.job,
+      skill: each.skill,
+      interviewer: each.interviewer,
+      date: each.interviewed else each.date,
+      verdict: each.verdict,
     })
-    :offer => :offer(about)
-    :accept => :accept(about)
-    :withdraw => :withdraw(about)
-    :reject => :reject(about)
-    :close => closing(need.role.name, today)
-  }
 }
 
-// Evenly drawn steps would close both jobs long before anybody got an offer.
-table kind_for(percent: Int) -> Kind {
-  0..=11  => :apply
-  12..=59 => :scorecard
-  60..=73 => :debrief
-  74..=87 => :offer
-  88..=93 => :accept
-  94..=95 => :withdraw
-  96..=98 => :reject
-  else    => :close
-}
-
-// Plays a random history on both, and returns the descriptions of every standing on the way.
-fn play(seed: u64) -> Set<Text> {
-  var rng = random.new(seed), model = Model {}, reached = Set<Text>()
-  var hiring = Pipeline.new([backend(), mobile()])
-  for step in 0..100 {
-    model.today += [0, 0, 0, 0, 0, 1, 1, 4][rng.below(8)]
-    kind = kind_for(rng.below(100))
-    need = Need.all[rng.below(4)]
-    interviewers = need.panel.words().list() + ["ann"]
-    card = Card {
-      id: if rng.below(20) == 0 and not model.cards.is_empty() { model.cards[0].id } else { step },
-      person: Person.all[rng.below(2)],
-      skill: need.skill,
-      by: interviewers[rng.below(interviewers.size)],
-      day: model.today - rng.below(3),
-      is_yes: rng.below(4) > 0,
+fn Model.assess(self, row: Row, skill: Skill, today: Date) -> Assessment {
+  eligible = skill.panel.keys().filter(who => who != row.person)
+  cards = @cards(row.person, skill)
+  var votes = List<Scorecard>(), set_aside = List<SetAside>()
+  for at, card in cards {
+    is_replaced = cards[..at].any(
+      other => other.interviewer == card.interviewer and other.date > card.date
+    )
+      or cards[at + 1..].any(
+        other => other.interviewer == card.interviewer and other.date >= card.date
+      )
+    flaw: Flaw = if not eligible.has(card.interviewer) {
+      :ineligible
+    } else if card.date.day_number() + @job_of(row).fresh_days < today.day_number() {
+      :not_current
+    } else if is_replaced {
+      :superseded
+    } else {
+      votes.push(card)
+      continue
     }
 
-    var was_recorded = true
-    hiring.record(entry_for(kind, need, card, model.today)) catch _ { was_recorded = false }
-    expect was_recorded == model.take_step(kind, need, card)
-
-    report = standing.report(hiring, day(model.today))
-    rows =
-      model.rows.sorted_by(row => (Int(row.role), Int(row.person))).map(row => model.describe(row))
-    expect report.standings.map(describe) == rows
-    expect report.waiting.map(each => "{each.candidate}")
-      == Person.all.filter(who => model.is_barred(who)).map(who => "{who}")
-    reached.extend(rows)
+    set_aside.push(SetAside { scorecard: card, flaw })
   }
 
-  reached
+  finding: Finding = if votes.size < skill.scorecards {
+    :missing(skill.scorecards - votes.size)
+  } else if votes.sum(card => if card.verdict == :yes { 1 } else { -1 }) == 0 {
+    :split
+  } else {
+    :settled
+  }
+
+  Assessment {
+    skill: skill.name,
+    finding,
+    counted: eligible.flat_map(who => votes.filter(card => card.interviewer == who)),
+    set_aside,
+    unheard: eligible.filter(who => votes.all(card => card.interviewer != who)),
+  }
 }
 
-test "the library agrees with the model" (seed: u64) { _ = play(seed) }
+fn Model.votes(self, row: Row, stage: Stage, today: Date) -> List<Scorecard> {
+  stage.skills.flat_map(skill => @assess(row, skill, today).counted)
+}
 
-test "random histories reach every status and every kind of step" {
-  var reached = Set<Text>()
-  for seed in 0..200 { reached.add_all(play(u64(seed))) }
-  wanted = [
-    " hired ",
-    "hired_elsewhere",
-    "withdrawn",
-    "rejected",
-    "job_closed",
-    ": interview for",
-    "break the tie",
-    "find another",
-    "hold the debrief",
-    "rita: make the offer",
-    "raj: make the offer",
-    "answer the offer",
-  ]
-  expect wanted.filter(words => not reached.any(row => row.contains(words))) == []
+fn Model.interview_due(self, row: Row, stage: Stage, today: Date) -> Step? {
+  assessments = stage.skills.map(skill => @assess(row, skill, today))
+  gap = try assessments.first_where(each => each.finding != :settled)
+  if gap.unheard.is_empty() {
+    return Step {
+      stage: stage.name,
+      action: :find_interviewer(gap.skill),
+      holder: @job_of(row).manager,
+    }
+  }
+
+  action: Action = if gap.finding == :split { :break_tie(gap.skill) } else { :interview(gap.skill) }
+  Step { stage: stage.name, action, holder: gap.unheard[0] }
+}
+
+fn Model.next(self, row: Row, today: Date) -> Step? {
+  if row.status == :offered {
+    return Step { stage: none, action: :answer_offer, holder: row.person }
+  }
+
+  if not row.is_open() { return none }
+  job = @job_of(row)
+  for stage in job.stages {
+    if @interview_due(row, stage, today) is some(step) { return step }
+    unseen = @votes(row, stage, today).filter(card => not row.seen.has(card))
+    if unseen.any(card => stage.debrief or card.verdict == :no) {
+      return Step { stage: stage.name, action: :debrief, holder: job.manager }
+    }
+  }
+
+  Step { stage: none, action: :make_offer, holder: job.recruiter }
+}
+
+pub fn Model.report(self, today: Date) -> Report {
+  standings = @rows.sorted_by(row => ("{row.job}", "{row.person}")).map(row => Standing {
+    job: row.job,
+    candidate: row.person,
+    applied: row.applied,
+    status: row.status,
+    since: row.since,
+    next: @next(row, today),
+    skills: @job_of(row).stages
+      .filter(_ => row.status == :in_progress)
+      .flat_map(stage => stage.skills.map(skill => @assess(row, skill, today))),
+  })
+
+  people = Set.of(@rows.map(row => row.person)).keys().sorted_by(person => "{person}")
+  waiting = people.filter_map(person => @wait(person, today)
+    .map(wait => Waiting { candidate: person, wait }))
+  Report { date: today, standings, waiting }
+}
+
+fn Model.check_job(self, job: Name) {
+  if @job(job) is none { fail Refusal.unknown_job(job) }
+  if @closings.first_where(each => each.job == job) is some(closing) {
+    fail Refusal.job_closed(closing.date)
+  }
+}
+
+fn Model.open_row(self, person: Name, job: Name) -> Int {
+  @check_job(job)
+  @find_open(person, job) else fail Refusal.no_open_application
+}
+
+fn Model.apply(edit self, change: Change) {
+  Change { date, job, candidate } = change
+  @check_job(job)
+  if @find_open(candidate, job) is not none { fail Refusal.already_applied }
+  if @wait(candidate, date) is some(wait) { fail Refusal.waiting(wait) }
+  @rows.push(Row { person: candidate, job, applied: date, status: :in_progress, since: date })
+}
+
+fn Model.file(edit self, filing: Filing) {
+  job = @job(filing.job) else fail Refusal.unknown_job(filing.job)
+  if not job.stages.flat_map(stage => stage.skills.map(skill => skill.name)).has(filing.skill) {
+    fail Refusal.unknown_skill(filing.skill)
+  }
+
+  if filing.interviewed is some(date) and date > filing.date { fail Refusal.filed_before_interview }
+  if @filings.any(other => other.id == filing.id) { fail Refusal.already_filed(filing.id) }
+  if not @rows.any(row => row.person == filing.candidate and row.job == filing.job) {
+    fail Refusal.never_applied
+  }
+
+  @filings.push(filing)
+}
+
+fn Model.debrief(edit self, debrief: Debrief) {
+  at = @open_row(debrief.candidate, debrief.job)
+  row = @rows[at]
+  if row.status == :offered { fail Refusal.already_offered }
+  stage = @job_of(row).stages.first_where(stage => stage.name == debrief.stage)
+    else fail Refusal.unknown_stage(debrief.stage)
+  if @interview_due(row, stage, debrief.date) is some(step) { fail Refusal.too_early(step) }
+  seen = @votes(row, stage, debrief.date)
+  @rows[at].seen.extend(seen)
+}
+
+fn Model.offer(edit self, change: Change) {
+  at = @open_row(change.candidate, change.job)
+  if @rows[at].status == :offered { fail Refusal.already_offered }
+  if @next(@rows[at], change.date) is some(step) and step.action != :make_offer {
+    fail Refusal.too_early(step)
+  }
+
+  @rows[at].move_to(:offered, change.date)
+}
+
+fn Model.accept(edit self, change: Change) {
+  at = @open_row(change.candidate, change.job)
+  if @rows[at].status != :offered { fail Refusal.no_offer }
+  for edit row in @rows {
+    if row.person == change.candidate and row.is_open() {
+      row.move_to(:hired_elsewhere, change.date)
+    }
+  }
+
+  @rows[at].move_to(:hired, change.date)
+}
+
+fn Model.end(edit self, change: Change, status: Status) {
+  at = @open_row(change.candidate, change.job)
+  @rows[at].move_to(status, change.date)
+}
+
+fn Model.close(edit self, closing: Closing) {
+  @check_job(closing.job)
+  @closings.push(closing)
+  for edit row in @rows {
+    if row.job == closing.job and row.is_open() { row.move_to(:job_closed, closing.date) }
+  }
+}
+
+// Returns why the entry is refused, or none if it's recorded.
+pub fn Model.play(edit self, entry: Entry, today: Date) -> Refusal? {
+  if @latest is some(latest) and today < latest { return :out_of_order(latest) }
+  {
+    match entry {
+      :apply(change) => @apply(change)
+      :scorecard(filing) => @file(filing)
+      :debrief(debrief) => @debrief(debrief)
+      :offer(change) => @offer(change)
+      :accept(change) => @accept(change)
+      :withdraw(change) => @end(change, :withdrawn)
+      :reject(change) => @end(change, :rejected)
+      :close(closing) => @close(closing)
+    }
+  } catch refusal {
+    return refusal
+  }
+
+  @latest = today
+  none
 }
