@@ -1,59 +1,171 @@
-// Compares the library with the plain model on random histories.
+// Compares the library with the plain model on random jobs and histories.
 import random { Rng }
-import ./jobs { Job }
+import ./candidates { Status }
+import ./evidence { Flaw }
+import ./jobs { Job, Quorum, Skill, Stage }
 import ./log { Change, Closing, Debrief, Entry, Filing }
 import ./model { Model }
+import ./names { Name }
 import ./pipeline { Pipeline }
 import ./refusals { Refusal }
-import ./samples { backend, day, mobile, name }
-import ./standing { Standing }
+import ./samples { day, name }
+import ./standing { Report }
+
+fn pick<T: Copy>(edit rng: Rng, choices: [T]) -> T { choices[rng.below(choices.size)] }
+
+fn names(words: Str) -> List<Name> { words.words().map(word => name(word)) }
+
+fn shuffled(edit rng: Rng, words: Str) -> List<Name> {
+  var all = names(words)
+  rng.shuffle(edit all)
+  all
+}
+
+// There are few enough of each for jobs to share them. Bob is both a candidate and an interviewer.
+const people: Str = "ada bob zoë"
+const interviewers: Str = "ann bob cy dee ed"
+const skill_names: Str = "coding design teamwork testing writing planning support"
+
+fn random_skill(edit rng: Rng, title: Name) -> Skill {
+  panel = Set.of(shuffled(edit rng, interviewers)[..1 + rng.below(5)])
+  wanted = min(pick(edit rng, [1, 1, 1, 2, 2, 3, 4]), panel.size)
+  Skill { name: title, panel, scorecards: Quorum(wanted) }
+}
+
+// Has up to seven skills, which may all be in one stage or each in its own.
+fn random_job(edit rng: Rng, id: Name) -> Job {
+  var stages = List<Stage>()
+  for title in shuffled(edit rng, skill_names)[..pick(edit rng, [1, 2, 2, 3, 4, 5, 7])] {
+    skill = random_skill(edit rng, title)
+    if stages.is_empty() or rng.below(3) == 0 {
+      stages.push(Stage {
+        name: name("round {stages.size + 1}"),
+        skills: [skill],
+        debrief: rng.below(2) == 0,
+      })
+    } else {
+      stages[stages.size - 1].skills.push(skill)
+    }
+  }
+
+  Job {
+    id,
+    recruiter: name("{id} recruiter"),
+    manager: name("{id} manager"),
+    fresh_days: pick(edit rng, [0, 3, 10, 30, 30, 400]),
+    wait_days: pick(edit rng, [0, 1, 5, 5, 20]),
+    stages,
+  }
+}
 
 type Kind = apply | scorecard | debrief | offer | accept | withdraw | reject | close
 
 // Evenly drawn steps would close every job long before anybody got an offer.
 table kind_for(percent: Int) -> Kind {
-  0..=11  => :apply
-  12..=59 => :scorecard
-  60..=73 => :debrief
-  74..=87 => :offer
-  88..=93 => :accept
-  94..=95 => :withdraw
-  96..=98 => :reject
+  0..=24  => :apply
+  25..=54 => :scorecard
+  55..=66 => :debrief
+  67..=78 => :offer
+  79..=84 => :accept
+  85..=89 => :withdraw
+  90..=97 => :reject
   else    => :close
 }
 
-fn pick<T: Copy>(edit rng: Rng, choices: [T]) -> T { choices[rng.below(choices.size)] }
+fn random_filing(edit rng: Rng, about: Change, skill: Name, interviewer: Name) -> Filing {
+  Filing {
+    date: about.date,
+    job: about.job,
+    candidate: about.candidate,
+    id: name("s{rng.below(1_000_000)}"),
+    skill,
+    interviewer,
+    verdict: if rng.below(4) > 0 { :yes } else { :no },
+    interviewed: if rng.below(2) == 0 { about.date.plus_days(-rng.below(3)) } else { none },
+  }
+}
 
-fn random_entry(edit rng: Rng, plain: Model, step: Int, today: Int) -> Entry {
-  job = pick(edit rng, plain.all_jobs)
-  stage = pick(edit rng, job.stages)
-  skill = pick(edit rng, stage.skills)
-  candidate = name(pick(edit rng, ["ada", "bob"]))  // Bob is also an interviewer.
-  date = day(today)
-  about = Change { date, job: job.id, candidate }
+// Takes a step that the report asks for. Chance alone would get nobody through a long job.
+fn helpful_entry(edit rng: Rng, report: Report) -> Entry? {
+  open = report.standings.filter(row => row.next is not none)
+  if open.is_empty() { return none }
+  row = open[min(rng.below(open.size), rng.below(open.size))]
+  step = try row.next
+  about = Change { date: report.date, job: row.job, candidate: row.candidate }
+  match step.action {
+    :interview(skill) | :break_tie(skill) =>
+      :scorecard(random_filing(edit rng, about, skill, step.holder))
+    :find_interviewer(_) => none
+    :debrief => :debrief(Debrief {
+      date: about.date,
+      job: row.job,
+      candidate: row.candidate,
+      stage: try step.stage,
+    })
+    :make_offer => :offer(about)
+    :answer_offer => if rng.below(4) == 0 { :accept(about) } else { none }
+  }
+}
+
+// Returns any entry, which is often one that has to be refused.
+fn random_entry(edit rng: Rng, plain: Model, today: Int) -> Entry {
+  opening = pick(edit rng, plain.all_jobs)
+  stage = pick(edit rng, opening.stages)
+  date = day(if rng.below(30) == 0 { today - 1 } else { today })
+  job = if rng.below(30) == 0 { name("unknown") } else { opening.id }
+  candidate = pick(edit rng, names(people))
+  about = Change { date, job, candidate }
   match kind_for(rng.below(100)) {
     :apply => :apply(about)
-    :scorecard => :scorecard(Filing {
+    :scorecard => {
+      skill = pick(edit rng, stage.skills.map(each => each.name))
+      interviewer = pick(edit rng, names(interviewers))
+      var filing = random_filing(edit rng, about, skill, interviewer)
+      if rng.below(10) == 0 { filing.skill = pick(edit rng, names(skill_names)) }
+      if rng.below(10) == 0 {
+        filing.interviewed = date.plus_days(pick(edit rng, [1, -11, -31]))
+      }
+
+      if rng.below(10) == 0 and not plain.filings.is_empty() {
+        filing.id = pick(edit rng, plain.filings).id
+      }
+
+      :scorecard(filing)
+    }
+    :debrief => :debrief(Debrief {
       date,
-      job: job.id,
+      job,
       candidate,
-      id: if rng.below(20) == 0 and not plain.filings.is_empty() {
-        pick(edit rng, plain.filings).id
-      } else {
-        name("s{step}")
-      },
-      skill: skill.name,
-      interviewer: pick(edit rng, skill.panel.keys() + [name("ann")]),
-      verdict: if rng.below(4) > 0 { :yes } else { :no },
-      interviewed: if rng.below(4) > 0 { day(today - rng.below(3)) } else { none },
+      stage: if rng.below(8) == 0 { name("lunch") } else { stage.name },
     })
-    :debrief => :debrief(Debrief { date, job: job.id, candidate, stage: stage.name })
     :offer => :offer(about)
     :accept => :accept(about)
     :withdraw => :withdraw(about)
     :reject => :reject(about)
-    :close => :close(Closing { date, job: job.id })
+    :close => :close(Closing { date, job })
   }
+}
+
+// An entry, and what the model made of it.
+pub data Turn { entry: Entry, refusal: Refusal?, report: Report }
+pub data History { all_jobs: List<Job>, turns: List<Turn> }
+
+pub fn random_history(seed: u64) -> History {
+  var rng = random.new(seed), today = 1, turns = List<Turn>()
+  all_jobs = shuffled(edit rng, "backend mobile data web")[..1 + rng.below(4)]
+    .map(id => random_job(edit rng, id))
+  var plain = Model { all_jobs }, report = plain.report(day(today))
+  for _ in 0..100 {
+    if rng.below(6) == 0 { today += pick(edit rng, [1, 1, 1, 4]) }
+    report.date = day(today)
+    helpful = if rng.below(2) == 0 { helpful_entry(edit rng, report) } else { none }
+    entry = helpful else random_entry(edit rng, plain, today)
+    refusal = plain.play(entry)
+    report = plain.report(day(today))
+    turns.push(Turn { entry, refusal, report })
+  }
+
+  History { all_jobs, turns }
 }
 
 fn Pipeline.refusal(edit self, entry: Entry) -> Refusal? {
@@ -61,46 +173,72 @@ fn Pipeline.refusal(edit self, entry: Entry) -> Refusal? {
   none
 }
 
-fn describe(row: Standing) -> Text {
-  "{row.status} {row.next.map(step => "{step.holder}: {step.action}") else ""}"
+fn compare(history: History) {
+  var hiring = Pipeline.new(history.all_jobs)
+  for turn in history.turns {
+    expect hiring.refusal(turn.entry) == turn.refusal
+    expect standing.report(hiring, turn.report.date) == turn.report
+  }
 }
 
-// Plays a random history on both, and returns a description of every standing on the way.
-fn play(seed: u64) -> Set<Text> {
-  all_jobs: List<Job> = [backend(), mobile()]
-  var rng = random.new(seed), today = 1, reached = Set<Text>()
-  var hiring = Pipeline.new(all_jobs), plain = Model { all_jobs }
-  for step in 0..100 {
-    today += pick(edit rng, [0, 0, 0, 0, 0, 1, 1, 4])
-    entry = random_entry(edit rng, plain, step, today)
-    expect hiring.refusal(entry) == plain.play(entry, day(today))
+test "the library agrees with the model" (seed: u64) { compare(random_history(seed)) }
 
-    report = standing.report(hiring, day(today))
-    expect report == plain.report(day(today))
-    reached.extend(report.standings.map(describe))
+// Describes what a turn came to.
+fn sights(turn: Turn) -> List<Text> {
+  var seen = List<Text>()
+  if turn.refusal is some(refusal) { seen.push("{refusal}") }
+  for row in turn.report.standings {
+    seen.push("is {row.status}.")
+    if row.next is some(step) {
+      seen.push("{step.action} at {step.stage else name("the end")}")
+    }
+
+    if row.next?.action == :make_offer { seen.push("passed {row.skills.size} skills") }
+    seen.push("has {row.skills.count(skill => skill.finding != :settled)} gaps")
+    for skill in row.skills {
+      seen.push("counts {skill.counted.size}")
+      if skill.counted.any(card => card.job != row.job) { seen.push("reuses") }
+      seen.extend(skill.set_aside.map(each => "{each.flaw}"))
+    }
   }
 
-  reached
+  seen
 }
 
-test "the library agrees with the model" (seed: u64) { _ = play(seed) }
-
-test "random histories reach every status and every kind of step" {
+test "random histories reach every status, step and refusal, even with long jobs" {
+  set_time_limit(120s)
   var reached = Set<Text>()
-  for seed in 0..200 { reached.add_all(play(u64(seed))) }
-  wanted = [
-    "hired ",
-    "hired_elsewhere",
-    "withdrawn",
-    "rejected",
-    "job_closed",
-    ": interview for",
+  for seed in 0..200 {
+    history = random_history(u64(seed))
+    compare(history)
+    for turn in history.turns { reached.extend(sights(turn)) }
+  }
+
+  wanted = Status.all.map(status => "is {status}.") + Flaw.all.map(flaw => "{flaw}") + [
+    "interview for",
     "break the tie",
     "find another",
-    "hold the debrief",
-    "rita: make the offer",
-    "raj: make the offer",
+    "hold the debrief at round 3",
+    "make the offer",
     "answer the offer",
+    "passed 7 skills",
+    "has 7 gaps",
+    "counts 5",
+    "reuses",
+    "the log has already reached 2027-01-02",
+    "there's no job called unknown",
+    "the job closed on 2027-01-02",
+    "the job has no skill called coding",
+    "the scorecard was filed before its interview",
+    "has been filed already",
+    "the candidate already has an open application for this job",
+    "the candidate was rejected for",
+    "the candidate never applied for this job",
+    "the candidate has no open application for this job",
+    "the job has no stage called lunch",
+    "has yet to",
+    "the candidate already has an offer for this job",
+    "the candidate has no offer for this job",
   ]
-  expect wanted.filter(words => not reached.any(row => row.contains(words))) == []
+  expect wanted.filter(words => not reached.any(sight => sight.contains(words))) == []
 }

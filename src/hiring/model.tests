@@ -34,7 +34,7 @@ fn Row.move_to(edit self, status: Status, today: Date) {
   @since = today
 }
 
-pub fn Model.job(self, id: Name) -> read Job? { @all_jobs.first_where(job => job.id == id) }
+fn Model.job(self, id: Name) -> read Job? { @all_jobs.first_where(job => job.id == id) }
 
 fn Model.job_of(self, row: Row) -> read Job { @job(row.job) else panic("a row's job exists") }
 
@@ -245,8 +245,19 @@ fn Model.close(edit self, closing: Closing) {
   }
 }
 
+pub fn date_of(entry: Entry) -> Date {
+  match entry {
+    :apply(Change { date, .. }) | :offer(Change { date, .. }) | :accept(Change { date, .. }) => date
+    :withdraw(Change { date, .. }) | :reject(Change { date, .. }) => date
+    :scorecard(Filing { date, .. })
+      | :debrief(Debrief { date, .. })
+      | :close(Closing { date, .. }) => date
+  }
+}
+
 // Returns why the entry is refused, or none if it's recorded.
-pub fn Model.play(edit self, entry: Entry, today: Date) -> Refusal? {
+pub fn Model.play(edit self, entry: Entry) -> Refusal? {
+  today = date_of(entry)
   if @latest is some(latest) and today < latest { return :out_of_order(latest) }
   {
     match entry {
