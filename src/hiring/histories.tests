@@ -1,9 +1,10 @@
 // Compares the library with the plain model on random jobs and histories.
 import random { Rng }
+import time { Date }
 import ./candidates { Status }
 import ./evidence { Flaw }
 import ./jobs { Job, Quorum, Skill, Stage }
-import ./log { Change, Closing, Debrief, Entry, Filing }
+import ./log { Change, Closing, Debrief, Entry, Filing, Line }
 import ./model { Model }
 import ./names { Name }
 import ./pipeline { Pipeline }
@@ -147,10 +148,10 @@ fn random_entry(edit rng: Rng, plain: Model, today: Int) -> Entry {
 }
 
 // An entry, and what the model made of it.
-pub data Turn { entry: Entry, refusal: Refusal?, report: Report }
-pub data History { all_jobs: List<Job>, turns: List<Turn> }
+data Turn { entry: Entry, refusal: Refusal?, report: Report }
+data History { all_jobs: List<Job>, turns: List<Turn> }
 
-pub fn random_history(seed: u64) -> History {
+fn random_history(seed: u64) -> History {
   var rng = random.new(seed), today = 1, turns = List<Turn>()
   all_jobs = shuffled(edit rng, "backend mobile data web")[..1 + rng.below(4)]
     .map(id => random_job(edit rng, id))
@@ -182,6 +183,27 @@ fn compare(history: History) {
 }
 
 test "the library agrees with the model" (seed: u64) { compare(random_history(seed)) }
+
+// What the command is given.
+pub data Input { all_jobs: List<Job>, lines: List<Line>, today: Date }
+
+// Deals a history into two recruiters' logs and joins them, so that the dates are out of order. The
+// day of the report may be in the middle of it, or after its end.
+pub fn random_input(seed: u64) -> Input {
+  History { all_jobs, turns } = random_history(seed)
+  var rng = random.new(~seed), lines = List<Line>()
+  recruiters = turns.map(turn => (rng.below(2), turn.entry))
+  for (_, entry) in recruiters.sorted_by(((recruiter, _)) => recruiter) {
+    lines.push(Line { number: lines.size + 1, entry })
+  }
+
+  Input { all_jobs, lines, today: day(1 + rng.below(45)) }
+}
+
+test "a replay agrees with the model, whatever the order of the dates" (seed: u64) {
+  Input { all_jobs, lines, today } = random_input(seed)
+  expect standing.replay(all_jobs, lines, today) == model.replay(all_jobs, lines, today)
+}
 
 // Describes what a turn came to.
 fn sights(turn: Turn) -> List<Text> {

@@ -4,11 +4,11 @@ import time { Date }
 import ./candidates { Status }
 import ./evidence { Assessment, Finding, Flaw, Scorecard, SetAside }
 import ./jobs { Job, Skill, Stage }
-import ./log { Change, Closing, Debrief, Entry, Filing }
+import ./log { Change, Closing, Debrief, Entry, Filing, Line }
 import ./names { Name }
 import ./progress { Action, Step }
 import ./refusals { Refusal, Wait }
-import ./standing { Report, Standing, Waiting }
+import ./standing { Refused, Replay, Report, Standing, Waiting }
 
 data Row {
   person: Name,
@@ -245,7 +245,7 @@ fn Model.close(edit self, closing: Closing) {
   }
 }
 
-pub fn date_of(entry: Entry) -> Date {
+fn date_of(entry: Entry) -> Date {
   match entry {
     :apply(Change { date, .. }) | :offer(Change { date, .. }) | :accept(Change { date, .. }) => date
     :withdraw(Change { date, .. }) | :reject(Change { date, .. }) => date
@@ -276,4 +276,18 @@ pub fn Model.play(edit self, entry: Entry) -> Refusal? {
 
   @latest = today
   none
+}
+
+// Plays a log a day at a time, up to the end of `today`.
+pub fn replay(all_jobs: [Job], lines: [Line], today: Date) -> Replay {
+  var plain = Model { all_jobs: copy all_jobs }, refused = List<Refused>()
+  dates = Set.of(lines.map(line => date_of(line.entry))).keys().filter(date => date <= today)
+  for date in dates.sorted() {
+    for line in lines.filter(line => date_of(line.entry) == date) {
+      if plain.play(line.entry) is some(refusal) { refused.push(Refused { line, refusal }) }
+    }
+  }
+
+  later = lines.count(line => date_of(line.entry) > today)
+  Replay { report: plain.report(today), refused, later }
 }
