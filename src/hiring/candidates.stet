@@ -70,6 +70,13 @@ pub spec fn Candidate.is_waiting(self, day: Date) -> Bool {
 pub fn Candidate.wait(self, today: Date) -> Wait? {
   claim (result is not none) == @is_waiting(today)
 
+  // It ends on the first day that the candidate is free to apply.
+  claim if result is some(wait) {
+    every day: Date {
+      @is_waiting(day) == (time.days_between(wait.rejected, day) < wait.days)
+    }
+  }
+
   var longest: Wait? = none
   for application in @applications {
     if application.status != :rejected { continue }

@@ -27,7 +27,23 @@ pub data Report {
   waiting: List<Waiting>,     // In order of candidate.
 }
 
+// A row that gives an application's job, candidate, status and dates, and the step that's due.
+pub spec fn Standing.shows(
+  self,
+  candidate: Candidate,
+  application: Application,
+  today: Date,
+) -> Bool {
+  @job == application.job.id
+    and @candidate == candidate.dossier.candidate
+    and @applied == application.applied
+    and @status == application.status
+    and @since == application.since
+    and @next == candidate.next_step(application, today)
+}
+
 fn standing_of(candidate: Candidate, application: Application, today: Date) -> Standing {
+  claim result.shows(candidate, application, today)
   claim (result.next is not none) == result.status.is_open
 
   job = application.job
@@ -51,6 +67,46 @@ fn standing_of(candidate: Candidate, application: Application, today: Date) -> S
 
 // Fails for a day before the pipeline's latest entry. To look back, use `replay`.
 pub fn report(hiring: Pipeline, today: Date) -> Report {
+  claim fails == (hiring.latest is some(latest) and today < latest)
+
+  // Every application is listed, once, and nothing else is.
+  claim if succeeds {
+    every _, candidate in hiring.candidates {
+      every application in candidate.applications {
+        any row in result.standings { row.shows(candidate, application, today) }
+      }
+    }
+  }
+
+  claim if succeeds {
+    every row in result.standings {
+      any _, candidate in hiring.candidates {
+        any application in candidate.applications { row.shows(candidate, application, today) }
+      }
+    }
+  }
+
+  claim if succeeds {
+    result.standings.size == hiring.candidates.values().sum(each => each.applications.size)
+  }
+
+  // Those who are listed as waiting are just those who would be refused for it.
+  claim if succeeds {
+    every each in result.waiting {
+      hiring.candidates.get(each.candidate) is some(candidate)
+        and candidate.is_waiting(today)
+        and candidate.wait(today) == each.wait
+    }
+  }
+
+  claim if succeeds {
+    every name, candidate in hiring.candidates {
+      if candidate.is_waiting(today) {
+        any each in result.waiting { each.candidate == name }
+      }
+    }
+  }
+
   // Every open application that's listed has a next step, and so somebody who has to take it.
   claim if succeeds {
     every standing in result.standings { (standing.next is not none) == standing.status.is_open }
