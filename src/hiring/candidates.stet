@@ -57,6 +57,24 @@ pub type Candidate {
     every day: Date { @is_waiting(day) == (old self).is_waiting(day) }
   }
 
+  // No application is lost, or moves to another job.
+  claim every method {
+    (old @applications).size <= @applications.size and every at, was in old @applications {
+      identical(@applications[at].job, was.job) and @applications[at].applied == was.applied
+    }
+  }
+
+  // Only a debrief marks a scorecard as seen, and a new application has seen none.
+  claim every method except [debrief] {
+    every at, application in @applications {
+      if at < (old @applications).size {
+        identical(application.debriefed, (old @applications)[at].debriefed)
+      } else {
+        application.debriefed.is_empty()
+      }
+    }
+  }
+
 pub fn Candidate.new(name: Name) -> Candidate { Candidate { dossier: Dossier { candidate: name } } }
 
 pub spec fn Candidate.is_waiting(self, day: Date) -> Bool {
@@ -150,8 +168,41 @@ fn Candidate.find_in_progress(self, job: Name) -> Int {
   at
 }
 
+// The application is in progress, and every skill of the stage has enough scorecards and no tie.
+pub spec fn Candidate.can_debrief(self, job: Name, stage_name: Name, today: Date) -> Bool {
+  at = @find_open(job) else return false
+  application = @applications[at]
+  stage = application.job.stages.first_where(stage => stage.name == stage_name) else return false
+  application.status == :in_progress and every skill in stage.skills {
+    evidence.finding(skill, @dossier.counted(application.job, skill, today)) == :settled
+  }
+}
+
 // Records that the manager has seen a stage's scorecards, and wants to go on.
 pub fn Candidate.debrief(edit self, job: Name, stage_name: Name, today: Date) {
+  // A debrief is held exactly when its stage's interviews are done.
+  claim succeeds == (old self).can_debrief(job, stage_name, today)
+
+  // It sees every scorecard that counts for its stage, and no other.
+  claim if succeeds {
+    (old self).find_open(job) is some(at)
+      and (old @applications).get(at) is some(was)
+      and was.job.stages.first_where(stage => stage.name == stage_name) is some(stage)
+      and every id: Name {
+        @applications[at].debriefed.has(id)
+          == (was.debriefed.has(id) or @dossier.counts(id, was.job, stage, today))
+      }
+  }
+
+  // Nothing else changes.
+  claim if succeeds {
+    (old self).find_open(job) is some(at)
+      and identical(@applications, (old @applications).with_item_at(at, Application {
+        ..(old @applications)[at],
+        debriefed: @applications[at].debriefed,
+      }))
+  }
+
   at = @find_in_progress(job)
   opening = @applications[at].job
   stage = opening.stages.first_where(stage => stage.name == stage_name)
@@ -160,8 +211,7 @@ pub fn Candidate.debrief(edit self, job: Name, stage_name: Name, today: Date) {
     fail Refusal.too_early(step)
   }
 
-  seen =
-    stage.skills.flat_map(skill => @dossier.counted(opening, skill, today).map(card => card.id))
+  seen = @dossier.counted_ids(opening, stage, today)
   @applications[at].debriefed.extend(seen)
 }
 

@@ -1,6 +1,6 @@
 // Decides which of a person's scorecards count for a job, and what they add up to.
 import time { Date }
-import ./jobs { Job, Skill }
+import ./jobs { Job, Skill, Stage }
 import ./names { Name }
 
 pub type Verdict = yes | no
@@ -137,6 +137,24 @@ pub fn Dossier.counted(self, job: Job, skill: Skill, today: Date) -> List<Scorec
   }
 
   counted
+}
+
+// The scorecard with this id counts for one of the stage's skills.
+pub spec fn Dossier.counts(self, id: Name, job: Job, stage: Stage, today: Date) -> Bool {
+  any skill in stage.skills {
+    any card in @counted(job, skill, today) { card.id == id }
+  }
+}
+
+pub fn Dossier.counted_ids(self, job: Job, stage: Stage, today: Date) -> List<Name> {
+  claim every id: Name { result.has(id) == @counts(id, job, stage, today) }
+
+  var ids = List<Name>()
+  for skill in stage.skills {
+    for card in @counted(job, skill, today) { ids.push(card.id) }
+  }
+
+  ids
 }
 
 pub fn finding(skill: Skill, counted: [Scorecard]) -> Finding {
