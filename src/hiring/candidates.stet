@@ -154,6 +154,13 @@ pub fn Candidate.file(edit self, take card: Scorecard) {
 // Returns an application's next step, or none if it has ended.
 pub fn Candidate.next_step(self, application: Application, today: Date) -> Step? {
   claim (result is not none) == application.status.is_open
+  claim if application.status == :in_progress {
+    result == progress.next_step(application.job, @dossier, application.debriefed, today)
+  }
+
+  claim if application.status == :offered {
+    result is some(step) and step.action == :answer_offer and step.holder == @dossier.candidate
+  }
 
   match application.status {
     :in_progress => progress.next_step(application.job, @dossier, application.debriefed, today)

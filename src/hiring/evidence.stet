@@ -171,7 +171,23 @@ pub fn finding(skill: Skill, counted: [Scorecard]) -> Finding {
   if 2 * counted.count(card => card.verdict == :yes) == counted.size { :split } else { :settled }
 }
 
+// An eligible interviewer whose scorecard would add one to those that count.
+pub spec fn Dossier.can_ask(self, interviewer: Name, job: Job, skill: Skill, today: Date) -> Bool {
+  skill.panel.has(interviewer)
+    and interviewer != @candidate
+    and every card in @counted(job, skill, today) { card.interviewer != interviewer }
+}
+
 pub fn Dossier.assess(self, job: Job, skill: Skill, today: Date) -> Assessment {
+  claim result.skill == skill.name
+  claim result.counted == @counted(job, skill, today)
+  claim result.finding == finding(skill, @counted(job, skill, today))
+  claim every each in result.set_aside { @scorecards.has(each.scorecard) }
+  claim every name in result.unheard { @can_ask(name, job, skill, today) }
+  claim every name in skill.panel {
+    if @can_ask(name, job, skill, today) { result.unheard.has(name) }
+  }
+
   counted = @counted(job, skill, today)
   heard = Map.of(counted, card => (card.interviewer, card.id))
 

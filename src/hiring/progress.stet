@@ -48,6 +48,28 @@ pub spec fn is_passed(
     }
 }
 
+// The skill needs this interview, and its holder can give it. The manager is only sent to find an
+// interviewer when there's nobody left to ask.
+spec fn is_interview_for(
+  step: Step,
+  job: Job,
+  skill: Skill,
+  dossier: Dossier,
+  today: Date,
+) -> Bool {
+  finding = evidence.finding(skill, dossier.counted(job, skill, today))
+  can_ask = dossier.can_ask(step.holder, job, skill, today)
+  match step.action {
+    :interview(name) => name == skill.name and finding is :missing(_) and can_ask
+    :break_tie(name) => name == skill.name and finding == :split and can_ask
+    :find_interviewer(name) => name == skill.name
+      and finding != :settled
+      and step.holder == job.manager
+      and every other in skill.panel { not dossier.can_ask(other, job, skill, today) }
+    :debrief | :make_offer | :answer_offer => false
+  }
+}
+
 // Returns the step toward the first interview that a stage still needs.
 pub fn next_interview(job: Job, stage: Stage, dossier: Dossier, today: Date) -> Step? {
   claim (result is none) == every skill in stage.skills {
@@ -55,6 +77,10 @@ pub fn next_interview(job: Job, stage: Stage, dossier: Dossier, today: Date) -> 
   }
 
   claim if result is some(step) { step.action != :make_offer }
+  claim if result is some(step) {
+    step.stage == stage.name
+      and any skill in stage.skills { is_interview_for(step, job, skill, dossier, today) }
+  }
 
   for skill in stage.skills {
     assessment = dossier.assess(job, skill, today)
@@ -80,6 +106,30 @@ fn needs_debrief(stage: Stage, counted: [Scorecard], debriefed: Set<Name>) -> Bo
   counted.any(card => (stage.debrief or card.verdict == :no) and not debriefed.has(card.id))
 }
 
+spec fn is_stage_passed(
+  job: Job,
+  stage: Stage,
+  dossier: Dossier,
+  debriefed: Set<Name>,
+  today: Date,
+) -> Bool {
+  every skill in stage.skills {
+    is_passed(stage, skill, dossier.counted(job, skill, today), debriefed)
+  }
+}
+
+// The step is an interview that the stage needs, or else its debrief, which is the manager's.
+spec fn is_step_in(step: Step, job: Job, stage: Stage, dossier: Dossier, today: Date) -> Bool {
+  step.stage == stage.name
+    and if step.action == :debrief {
+      step.holder == job.manager and every skill in stage.skills {
+        evidence.finding(skill, dossier.counted(job, skill, today)) == :settled
+      }
+    } else {
+      any skill in stage.skills { is_interview_for(step, job, skill, dossier, today) }
+    }
+}
+
 // Returns the next step of an application that has no offer yet.
 pub fn next_step(job: Job, dossier: Dossier, debriefed: Set<Name>, today: Date) -> Step {
   // The offer is next exactly when every skill of every stage is passed.
@@ -91,6 +141,19 @@ pub fn next_step(job: Job, dossier: Dossier, debriefed: Set<Name>, today: Date) 
 
   // Whatever it takes to pass, nobody is sent on to an offer without evidence of every skill.
   claim if result.action == :make_offer { dossier.covers(job, today) }
+
+  // The offer is the recruiter's. Any other step is in the first stage that isn't passed.
+  claim if result.action == :make_offer {
+    result.stage is none and result.holder == job.recruiter
+  } else {
+    any at, stage in job.stages {
+      is_step_in(result, job, stage, dossier, today)
+        and not is_stage_passed(job, stage, dossier, debriefed, today)
+        and every earlier in job.stages[..at] {
+          is_stage_passed(job, earlier, dossier, debriefed, today)
+        }
+    }
+  }
 
   for stage in job.stages {
     if next_interview(job, stage, dossier, today) is some(step) { return step }
