@@ -31,6 +31,10 @@ fn Application.change_status(edit self, status: Status, today: Date) {
   @since = today
 }
 
+pub spec fn Application.with_status(self, status: Status, today: Date) -> Application {
+  Application { ..self, status, since: today }
+}
+
 pub type Candidate {
   pub readonly dossier: Dossier,
   pub readonly applications: List<Application> = [],
@@ -38,6 +42,13 @@ pub type Candidate {
   // However an application came to have an offer, its skills were covered on that day.
   claim every application in @applications {
     if application.status == :offered { @dossier.covers(application.job, application.since) }
+  }
+
+  // Nobody has two open applications for one job.
+  claim every at, application in @applications {
+    every earlier in 0..at {
+      not (application.status.is_open and @applications[earlier].is_open_for(application.job.id))
+    }
   }
 
   // There's no other way to an offer than `offer`, which also waits for ties and debriefs.
@@ -81,6 +92,32 @@ pub spec fn Candidate.is_waiting(self, day: Date) -> Bool {
   any application in @applications {
     application.status == :rejected
       and time.days_between(application.since, day) < application.job.wait_days
+  }
+}
+
+pub spec fn Candidate.has_applied(self, job: Name) -> Bool {
+  any application in @applications { application.job.id == job }
+}
+
+// The status of the candidate's open application for a job, if they have one.
+pub spec fn Candidate.open_status(self, job: Name) -> Status? {
+  at = @find_open(job) else return none
+  @applications[at].status
+}
+
+// The open application for this job got a new status, and every other is as it was.
+pub spec fn Candidate.has_moved(
+  self,
+  before: Candidate,
+  job: Name,
+  status: Status,
+  today: Date,
+) -> Bool {
+  @applications.size == before.applications.size and every at, was in before.applications {
+    identical(
+      @applications[at],
+      if was.is_open_for(job) { was.with_status(status, today) } else { was },
+    )
   }
 }
 
@@ -284,5 +321,7 @@ pub fn Candidate.reject(edit self, job: Name, today: Date) {
 
 // Ends the candidate's application for a job that has closed, if it's still open.
 pub fn Candidate.close_job(edit self, job: Name, today: Date) {
+  claim @has_moved(old self, job, :job_closed, today)
+
   if @find_open(job) is some(at) { @applications[at].change_status(:job_closed, today) }
 }

@@ -1,6 +1,6 @@
 // Every job and every candidate. This is where a user of the library starts.
 import time { Date }
-import ./candidates { Candidate }
+import ./candidates { Candidate, Status }
 import ./jobs { Job }
 import ./log { Change, Closing, Entry, Filing }
 import ./names { Name }
@@ -14,6 +14,18 @@ pub type Pipeline {
   scorecard_ids: Set<Name> = Set(),
   pub readonly latest: Date? = none,  // The date of the last entry that was recorded.
 }
+  claim every id, opening in @openings { opening.job.id == id }
+  claim every name, candidate in @candidates { candidate.dossier.candidate == name }
+
+  // Every application is judged by its own job's rules, and ends if that job closes.
+  claim every name, candidate in @candidates {
+    every application in candidate.applications {
+      @openings.get(application.job.id) is some(opening)
+        and identical(application.job, opening.job)
+        and opening.applicants.has(name)
+        and (opening.closed is none or not application.status.is_open)
+    }
+  }
 
 pub data DuplicateJob { id: Name }
 
@@ -35,9 +47,55 @@ pub spec fn Pipeline.is_waiting(self, person: Name, day: Date) -> Bool {
   @candidates.get(person) is some(candidate) and candidate.is_waiting(day)
 }
 
+pub spec fn Pipeline.is_hiring(self, job: Name) -> Bool {
+  @openings.get(job) is some(opening) and opening.closed is none
+}
+
+pub spec fn Pipeline.open_status(self, person: Name, job: Name) -> Status? {
+  candidate = @candidates.get(person) else return none
+  candidate.open_status(job)
+}
+
+spec fn Pipeline.can_file(self, filing: Filing) -> Bool {
+  @openings.get(filing.job) is some(opening)
+    and any stage in opening.job.stages {
+      any skill in stage.skills { skill.name == filing.skill }
+    }
+    and (filing.interviewed else filing.date) <= filing.date
+    and not @scorecard_ids.has(filing.id)
+    and @candidates.get(filing.candidate) is some(candidate)
+    and candidate.has_applied(filing.job)
+}
+
+// All that an entry has to meet, apart from coming in order of date.
+pub spec fn Pipeline.allows(self, entry: Entry) -> Bool {
+  match entry {
+    :apply(change) => @is_hiring(change.job)
+      and not @is_waiting(change.candidate, change.date)
+      and @open_status(change.candidate, change.job) is none
+    :scorecard(filing) => @can_file(filing)
+    :debrief(debrief) => @is_hiring(debrief.job)
+      and @candidates.get(debrief.candidate) is some(candidate)
+      and candidate.can_debrief(debrief.job, debrief.stage, debrief.date)
+    :offer(change) => @is_hiring(change.job)
+      and @candidates.get(change.candidate) is some(candidate)
+      and candidate.is_ready(change.job, change.date)
+    :accept(change) =>
+      @is_hiring(change.job) and @open_status(change.candidate, change.job) == :offered
+    :withdraw(change) | :reject(change) =>
+      @is_hiring(change.job) and @open_status(change.candidate, change.job) is not none
+    :close(closing) => @is_hiring(closing.job)
+  }
+}
+
 // Records what happened, or fails with a Refusal. Entries have to come in order of date.
 pub fn Pipeline.record(edit self, entry: Entry) {
   claim if fails { identical(self, old self) }
+
+  // Every valid entry is recorded, and no other.
+  claim succeeds
+    == ((old self).allows(entry) and not (old @latest is some(latest) and entry.date() < latest))
+  claim if succeeds { @latest == entry.date() }
 
   // Nobody's waiting period starts or ends early, unless this entry rejects them. So closing a job
   // never starts one.
@@ -108,5 +166,18 @@ fn Pipeline.close(edit self, closing: Closing) {
   @check_open(closing.job)
   edit opening = @openings[closing.job]
   opening.closed = closing.date
-  for person in opening.applicants { @candidates[person].close_job(closing.job, closing.date) }
+  for person in opening.applicants {
+    invariant @candidates.keys() == old @candidates.keys()
+    invariant every name, candidate in @candidates {
+      (old @candidates).get(name) is some(was)
+        and if opening.applicants.has(name) and not _rest.has(name) {
+          candidate.has_moved(was, closing.job, :job_closed, closing.date)
+            and identical(candidate.dossier, was.dossier)
+        } else {
+          identical(candidate, was)
+        }
+    }
+
+    @candidates[person].close_job(closing.job, closing.date)
+  }
 }
