@@ -75,6 +75,15 @@ pub type Candidate {
     }
   }
 
+  // Only applying adds an application, and one that has ended is never reopened.
+  claim every method except [apply] {
+    every at, application in @applications {
+      (old @applications).get(at) is some(was)
+        and identical(application.job, was.job)
+        and (was.status.is_open or not application.status.is_open)
+    }
+  }
+
   // Only a debrief marks a scorecard as seen, and a new application has seen none.
   claim every method except [debrief] {
     every at, application in @applications {
@@ -170,6 +179,13 @@ fn Candidate.find_open(self, job: Name) -> Int? {
 pub fn Candidate.apply(edit self, take job: Frozen<Job>, today: Date) {
   // Nobody can apply during a waiting period, and nobody is kept waiting after it.
   claim fails == ((old self).is_waiting(today) or (old self).find_open((old job).id) is not none)
+  claim if succeeds {
+    identical(
+      @applications,
+      old @applications
+        + [Application { job: old job, applied: today, status: :in_progress, since: today }],
+    )
+  }
 
   if @find_open(job.id) is not none { fail Refusal.already_applied }
   if @wait(today) is some(wait) { fail Refusal.waiting(wait) }
@@ -178,6 +194,7 @@ pub fn Candidate.apply(edit self, take job: Frozen<Job>, today: Date) {
 
 // An interview still took place if its application has since ended, so its scorecard is kept.
 pub fn Candidate.file(edit self, take card: Scorecard) {
+  claim succeeds == (old self).has_applied((old card).job)
   claim @dossier.scorecards
     == if succeeds { old @dossier.scorecards + [old card] } else { old @dossier.scorecards }
 
@@ -277,6 +294,7 @@ pub spec fn Candidate.is_ready(self, job: Name, today: Date) -> Bool {
 pub fn Candidate.offer(edit self, job: Name, today: Date) {
   // An open application gets its offer exactly when every skill of every stage is passed.
   claim succeeds == (old self).is_ready(job, today)
+  claim if succeeds { @has_moved(old self, job, :offered, today) }
 
   at = @find_in_progress(job)
   application = @applications[at]
@@ -287,6 +305,20 @@ pub fn Candidate.offer(edit self, job: Name, today: Date) {
 
 // Accepting an offer ends the candidate's other applications, so nobody goes on interviewing them.
 pub fn Candidate.accept(edit self, job: Name, today: Date) {
+  claim succeeds == ((old self).open_status(job) == :offered)
+  claim if succeeds {
+    @applications.size == (old @applications).size and every at, was in old @applications {
+      identical(
+        @applications[at],
+        if was.status.is_open {
+          was.with_status(if was.job.id == job { :hired } else { :hired_elsewhere }, today)
+        } else {
+          was
+        },
+      )
+    }
+  }
+
   claim if succeeds {
     every application in @applications { not application.status.is_open }
   }
@@ -301,11 +333,17 @@ pub fn Candidate.accept(edit self, job: Name, today: Date) {
 
 // This is also how a candidate declines an offer.
 pub fn Candidate.withdraw(edit self, job: Name, today: Date) {
+  claim succeeds == ((old self).open_status(job) is not none)
+  claim if succeeds { @has_moved(old self, job, :withdrawn, today) }
+
   at = @find_open(job) else fail Refusal.no_open_application
   @applications[at].change_status(:withdrawn, today)
 }
 
 pub fn Candidate.reject(edit self, job: Name, today: Date) {
+  claim succeeds == ((old self).open_status(job) is not none)
+  claim if succeeds { @has_moved(old self, job, :rejected, today) }
+
   // A rejection adds its job's waiting period to any that's running.
   claim if succeeds {
     (old self).find_open(job) is some(at) and every day: Date {

@@ -1,6 +1,6 @@
 // Every job and every candidate. This is where a user of the library starts.
 import time { Date }
-import ./candidates { Candidate, Status }
+import ./candidates { Application, Candidate, Status }
 import ./jobs { Job }
 import ./log { Change, Closing, Entry, Filing }
 import ./names { Name }
@@ -34,6 +34,25 @@ pub DuplicateJob is Shown {
 }
 
 pub fn Pipeline.new(all_jobs: [Job]) -> Pipeline {
+  claim fails == any i in 0..all_jobs.size {
+    any j in 0..i { all_jobs[i].id == all_jobs[j].id }
+  }
+
+  claim if succeeds { result.candidates.is_empty() and result.latest is none }
+
+  // It's hiring for just these jobs, by the rules that they give.
+  claim if succeeds {
+    every job in all_jobs { result.is_hiring(job.id) }
+  }
+
+  claim if succeeds {
+    every id: Name {
+      if result.job(id) is some(kept) {
+        any job in all_jobs { identical(kept, Frozen.of(job)) }
+      }
+    }
+  }
+
   var openings = Map<Name, Opening>()
   for job in all_jobs {
     if openings.has(job.id) { fail DuplicateJob { id: job.id } }
@@ -45,6 +64,16 @@ pub fn Pipeline.new(all_jobs: [Job]) -> Pipeline {
 
 pub spec fn Pipeline.is_waiting(self, person: Name, day: Date) -> Bool {
   @candidates.get(person) is some(candidate) and candidate.is_waiting(day)
+}
+
+pub spec fn Pipeline.job(self, id: Name) -> Frozen<Job>? {
+  opening = @openings.get(id) else return none
+  opening.job
+}
+
+pub spec fn Pipeline.applications_of(self, person: Name) -> [Application] {
+  candidate = @candidates.get(person) else return []
+  candidate.applications
 }
 
 pub spec fn Pipeline.is_hiring(self, job: Name) -> Bool {
@@ -88,6 +117,34 @@ pub spec fn Pipeline.allows(self, entry: Entry) -> Bool {
   }
 }
 
+// The status that an entry gives to one of a person's applications, or none if it leaves it alone.
+pub spec fn new_status(entry: Entry, person: Name, application: Application) -> Status? {
+  if not application.status.is_open { return none }
+  job = application.job.id
+  match entry {
+    :offer(change) if change.candidate == person and change.job == job => :offered
+    :accept(change) if change.candidate == person => if change.job == job {
+      :hired
+    } else {
+      :hired_elsewhere
+    }
+    :withdraw(change) if change.candidate == person and change.job == job => :withdrawn
+    :reject(change) if change.candidate == person and change.job == job => :rejected
+    :close(closing) if closing.job == job => :job_closed
+    else => none
+  }
+}
+
+pub spec fn is_updated(now: Application, was: Application, person: Name, entry: Entry) -> Bool {
+  now.job.id == was.job.id
+    and now.applied == was.applied
+    and if new_status(entry, person, was) is some(status) {
+      now.status == status and now.since == entry.date()
+    } else {
+      now.status == was.status and now.since == was.since
+    }
+}
+
 // Records what happened, or fails with a Refusal. Entries have to come in order of date.
 pub fn Pipeline.record(edit self, entry: Entry) {
   claim if fails { identical(self, old self) }
@@ -103,6 +160,50 @@ pub fn Pipeline.record(edit self, entry: Entry) {
     every day: Date {
       (entry is :reject(change) and change.candidate == person)
         or @is_waiting(person, day) == (old self).is_waiting(person, day)
+    }
+  }
+
+  // A rejection adds its job's waiting period to any that's running.
+  claim if succeeds and entry is :reject(change) {
+    @job(change.job) is some(job) and every day: Date {
+      @is_waiting(change.candidate, day)
+        == ((old self).is_waiting(change.candidate, day)
+          or time.days_between(change.date, day) < job.wait_days)
+    }
+  }
+
+  // Only applying adds an application, and it's in progress from that day.
+  claim if succeeds {
+    every person: Name {
+      @applications_of(person).size
+        == (old self).applications_of(person).size
+          + if entry is :apply(change) and change.candidate == person { 1 } else { 0 }
+    }
+  }
+
+  claim if succeeds and entry is :apply(change) {
+    @applications_of(change.candidate).last() is some(added)
+      and added.job.id == change.job
+      and added.status == :in_progress
+      and added.applied == change.date
+      and added.since == change.date
+  }
+
+  // Each earlier application gets the status that the entry gives it, or keeps the one that it had.
+  claim if succeeds {
+    every person: Name {
+      every at, was in (old self).applications_of(person) {
+        @applications_of(person).get(at) is some(now) and is_updated(now, was, person, entry)
+      }
+    }
+  }
+
+  // The jobs' rules never change, and a job is hiring until it's closed.
+  claim every id: Name { identical(@job(id), (old self).job(id)) }
+  claim if succeeds {
+    every id: Name {
+      @is_hiring(id)
+        == ((old self).is_hiring(id) and not (entry is :close(closing) and closing.job == id))
     }
   }
 
