@@ -208,3 +208,44 @@ pub fn Dossier.assess(self, job: Job, skill: Skill, today: Date) -> Assessment {
   unheard = skill.panel.keys().filter(name => @is_eligible(name, skill) and not heard.has(name))
   Assessment { skill: skill.name, finding: finding(skill, counted), counted, set_aside, unheard }
 }
+
+spec fn skill_names(stages: [Stage]) -> [Name] {
+  stages.flat_map(stage => stage.skills.map(skill => skill.name))
+}
+
+// Assesses each of a job's skills, in order.
+pub fn Dossier.assess_job(self, job: Job, today: Date) -> List<Assessment> {
+  claim result.all_distinct(each => each.skill)
+  claim every stage in job.stages {
+    every skill in stage.skills {
+      any each in result { identical(each, @assess(job, skill, today)) }
+    }
+  }
+
+  claim every each in result {
+    any stage in job.stages {
+      any skill in stage.skills { identical(each, @assess(job, skill, today)) }
+    }
+  }
+
+  var assessments = List<Assessment>()
+  for done, stage in job.stages {
+    invariant assessments.map(each => each.skill) == skill_names(job.stages[..done])
+    invariant every earlier in job.stages[..done] {
+      every skill in earlier.skills {
+        any each in assessments { identical(each, @assess(job, skill, today)) }
+      }
+    }
+
+    invariant every each in assessments {
+      any other in job.stages {
+        any skill in other.skills { identical(each, @assess(job, skill, today)) }
+      }
+    }
+
+    added = stage.skills.map(skill => @assess(job, skill, today))
+    assessments.append(added)
+  }
+
+  assessments
+}

@@ -31,7 +31,19 @@ pub data Filing {
   interviewed: Date? = none,  // The day of the interview, if the scorecard was filed later.
 }
 
+// The scorecard says just what this entry does, and is dated by the interview.
+pub spec fn Filing.is_source_of(self, card: Scorecard) -> Bool {
+  card.id == @id
+    and card.job == @job
+    and card.skill == @skill
+    and card.interviewer == @interviewer
+    and card.verdict == @verdict
+    and if @interviewed is some(day) { card.date == day } else { card.date == @date }
+}
+
 pub fn Filing.scorecard(self) -> Scorecard {
+  claim @is_source_of(result)
+
   Scorecard {
     id: @id,
     job: @job,

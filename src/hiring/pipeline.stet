@@ -1,8 +1,9 @@
 // Every job and every candidate. This is where a user of the library starts.
 import time { Date }
 import ./candidates { Application, Candidate, Status }
+import ./evidence { Scorecard }
 import ./jobs { Job }
-import ./log { Change, Closing, Entry, Filing }
+import ./log { Change, Closing, Debrief, Entry, Filing }
 import ./names { Name }
 import ./refusals { Refusal }
 
@@ -27,6 +28,16 @@ pub type Pipeline {
     }
   }
 
+  // Every scorecard's id is taken, so that it can't be filed again with a new date.
+  claim every _, candidate in @candidates {
+    every card in candidate.dossier.scorecards { @scorecard_ids.has(card.id) }
+  }
+
+  // A debrief remembers ids, so two scorecards with one id could get a no past it unseen.
+  claim every _, candidate in @candidates {
+    candidate.dossier.scorecards.all_distinct(card => card.id)
+  }
+
 pub data DuplicateJob { id: Name }
 
 pub DuplicateJob is Shown {
@@ -39,6 +50,9 @@ pub fn Pipeline.new(all_jobs: [Job]) -> Pipeline {
   }
 
   claim if succeeds { result.candidates.is_empty() and result.latest is none }
+  claim if succeeds {
+    every id: Name { not result.has_filed(id) }
+  }
 
   // It's hiring for just these jobs, by the rules that they give.
   claim if succeeds {
@@ -76,6 +90,13 @@ pub spec fn Pipeline.applications_of(self, person: Name) -> [Application] {
   candidate.applications
 }
 
+pub spec fn Pipeline.scorecards_of(self, person: Name) -> [Scorecard] {
+  candidate = @candidates.get(person) else return []
+  candidate.dossier.scorecards
+}
+
+pub spec fn Pipeline.has_filed(self, id: Name) -> Bool { @scorecard_ids.has(id) }
+
 pub spec fn Pipeline.is_hiring(self, job: Name) -> Bool {
   @openings.get(job) is some(opening) and opening.closed is none
 }
@@ -91,7 +112,7 @@ spec fn Pipeline.can_file(self, filing: Filing) -> Bool {
       any skill in stage.skills { skill.name == filing.skill }
     }
     and (filing.interviewed else filing.date) <= filing.date
-    and not @scorecard_ids.has(filing.id)
+    and not @has_filed(filing.id)
     and @candidates.get(filing.candidate) is some(candidate)
     and candidate.has_applied(filing.job)
 }
@@ -145,6 +166,81 @@ pub spec fn is_updated(now: Application, was: Application, person: Name, entry: 
     }
 }
 
+// Only applying adds an application, which is in progress from that day. Each earlier one gets the
+// status that the entry gives it, or keeps the one that it had.
+pub spec fn Pipeline.applications_follow(self, before: Pipeline, entry: Entry) -> Bool {
+  every person: Name {
+    @applications_of(person).size
+      == before.applications_of(person).size
+        + if entry is :apply(change) and change.candidate == person { 1 } else { 0 }
+  }
+    and every person: Name {
+      every at, was in before.applications_of(person) {
+        @applications_of(person).get(at) is some(now) and is_updated(now, was, person, entry)
+      }
+    }
+    and if entry is :apply(change) {
+      @applications_of(change.candidate).last() is some(added)
+        and added.job.id == change.job
+        and added.status == :in_progress
+        and added.applied == change.date
+        and added.since == change.date
+    }
+}
+
+// Filing a scorecard adds it, once, to that person's. No other entry touches anybody's.
+pub spec fn Pipeline.scorecards_follow(self, before: Pipeline, entry: Entry) -> Bool {
+  every person: Name {
+    if entry is :scorecard(filing) and filing.candidate == person {
+      identical(@scorecards_of(person), before.scorecards_of(person) + [filing.scorecard()])
+    } else {
+      identical(@scorecards_of(person), before.scorecards_of(person))
+    }
+  }
+    and every id: Name {
+      @has_filed(id) == (before.has_filed(id) or (entry is :scorecard(filing) and filing.id == id))
+    }
+}
+
+// A job's rules never change, and it's hiring until it's closed.
+pub spec fn Pipeline.jobs_follow(self, before: Pipeline, entry: Entry) -> Bool {
+  every id: Name { identical(@job(id), before.job(id)) } and every id: Name {
+    @is_hiring(id)
+      == (before.is_hiring(id) and not (entry is :close(closing) and closing.job == id))
+  }
+}
+
+// A rejection adds its job's waiting period to any that the person has. Nothing else changes one.
+pub spec fn Pipeline.waits_follow(self, before: Pipeline, entry: Entry) -> Bool {
+  every person: Name {
+    every day: Date {
+      if entry is :reject(change) and change.candidate == person {
+        before.job(change.job) is some(job)
+          and @is_waiting(person, day)
+            == (before.is_waiting(person, day)
+              or time.days_between(change.date, day) < job.wait_days)
+      } else {
+        @is_waiting(person, day) == before.is_waiting(person, day)
+      }
+    }
+  }
+}
+
+// The entry had all of its effects if it's allowed, and otherwise none. Each kind of entry has a
+// method that claims this, since one proof of them all is too long.
+spec fn Pipeline.is_outcome(self, before: Pipeline, entry: Entry, was_recorded: Bool) -> Bool {
+  opaque
+  was_recorded == before.allows(entry)
+    and if was_recorded {
+      @applications_follow(before, entry)
+        and @scorecards_follow(before, entry)
+        and @jobs_follow(before, entry)
+        and @waits_follow(before, entry)
+    } else {
+      identical(self, before)
+    }
+}
+
 // Records what happened, or fails with a Refusal. Entries have to come in order of date.
 pub fn Pipeline.record(edit self, entry: Entry) {
   claim if fails { identical(self, old self) }
@@ -153,6 +249,10 @@ pub fn Pipeline.record(edit self, entry: Entry) {
   claim succeeds
     == ((old self).allows(entry) and not (old @latest is some(latest) and entry.date() < latest))
   claim if succeeds { @latest == entry.date() }
+  claim if succeeds { @applications_follow(old self, entry) }
+  claim if succeeds { @scorecards_follow(old self, entry) }
+  claim if succeeds { @jobs_follow(old self, entry) }
+  claim if succeeds { @waits_follow(old self, entry) }
 
   // Nobody's waiting period starts or ends early, unless this entry rejects them. So closing a job
   // never starts one.
@@ -160,50 +260,6 @@ pub fn Pipeline.record(edit self, entry: Entry) {
     every day: Date {
       (entry is :reject(change) and change.candidate == person)
         or @is_waiting(person, day) == (old self).is_waiting(person, day)
-    }
-  }
-
-  // A rejection adds its job's waiting period to any that's running.
-  claim if succeeds and entry is :reject(change) {
-    @job(change.job) is some(job) and every day: Date {
-      @is_waiting(change.candidate, day)
-        == ((old self).is_waiting(change.candidate, day)
-          or time.days_between(change.date, day) < job.wait_days)
-    }
-  }
-
-  // Only applying adds an application, and it's in progress from that day.
-  claim if succeeds {
-    every person: Name {
-      @applications_of(person).size
-        == (old self).applications_of(person).size
-          + if entry is :apply(change) and change.candidate == person { 1 } else { 0 }
-    }
-  }
-
-  claim if succeeds and entry is :apply(change) {
-    @applications_of(change.candidate).last() is some(added)
-      and added.job.id == change.job
-      and added.status == :in_progress
-      and added.applied == change.date
-      and added.since == change.date
-  }
-
-  // Each earlier application gets the status that the entry gives it, or keeps the one that it had.
-  claim if succeeds {
-    every person: Name {
-      every at, was in (old self).applications_of(person) {
-        @applications_of(person).get(at) is some(now) and is_updated(now, was, person, entry)
-      }
-    }
-  }
-
-  // The jobs' rules never change, and a job is hiring until it's closed.
-  claim every id: Name { identical(@job(id), (old self).job(id)) }
-  claim if succeeds {
-    every id: Name {
-      @is_hiring(id)
-        == ((old self).is_hiring(id) and not (entry is :close(closing) and closing.job == id))
     }
   }
 
@@ -217,19 +273,23 @@ pub fn Pipeline.record(edit self, entry: Entry) {
   }
 
   if @latest is some(latest) and entry.date() < latest { fail Refusal.out_of_order(latest) }
+  @play(entry)
+  @latest = entry.date()
+}
+
+fn Pipeline.play(edit self, entry: Entry) {
+  claim @is_outcome(old self, entry, succeeds)
+
   match entry {
     :apply(change) => @apply(change)
     :scorecard(filing) => @file(filing)
-    :debrief(debrief) =>
-      @applicant(debrief.job, debrief.candidate).debrief(debrief.job, debrief.stage, debrief.date)
-    :offer(change) => @applicant(change.job, change.candidate).offer(change.job, change.date)
-    :accept(change) => @applicant(change.job, change.candidate).accept(change.job, change.date)
-    :withdraw(change) => @applicant(change.job, change.candidate).withdraw(change.job, change.date)
-    :reject(change) => @applicant(change.job, change.candidate).reject(change.job, change.date)
+    :debrief(debrief) => @debrief(debrief)
+    :offer(change) => @offer(change)
+    :accept(change) => @accept(change)
+    :withdraw(change) => @withdraw(change)
+    :reject(change) => @reject(change)
     :close(closing) => @close(closing)
   }
-
-  @latest = entry.date()
 }
 
 fn Pipeline.check_open(self, job: Name) {
@@ -244,6 +304,8 @@ fn Pipeline.applicant(self, job: Name, person: Name) -> edit Candidate fails Ref
 }
 
 fn Pipeline.apply(edit self, change: Change) {
+  claim @is_outcome(old self, :apply(change), succeeds)
+
   @check_open(change.job)
   edit opening = @openings[change.job]
   @candidates.get_or_insert(change.candidate, Candidate.new(change.candidate))
@@ -253,6 +315,8 @@ fn Pipeline.apply(edit self, change: Change) {
 
 // A scorecard is accepted after its job has closed, since other jobs can reuse it.
 fn Pipeline.file(edit self, filing: Filing) {
+  claim @is_outcome(old self, :scorecard(filing), succeeds)
+
   card = filing.scorecard()
   opening = @openings.get(card.job) else fail Refusal.unknown_job(card.job)
   if not opening.job.requires(card.skill) { fail Refusal.unknown_skill(card.skill) }
@@ -263,7 +327,39 @@ fn Pipeline.file(edit self, filing: Filing) {
   @scorecard_ids.add(filing.id)
 }
 
+fn Pipeline.debrief(edit self, debrief: Debrief) {
+  claim @is_outcome(old self, :debrief(debrief), succeeds)
+
+  @applicant(debrief.job, debrief.candidate).debrief(debrief.job, debrief.stage, debrief.date)
+}
+
+fn Pipeline.offer(edit self, change: Change) {
+  claim @is_outcome(old self, :offer(change), succeeds)
+
+  @applicant(change.job, change.candidate).offer(change.job, change.date)
+}
+
+fn Pipeline.accept(edit self, change: Change) {
+  claim @is_outcome(old self, :accept(change), succeeds)
+
+  @applicant(change.job, change.candidate).accept(change.job, change.date)
+}
+
+fn Pipeline.withdraw(edit self, change: Change) {
+  claim @is_outcome(old self, :withdraw(change), succeeds)
+
+  @applicant(change.job, change.candidate).withdraw(change.job, change.date)
+}
+
+fn Pipeline.reject(edit self, change: Change) {
+  claim @is_outcome(old self, :reject(change), succeeds)
+
+  @applicant(change.job, change.candidate).reject(change.job, change.date)
+}
+
 fn Pipeline.close(edit self, closing: Closing) {
+  claim @is_outcome(old self, :close(closing), succeeds)
+
   @check_open(closing.job)
   edit opening = @openings[closing.job]
   opening.closed = closing.date
@@ -281,4 +377,13 @@ fn Pipeline.close(edit self, closing: Closing) {
 
     @candidates[person].close_job(closing.job, closing.date)
   }
+
+  // These steps split up a proof that's otherwise slow.
+  prove every name, was in old @candidates {
+    @candidates.get(name) is some(candidate)
+      and candidate.has_moved(was, closing.job, :job_closed, closing.date)
+  }
+
+  prove @applications_follow(old self, :close(closing))
+  prove @waits_follow(old self, :close(closing))
 }

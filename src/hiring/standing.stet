@@ -40,6 +40,11 @@ pub spec fn Standing.shows(
     and @status == application.status
     and @since == application.since
     and @next == candidate.next_step(application, today)
+    and if @status == :in_progress {
+      identical(@skills, candidate.dossier.assess_job(application.job, today))
+    } else {
+      @skills.is_empty()
+    }
 }
 
 fn standing_of(candidate: Candidate, application: Application, today: Date) -> Standing {
@@ -47,11 +52,10 @@ fn standing_of(candidate: Candidate, application: Application, today: Date) -> S
   claim (result.next is not none) == result.status.is_open
 
   job = application.job
-  var skills = List<Assessment>()
-  if application.status == :in_progress {
-    for stage in job.stages {
-      for skill in stage.skills { skills.push(candidate.dossier.assess(job, skill, today)) }
-    }
+  skills: List<Assessment> = if application.status == :in_progress {
+    candidate.dossier.assess_job(job, today)
+  } else {
+    []
   }
 
   Standing {
