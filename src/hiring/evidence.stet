@@ -228,6 +228,11 @@ pub fn Dossier.assess_job(self, job: Job, today: Date) -> List<Assessment> {
     }
   }
 
+  claim every each in result {
+    each.counted.all_distinct(card => card.interviewer)
+      and every card in each.counted { @scorecards.has(card) and card.skill == each.skill }
+  }
+
   var assessments = List<Assessment>()
   for done, stage in job.stages {
     invariant assessments.map(each => each.skill) == skill_names(job.stages[..done])

@@ -1,7 +1,7 @@
 // Says where every application stands on a given day.
 import time { Date }
 import ./candidates { Application, Candidate, Status }
-import ./evidence { Assessment }
+import ./evidence { Assessment, Scorecard }
 import ./jobs { Job }
 import ./log { Line }
 import ./names { Name }
@@ -47,9 +47,36 @@ pub spec fn Standing.shows(
     }
 }
 
+// Every scorecard that the row shows is one of these, with nothing changed.
+pub spec fn Standing.shows_only(self, scorecards: [Scorecard]) -> Bool {
+  every skill in @skills {
+    every card in skill.counted { scorecards.has(card) }
+      and every each in skill.set_aside { scorecards.has(each.scorecard) }
+  }
+}
+
+// No scorecard's id counts twice in the row, for one skill or for two.
+pub spec fn Standing.counts_each_once(self) -> Bool {
+  every at, skill in @skills {
+    skill.counted.all_distinct(card => card.id) and every earlier in 0..at {
+      every card in skill.counted {
+        every other in @skills[earlier].counted { card.id != other.id }
+      }
+    }
+  }
+}
+
 fn standing_of(candidate: Candidate, application: Application, today: Date) -> Standing {
   claim result.shows(candidate, application, today)
+  claim result.shows_only(candidate.dossier.scorecards)
+  claim if candidate.dossier.scorecards.all_distinct(card => card.id) { result.counts_each_once() }
   claim (result.next is not none) == result.status.is_open
+
+  prove if candidate.dossier.scorecards.all_distinct(card => card.id) {
+    every card in candidate.dossier.scorecards {
+      every other in candidate.dossier.scorecards { card.id != other.id or card == other }
+    }
+  }
 
   job = application.job
   skills: List<Assessment> = if application.status == :in_progress {
@@ -92,6 +119,13 @@ pub fn report(hiring: Pipeline, today: Date) -> Report {
 
   claim if succeeds {
     result.standings.size == hiring.candidates.values().sum(each => each.applications.size)
+  }
+
+  // A row shows only scorecards that were filed for its candidate, and counts none twice.
+  claim if succeeds {
+    every row in result.standings {
+      row.shows_only(hiring.scorecards_of(row.candidate)) and row.counts_each_once()
+    }
   }
 
   // Those who are listed as waiting are just those who would be refused for it.
