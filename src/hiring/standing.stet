@@ -1,7 +1,7 @@
 // Says where every application stands on a given day.
 import time { Date }
 import ./candidates { Application, Candidate, Status }
-import ./evidence { Assessment, Scorecard }
+import ./evidence { Assessment, Dossier, Scorecard }
 import ./jobs { Job }
 import ./log { Line }
 import ./names { Name }
@@ -128,6 +128,17 @@ pub fn report(hiring: Pipeline, today: Date) -> Report {
     }
   }
 
+  // Whoever is listed with an offer had evidence of each of that job's skills when it was made.
+  claim if succeeds {
+    every row in result.standings {
+      if row.status == :offered {
+        hiring.job(row.job) is some(job)
+          and hiring.candidates.get(row.candidate) is some(candidate)
+          and candidate.dossier.covers(job, row.since)
+      }
+    }
+  }
+
   // Those who are listed as waiting are just those who would be refused for it.
   claim if succeeds {
     every each in result.waiting {
@@ -178,20 +189,157 @@ pub data Replay {
   later: Int,  // How many entries were left out for being dated after the report.
 }
 
+// A line of the log files this scorecard for this person, with this date and verdict.
+pub spec fn is_logged(lines: [Line], person: Name, card: Scorecard) -> Bool {
+  any line in lines {
+    line.entry is :scorecard(filing) and filing.candidate == person and filing.is_source_of(card)
+  }
+}
+
+// A line of the log rejects this person, and its job's waiting period is running.
+pub spec fn is_recently_rejected(
+  all_jobs: [Job],
+  lines: [Line],
+  person: Name,
+  today: Date,
+) -> Bool {
+  any line in lines {
+    line.entry is :reject(change)
+      and change.candidate == person
+      and change.date <= today
+      and any job in all_jobs {
+        job.id == change.job and time.days_between(change.date, today) < job.wait_days
+      }
+  }
+}
+
+// For each of the job's skills, the log has a scorecard from an eligible interviewer that was
+// current on this day.
+pub spec fn is_covered(lines: [Line], person: Name, job: Job, day: Date) -> Bool {
+  opaque
+  every stage in job.stages {
+    every skill in stage.skills {
+      any card: Scorecard {
+        is_logged(lines, person, card) and evidence.is_evidence(card, person, job, skill, day)
+      }
+    }
+  }
+}
+
+proof fn log_covers(lines: [Line], dossier: Dossier, job: Job, day: Date) {
+  require dossier.covers(job, day)
+  require every card in dossier.scorecards { is_logged(lines, dossier.candidate, card) }
+  claim is_covered(lines, dossier.candidate, job, day)
+}
+
 // Plays a log up to the end of a day. It goes in order of date, and within a day in the order of
 // the lines, so that several recruiters' logs can be joined end to end.
 pub fn replay(all_jobs: [Job], lines: [Line], today: Date) -> Replay {
+  // Only two jobs with one id make it fail.
+  claim fails == any i in 0..all_jobs.size {
+    any j in 0..i { all_jobs[i].id == all_jobs[j].id }
+  }
+
+  // Whoever is listed with an offer had evidence of every skill on the day that it was made.
+  claim if succeeds {
+    every row in result.report.standings {
+      if row.status == :offered {
+        any job in all_jobs {
+          job.id == row.job and is_covered(lines, row.candidate, job, row.since)
+        }
+      }
+    }
+  }
+
+  // Every application in the log, up to that day, is either listed or refused.
+  claim if succeeds {
+    every line in lines {
+      if line.entry is :apply(change) and change.date <= today {
+        any each in result.refused { each.line == line } or any row in result.report.standings {
+          row.job == change.job and row.candidate == change.candidate and row.applied == change.date
+        }
+      }
+    }
+  }
+
+  // Every scorecard that's shown is as the log has it, and counts once for an application.
+  claim if succeeds {
+    every row in result.report.standings {
+      row.counts_each_once() and every skill in row.skills {
+        every card in skill.counted { is_logged(lines, row.candidate, card) }
+          and every each in skill.set_aside { is_logged(lines, row.candidate, each.scorecard) }
+      }
+    }
+  }
+
+  // Nobody waits unless the log rejects them, so nobody waits because a job closed.
+  claim if succeeds {
+    every each in result.report.waiting {
+      is_recently_rejected(all_jobs, lines, each.candidate, today)
+    }
+  }
+
   var due = lines.filter(line => line.entry.date() <= today)
   due.sort_by_int(line => line.entry.date().day_number())
 
   var hiring = Pipeline.new(all_jobs), refused = List<Refused>()
-  for line in due {
+  prove every line in due { lines.has(line) and line.entry.date() <= today }
+  prove every line in lines {
+    if line.entry.date() <= today { due.has(line) }
+  }
+
+  for at, line in due {
+    invariant every played in due[..at] {
+      if played.entry is :apply(change) {
+        any each in refused { each.line == played }
+          or any application in hiring.applications_of(change.candidate) {
+            application.job.id == change.job and application.applied == change.date
+          }
+      }
+    }
+
+    invariant every id: Name {
+      if hiring.job(id) is some(kept) {
+        any job in all_jobs { job.id == id and identical(kept, Frozen.of(job)) }
+      }
+    }
+
+    invariant every person: Name {
+      every card in hiring.scorecards_of(person) { is_logged(lines, person, card) }
+    }
+
+    invariant every person: Name {
+      if hiring.is_waiting(person, today) { is_recently_rejected(all_jobs, lines, person, today) }
+    }
+
     hiring.record(line.entry) catch refusal { refused.push(Refused { line, refusal }) }
   }
 
-  Replay {
-    report: report(hiring, today) catch _ { panic("no later entry was recorded") },
-    refused,
-    later: lines.size - due.size,
+  current = report(hiring, today) catch _ { panic("no later entry was recorded") }
+  prove every row in current.standings {
+    if row.status == :offered {
+      hiring.job(row.job) is some(job) and is_covered(lines, row.candidate, job, row.since)
+    }
+  } by {
+    if hiring.job(row.job) is some(job)
+        and hiring.candidates.get(row.candidate) is some(candidate) {
+      prove every card in hiring.scorecards_of(row.candidate) {
+        is_logged(lines, row.candidate, card)
+      }
+
+      log_covers(lines, candidate.dossier, job, row.since)
+    }
   }
+
+  prove every person: Name {
+    every application in hiring.applications_of(person) {
+      any row in current.standings {
+        row.job == application.job.id
+          and row.candidate == person
+          and row.applied == application.applied
+      }
+    }
+  }
+
+  Replay { report: current, refused, later: lines.size - due.size }
 }
