@@ -55,6 +55,9 @@ pub fn Filing.scorecard(self) -> Scorecard {
 }
 
 pub fn Entry.date(self) -> Date {
+  // A scorecard takes its place in the log by the day it was filed, and not by its interview.
+  claim if self is :scorecard(filing) { result == filing.date }
+
   match self {
     :apply(change) | :offer(change) | :accept(change) | :withdraw(change) | :reject(change) =>
       change.date

@@ -202,6 +202,38 @@ pub spec fn Pipeline.scorecards_follow(self, before: Pipeline, entry: Entry) -> 
     }
 }
 
+// Whether the entry is a debrief of this application that sees the scorecard with this id.
+pub spec fn Pipeline.sees(
+  self,
+  entry: Entry,
+  person: Name,
+  application: Application,
+  id: Name,
+) -> Bool {
+  entry is :debrief(debrief)
+    and debrief.candidate == person
+    and debrief.job == application.job.id
+    and application.status.is_open
+    and application.job.stages.first_where(stage => stage.name == debrief.stage) is some(stage)
+    and @candidates.get(person) is some(candidate)
+    and candidate.dossier.counts(id, application.job, stage, debrief.date)
+}
+
+// Only an application's own debrief marks a scorecard as seen for it.
+pub spec fn Pipeline.debriefs_follow(self, before: Pipeline, entry: Entry) -> Bool {
+  every person: Name {
+    every at, now in @applications_of(person) {
+      if before.applications_of(person).get(at) is some(was) {
+        every id: Name {
+          now.debriefed.has(id) == (was.debriefed.has(id) or before.sees(entry, person, was, id))
+        }
+      } else {
+        now.debriefed.is_empty()
+      }
+    }
+  }
+}
+
 // A job's rules never change, and it's hiring until it's closed.
 pub spec fn Pipeline.jobs_follow(self, before: Pipeline, entry: Entry) -> Bool {
   every id: Name { identical(@job(id), before.job(id)) } and every id: Name {
@@ -234,6 +266,7 @@ spec fn Pipeline.is_outcome(self, before: Pipeline, entry: Entry, was_recorded: 
     and if was_recorded {
       @applications_follow(before, entry)
         and @scorecards_follow(before, entry)
+        and @debriefs_follow(before, entry)
         and @jobs_follow(before, entry)
         and @waits_follow(before, entry)
     } else {
@@ -251,6 +284,7 @@ pub fn Pipeline.record(edit self, entry: Entry) {
   claim if succeeds { @latest == entry.date() }
   claim if succeeds { @applications_follow(old self, entry) }
   claim if succeeds { @scorecards_follow(old self, entry) }
+  claim if succeeds { @debriefs_follow(old self, entry) }
   claim if succeeds { @jobs_follow(old self, entry) }
   claim if succeeds { @waits_follow(old self, entry) }
 
@@ -384,6 +418,14 @@ fn Pipeline.close(edit self, closing: Closing) {
       and candidate.has_moved(was, closing.job, :job_closed, closing.date)
   }
 
+  prove every name, candidate in @candidates {
+    every at, application in candidate.applications {
+      (old @candidates).get(name) is some(was)
+        and identical(application.job, was.applications[at].job)
+    }
+  }
+
   prove @applications_follow(old self, :close(closing))
+  prove @debriefs_follow(old self, :close(closing))
   prove @waits_follow(old self, :close(closing))
 }
