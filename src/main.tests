@@ -63,6 +63,8 @@ test "the report lists each application, and exits with 1 if an entry was refuse
     expect run_command("jobs log --on 2027-01-06") == CommandResult { stdout: before_offers }
     expect run_command("jobs log --on 2027-01-12")
       == CommandResult { exit_code: 1, stdout: after_offers }
+    expect run_command("jobs log --on 2027-01-11").stdout
+      .starts_with("Standing on 2027-01-11, without 1 later entry\n")
     expect run_command("jobs log --on 2027-01-07").stdout.contains("ready for offer")
     expect run_command("jobs log --on 2027-01-08").stdout.contains("offered 2027-01-08")
   })
@@ -119,6 +121,7 @@ test "input that can't be read ends the command with 2, and no report" with scen
   with_example(() => {
     expect run_command("x log") == bad_input("\"x\": no such file or folder")
     expect run_command("jobs log --on 2027-02-30").exit_code == 2
+    expect run_command("TZ=No/Where jobs log") is CommandResult { exit_code: 2, stdout: "", .. }
 
     write_file("bad", `[{"id": " "}]`)
     expect run_command("bad log")
@@ -198,11 +201,21 @@ fn under(title: Str, lines: [Text]) -> List<Text> {
   if lines.is_empty() { [] } else { [copy title] + lines }
 }
 
-// Returns the lines that should follow the report's title.
+fn expected_title(played: Replay) -> Text {
+  "Standing on {played.report.date}" + match played.later {
+    0 => ""
+    1 => ", without 1 later entry"
+    else => ", without {played.later} later entries"
+  }
+}
+
 fn expected_lines(played: Replay) -> List<Text> {
   rows = played.report.standings
-  var lines =
-    under("JOB | CANDIDATE | STAGE | HELD UP BY | NEXT STEP | MISSING", rows.map(expected_row))
+  var lines: List<Text> = [expected_title(played)]
+  lines += under(
+    "JOB | CANDIDATE | STAGE | HELD UP BY | NEXT STEP | MISSING",
+    rows.map(expected_row),
+  )
   if rows.is_empty() { lines.push("No applications.") }
   lines += under("Waiting periods", played.report.waiting.map(each => {
     ends = Date.from_day_number(each.wait.rejected.day_number() + each.wait.days)
@@ -235,6 +248,6 @@ test "the command prints all that the model finds in a random log" (seed: u64) w
     write_file("log", lines.map(line => json.encode(line.entry)).join("\n"))
     run = run_command("jobs log --on {today} --scorecards")
     expect run.exit_code == if expected.refused.is_empty() { 0 } else { 1 }
-    expect without_layout(run.stdout)[1..] == expected_lines(expected)
+    expect without_layout(run.stdout) == expected_lines(expected)
   })
 }

@@ -30,5 +30,11 @@ expect_text out 'line 19: ann has yet to break the tie on coding'
 expect_exit 2 "$PROGRAM" jobs.json missing
 expect_text err 'no such file or folder'
 
+# A report that couldn't be written mustn't pass for a clean one.
+if [ -w /dev/full ]; then
+  expect_exit 3 sh -c '"$PROGRAM" jobs.json log.jsonl --on 2027-01-06 > /dev/full'
+  expect_text err 'the output is incomplete'
+fi
+
 expect_exit 0 "$PROGRAM" --help
 expect_text out usage

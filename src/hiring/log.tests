@@ -29,6 +29,9 @@ test "a line that isn't exactly an entry fails the log" {
     applied.replace(`, "candidate": "Ada"`, ""),
     filed.replace(`"no"`, `"maybe"`),
     filed.replace(`"id"`, `"intervewed": "2027-01-03", "id"`),
+    filed.replace(`"no"`, `"no", "verdict": "yes"`),
+    filed.replace(`"scorecard"`, `"scorecard", "event": "reject"`),
+    applied + filed,
   )
   expect parse("{applied}\n{bad}\n{applied}") fails BadLine { number: 2, .. }
 }
