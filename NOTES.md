@@ -13,6 +13,8 @@ SPEC.md is silent on these. Each has the answer that the program gives today.
   scorecard is judged by the panel and `fresh_days` of the job that reuses it.
 - **What if a job's panel or limits change?** Jobs have no history, so the whole log is judged by
   the jobs as they are now. Taking an interviewer off a panel can turn a past offer into a refusal.
+- **May a job's own manager or recruiter apply for it?** Yes. They can't interview themselves, but
+  the report names them as the one to hold their own debrief or make their own offer.
 - **Does closing a job end an unanswered offer?** Yes.
 
 ## Rules that must always hold
@@ -30,6 +32,7 @@ SPEC.md is silent on these. Each has the answer that the program gives today.
 - Names ignore case and surrounding spaces, and are shown in lower case. Two people need two names,
   so an e-mail address suits a candidate. A name can't be blank or hold a control character.
 - A scorecard covers one skill, which has to be one of its job's. Its `id` is used once in the log.
+- A scorecard that's logged again under a new `id` is taken for a new interview, on the date given.
 - A scorecard needs an application for its job, but is still accepted after that application has
   ended or the job has closed. One from an ineligible interviewer is kept, and doesn't count there.
 - Of one interviewer's two scorecards for the same skill and day, the one filed last counts.
@@ -39,5 +42,8 @@ SPEC.md is silent on these. Each has the answer that the program gives today.
 - An offer stands once it's made, even if a scorecard then expires or a no comes in.
 - Accepting an offer doesn't close the job, which may have several seats.
 - A closed job can't be reopened, and refuses every entry but a scorecard, including a rejection.
+- Of a person's waiting periods, the report shows the one that ends last. If two end together, it
+  shows the one whose application came first.
+- An entry that breaks several rules is refused with just one reason.
 - A refused application isn't queued. The candidate applies again when the waiting period is over.
 - An unknown field, or a log line that can't be read, stops the command with no report.

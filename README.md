@@ -78,23 +78,56 @@ what the command does, and returns the report as data. To go an entry at a time,
 `standing.report(pipeline, today)`. [example/reminders.stet](example/reminders.stet) does that.
 
 ## What's proved, and what's tested
-Proved, for every input:
-- An application only has an offer if, on the day it was made, every skill of its job had a current
-  scorecard from an eligible interviewer.
-- An offer also needs enough scorecards for each skill, no tie, and a debrief of each counted no
-  and of each stage that asks for one. Given those, an application in progress can get its offer.
-  Which scorecards a debrief marks as seen is only tested.
-- A scorecard that counts is just as it was filed, date included, and no interviewer counts twice
-  for a skill. A current scorecard from an eligible interviewer is only left out for one of theirs
-  that's no older. Refusing a repeated scorecard `id` is only tested.
-- No entry but a person's own rejection changes their waiting period, so closing a job never starts
-  one. A rejection bars them for its job's `wait_days`.
-- An application is refused during a waiting period. Outside one, nothing in the person's history
-  stops it but an open application for the same job.
-- Every open application in a report has a next step. Who holds it up is only tested.
-- An entry that's refused changes nothing.
+The proofs begin once the jobs and the log have been read, and end at the report's data, before it's
+printed. They cover every input, for calls that return.
 
-Also only tested: reading the files, matching names, giving each application the right job, ending
-applications when a job closes, the order of replay, and the rest of the report. The library is
-compared with a plain model on random histories, and the built command is run on a log of 241,000
-entries, which takes about a second. The limits on a job's fields are checked as it's read.
+**Proved of `standing.replay`,** from the log's entries to the report:
+- Whoever is listed with an unanswered offer had, on the day it was made, a current scorecard in the
+  log from an eligible interviewer for every skill of that job.
+- Every scorecard that's shown is one that the log files for that person, with the same date and
+  verdict. None counts twice for an application.
+- Nobody is listed as waiting unless the log has a rejection of them that's recent enough. So nobody
+  waits because a job closed.
+- Every application in the log, up to the report's day, is listed or refused.
+
+That it plays each entry that's due, in order, and lists the right ones as refused, is only tested.
+
+**Proved of `Pipeline.record`:**
+- An entry is recorded exactly when it's valid and in order of date. One that's refused changes
+  nothing. Which reason it's given is only tested.
+- An application is valid when its job is open, the person isn't in a waiting period, and they have
+  no open application for that job.
+- An offer is valid when its application is in progress, and each skill has enough scorecards, no
+  tie, and a debrief of each counted no, or of every scorecard in a stage that asks for one.
+- Each entry changes statuses and their dates as the table of events says, and changes no others. So
+  nobody is hired without an offer, and a closed job has no open application.
+- A rejection bars that person for its job's `wait_days`. No other entry changes a waiting period.
+- A scorecard is added once, as it was filed, and never changes. One with a used `id` is refused.
+- A debrief sees just the scorecards that count for its stage that day, and only for its own
+  application.
+
+**Proved of `standing.report`:**
+- It lists every application and no others, each with its status and dates. One in progress has an
+  assessment of each of its job's skills, which says what counts and what's missing.
+- For each skill, one scorecard counts from each eligible interviewer who has a current one, and
+  none of theirs that's current is later.
+- Every open application has a next step. Before the offer, that's in the first stage that isn't
+  passed, and is held by an eligible interviewer who hasn't been heard, or else by the manager for a
+  debrief or when there's nobody left to ask. The offer is the recruiter's, and the answer is the
+  candidate's.
+- It lists just the people who are in a waiting period, each with one that ends when they're free.
+
+**Only tested,** besides those named above:
+- Reading the files, matching names, and all of the printing, including the date on which a waiting
+  period ends.
+- The order of the report, and which skill and interviewer come first in a stage.
+- Which of an interviewer's two scorecards for one day counts, and listing those that don't count,
+  with the reason.
+
+The tests compare the library, and all that the command prints, with a plain model
+(src/hiring/model.tests). They use random histories of 100 entries, for up to four random jobs of up
+to seven skills. The built command is also run on a log of 241,000 entries, which takes about a
+second.
+
+**Checked at run time:** the limits on a job's fields, such as that it lists a skill once, as the
+job is read or built. That the program never panics isn't proved.
