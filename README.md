@@ -88,7 +88,8 @@ printed. They cover every input, for calls that return.
   verdict. None counts twice for an application.
 - Nobody is listed as waiting unless the log has a rejection of them that's recent enough. So nobody
   waits because a job closed.
-- Every application in the log, up to the report's day, is listed or refused.
+- Each application in the log, up to the report's day, is either refused or has a row with its job,
+  candidate and date.
 
 That it plays each entry that's due, in order, and lists the right ones as refused, is only tested.
 
