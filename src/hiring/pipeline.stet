@@ -425,6 +425,16 @@ fn Pipeline.close(edit self, closing: Closing) {
     }
   }
 
+  prove every _, candidate in @candidates {
+    every application in candidate.applications {
+      (old @openings).get(application.job.id) is some(was) and identical(application.job, was.job)
+    }
+  }
+
+  prove every id, was in old @openings {
+    @openings.get(id) is some(now) and identical(now.job, was.job)
+  }
+
   prove @applications_follow(old self, :close(closing))
   prove @debriefs_follow(old self, :close(closing))
   prove @waits_follow(old self, :close(closing))
