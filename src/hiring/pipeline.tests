@@ -1,4 +1,5 @@
 import ./evidence { Scorecard }
+import ./progress { Step }
 import ./samples { backend, card, change, closing, day, filing, mobile, name }
 
 // Ada and Ben applied for backend on day 1.
@@ -43,6 +44,24 @@ test "a rejection's waiting period holds under another spelling, and only for th
   hiring.record(:reject(change("ada", "backend", 2)))
   expect hiring.record(:apply(change(" ADA", "mobile", 3))) fails :waiting(_)
   hiring.record(:apply(change("ben", "mobile", 3)))
+}
+
+test "a waiting period holds for a name that's pasted with an odd space or a hidden character" {
+  var hiring = started()
+  hiring.record(:apply(change("Ada King", "backend", 1)))
+  hiring.record(:reject(change("Ada King", "backend", 2)))
+  pasted = each("Ada\u{a0}King", "Ada  King", "Ada King\u{200b}", "Ada Ki\u{ad}ng")
+  expect hiring.record(:apply(change(pasted, "mobile", 3))) fails :waiting(_)
+}
+
+test "a no still counts when its interviewer's name is pasted with a hidden character" {
+  var hiring = started()
+  hiring.record(:apply(change("ada", "mobile", 1)))
+  hiring.record(filing("ada", card("coding", "bob", 2), 2))
+  hiring.record(filing("ada", card("coding", "cy\u{200b}", 2, :no), 2))
+  hiring.record(filing("ada", Scorecard { ..card("design", "dee", 2), job: name("mobile") }, 2))
+  offer = change("ada", "mobile", 3)
+  expect hiring.record(:offer(offer)) fails :too_early(Step { action: :break_tie(_), .. })
 }
 
 test "a closed job's candidates can't be rejected, and may apply elsewhere at once" {
