@@ -29,8 +29,11 @@ SPEC.md is silent on these. Each has the answer that the program gives today.
 7. A log entry that's refused changes nothing.
 
 ## Other rules
-- Names ignore case and surrounding spaces, and are shown in lower case. Two people need two names,
-  so an e-mail address suits a candidate. A name can't be blank or hold a control character.
+- Names ignore case, invisible characters, surrounding spaces, and the kind and number of spaces
+  between words. They're shown in lower case, without what's ignored. Any other difference makes
+  another name, such as a curly apostrophe or a Turkish İ for i. Two people need two names, so an
+  e-mail address suits a candidate. A name can't be blank, or hold a control character or a mark
+  that changes the direction of text.
 - A scorecard covers one skill, which has to be one of its job's. Its `id` is used once in the log.
 - A scorecard that's logged again under a new `id` is taken for a new interview, on the date given.
 - A scorecard needs an application for its job, but is still accepted after that application has

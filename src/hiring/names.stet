@@ -11,13 +11,20 @@ pub Name is Shown, FromText {
 
   // Returns none for a blank name, and for one that would garble a report.
   fn read(text: Str) -> Name? {
-    key = unicode.name_key(text)
-    if key.is_empty() or key.char_list().any(char => char.is_unsafe_to_print()) { return none }
-    Name { key }
+    if unicode.trim(text).chars.any(char => char.is_unsafe_to_print()) { return none }
+    key = unicode.name_key(as_seen(text))
+    if key.is_empty() { none } else { Name { key } }
   }
 }
 
 pub Name is Ordered
+
+// Drops invisible characters, and leaves one plain space between words. A pasted name often differs
+// from a typed one in those ways, and nobody who reads a report could tell.
+fn as_seen(text: Str) -> Text {
+  visible = unicode.split_where(text, unicode.is_default_ignorable).join("")
+  unicode.words(visible).join(" ")
+}
 
 test "case and surrounding spaces don't make a different name" {
   expect Name.read(" Zoë\n") is some(name) and name.text() == "zoë"

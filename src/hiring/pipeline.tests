@@ -61,7 +61,7 @@ test "a no still counts when its interviewer's name is pasted with a hidden char
   hiring.record(filing("ada", card("coding", "cy\u{200b}", 2, :no), 2))
   hiring.record(filing("ada", Scorecard { ..card("design", "dee", 2), job: name("mobile") }, 2))
   offer = change("ada", "mobile", 3)
-  expect hiring.record(:offer(offer)) fails :too_early(Step { action: :break_tie(_), .. })
+  expect hiring.record(:offer(offer)) fails :too_early(Step { action: :find_interviewer(_), .. })
 }
 
 test "a closed job's candidates can't be rejected, and may apply elsewhere at once" {
