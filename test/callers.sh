@@ -1,0 +1,26 @@
+#!/bin/sh
+# Tests what a program outside src/hiring/ can do with the library. It runs in an empty folder.
+set -eu
+
+project=$(dirname "$0")/..
+mkdir -p src/hiring
+cp "$project"/src/hiring/*.stet src/hiring/
+head -n 1 "$project/package.stet" > package.stet
+
+# Only Pipeline knows which ids are used, so this would give an expired scorecard a new date.
+cat > src/refresh.stet <<'END'
+import time { Date }
+import ./hiring/candidates { Candidate }
+import ./hiring/evidence { Scorecard }
+
+pub fn refresh(edit candidate: Candidate, card: Scorecard, today: Date) {
+  candidate.file(Scorecard { ..card, date: today })
+}
+END
+
+if stet check src/refresh.stet > out 2>&1; then
+  echo "a caller can file a scorecard again, with a new date"
+  exit 1
+fi
+
+grep -q 'file.*internal' out || { echo "refused for another reason: $(cat out)"; exit 1; }
