@@ -24,3 +24,11 @@ if stet check src/refresh.stet > out 2>&1; then
 fi
 
 grep -q 'file.*internal' out || { echo "refused for another reason: $(cat out)"; exit 1; }
+
+# The rules are proved of Pipeline.record, so any other way to make a change would get around them.
+for module in src/hiring/*.stet; do stet doc "$module" --quiet; done > interface
+editors=$(sed -nE 's/^(pub|export) [a-z_ ]*fn ([^(<]*).*[( ]edit .*/\2/p' interface)
+if [ "$editors" != Pipeline.record ]; then
+  echo "only Pipeline.record should change anything for a caller, but these do:" $editors
+  exit 1
+fi
