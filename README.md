@@ -76,6 +76,7 @@ It's in src/hiring/, and uses no files and no clock. `standing.replay(jobs, line
 what the command does, and returns the report as data. To go an entry at a time, make a
 `Pipeline.new(jobs)`, call its `record(entry)`, which fails with a `Refusal`, and ask
 `standing.report(pipeline, today)`. [example/reminders.stet](example/reminders.stet) does that.
+A pipeline's `candidates` can be read, but only `record` changes them.
 
 ## What's proved, and what's tested
 The proofs begin once the jobs and the log have been read, and end at the report's data, before it's

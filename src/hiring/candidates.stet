@@ -35,6 +35,8 @@ pub spec fn Application.with_status(self, status: Status, today: Date) -> Applic
   Application { ..self, status, since: today }
 }
 
+// Callers may read one, but its changes are internal, since it takes Pipeline to refuse a used
+// scorecard id, a closed job or a date that's out of order.
 pub type Candidate {
   pub readonly dossier: Dossier,
   pub readonly applications: List<Application> = [],
@@ -95,7 +97,9 @@ pub type Candidate {
     }
   }
 
-pub fn Candidate.new(name: Name) -> Candidate { Candidate { dossier: Dossier { candidate: name } } }
+internal fn Candidate.new(name: Name) -> Candidate {
+  Candidate { dossier: Dossier { candidate: name } }
+}
 
 pub spec fn Candidate.is_waiting(self, day: Date) -> Bool {
   any application in @applications {
@@ -176,7 +180,7 @@ fn Candidate.find_open(self, job: Name) -> Int? {
   @applications.find_where(application => application.is_open_for(job))
 }
 
-pub fn Candidate.apply(edit self, take job: Frozen<Job>, today: Date) {
+internal fn Candidate.apply(edit self, take job: Frozen<Job>, today: Date) {
   // Nobody can apply during a waiting period, and nobody is kept waiting after it.
   claim fails == ((old self).is_waiting(today) or (old self).find_open((old job).id) is not none)
   claim if succeeds {
@@ -193,7 +197,7 @@ pub fn Candidate.apply(edit self, take job: Frozen<Job>, today: Date) {
 }
 
 // An interview still took place if its application has since ended, so its scorecard is kept.
-pub fn Candidate.file(edit self, take card: Scorecard) {
+internal fn Candidate.file(edit self, take card: Scorecard) {
   claim succeeds == (old self).has_applied((old card).job)
   claim @dossier.scorecards
     == if succeeds { old @dossier.scorecards + [old card] } else { old @dossier.scorecards }
@@ -240,7 +244,7 @@ pub spec fn Candidate.can_debrief(self, job: Name, stage_name: Name, today: Date
 }
 
 // Records that the manager has seen a stage's scorecards, and wants to go on.
-pub fn Candidate.debrief(edit self, job: Name, stage_name: Name, today: Date) {
+internal fn Candidate.debrief(edit self, job: Name, stage_name: Name, today: Date) {
   // A debrief is held exactly when its stage's interviews are done.
   claim succeeds == (old self).can_debrief(job, stage_name, today)
 
@@ -291,7 +295,7 @@ pub spec fn Candidate.is_ready(self, job: Name, today: Date) -> Bool {
   }
 }
 
-pub fn Candidate.offer(edit self, job: Name, today: Date) {
+internal fn Candidate.offer(edit self, job: Name, today: Date) {
   // An open application gets its offer exactly when every skill of every stage is passed.
   claim succeeds == (old self).is_ready(job, today)
   claim if succeeds { @has_moved(old self, job, :offered, today) }
@@ -304,7 +308,7 @@ pub fn Candidate.offer(edit self, job: Name, today: Date) {
 }
 
 // Accepting an offer ends the candidate's other applications, so nobody goes on interviewing them.
-pub fn Candidate.accept(edit self, job: Name, today: Date) {
+internal fn Candidate.accept(edit self, job: Name, today: Date) {
   claim succeeds == ((old self).open_status(job) == :offered)
   claim if succeeds {
     @applications.size == (old @applications).size and every at, was in old @applications {
@@ -332,7 +336,7 @@ pub fn Candidate.accept(edit self, job: Name, today: Date) {
 }
 
 // This is also how a candidate declines an offer.
-pub fn Candidate.withdraw(edit self, job: Name, today: Date) {
+internal fn Candidate.withdraw(edit self, job: Name, today: Date) {
   claim succeeds == ((old self).open_status(job) is not none)
   claim if succeeds { @has_moved(old self, job, :withdrawn, today) }
 
@@ -340,7 +344,7 @@ pub fn Candidate.withdraw(edit self, job: Name, today: Date) {
   @applications[at].change_status(:withdrawn, today)
 }
 
-pub fn Candidate.reject(edit self, job: Name, today: Date) {
+internal fn Candidate.reject(edit self, job: Name, today: Date) {
   claim succeeds == ((old self).open_status(job) is not none)
   claim if succeeds { @has_moved(old self, job, :rejected, today) }
 
@@ -358,7 +362,7 @@ pub fn Candidate.reject(edit self, job: Name, today: Date) {
 }
 
 // Ends the candidate's application for a job that has closed, if it's still open.
-pub fn Candidate.close_job(edit self, job: Name, today: Date) {
+internal fn Candidate.close_job(edit self, job: Name, today: Date) {
   claim @has_moved(old self, job, :job_closed, today)
 
   if @find_open(job) is some(at) { @applications[at].change_status(:job_closed, today) }
