@@ -42,3 +42,11 @@ test "a damaged line is read or refused, and never panics" (position: u8, byte: 
   lines = parse(damaged.utf8_lossy()) catch BadLine(_) { return }
   expect lines.size == 1
 }
+
+test "an unknown field is blamed on its own line" {
+  noted = applied.replace(`"job"`, `"note": "keen", "job"`)
+  expect parse("{applied}\n\n{noted}") fails BadLine {
+    number: 3,
+    reason: "the name at column 42 isn't allowed here",
+  }
+}
