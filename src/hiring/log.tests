@@ -50,3 +50,11 @@ test "an unknown field is blamed on its own line" {
     reason: "the name at column 42 isn't allowed here",
   }
 }
+
+test "wherever a line is damaged, the error names that line and no other" {
+  var damaged = copy filed.bytes
+  damaged[each(0..filed.size)] = each('x', '"', ' ', '}')
+  _ = parse("{applied}\n{damaged.utf8_lossy()}") catch e {
+    expect "{e}".starts_with("line 2: ") and "{e}".count("line ") == 1
+  }
+}
