@@ -81,7 +81,11 @@ pub fn parse(source: Str) -> List<Line> {
   for index, text in source.lines() {
     if text.is_blank() { continue }
     number = index + 1
-    entry = json.decode_strict<Entry>(text) catch e { fail BadLine { number, reason: "{e}" } }
+    entry = json.decode_strict<Entry>(text) catch e {
+      // The decoder only sees this line, and so takes it for the first.
+      fail BadLine { number, reason: "{e}".trim_prefix("line 1: ") }
+    }
+
     lines.push(Line { number, entry })
   }
 
