@@ -205,6 +205,18 @@ test "a replay agrees with the model, whatever the order of the dates" (seed: u6
   expect standing.replay(all_jobs, lines, today) == model.replay(all_jobs, lines, today)
 }
 
+test "a replay agrees with the model when the dates are years apart" (seed: u64) {
+  var rng = random.new(seed), lines = List<Line>()
+  plain = Model { all_jobs: [random_job(edit rng, name("backend"))] }
+  for number in 1..=50 {
+    on = rng.below(40_000) - 25_000
+    lines.push(Line { number, entry: random_entry(edit rng, plain, on) })
+  }
+
+  today = day(rng.below(15_000))
+  expect standing.replay(plain.all_jobs, lines, today) == model.replay(plain.all_jobs, lines, today)
+}
+
 // Describes what a turn came to.
 fn sights(turn: Turn) -> List<Text> {
   var seen = List<Text>()

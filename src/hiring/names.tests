@@ -43,3 +43,8 @@ test "a space within a word makes a different name" {
 test "a name that's copied from a report is the same name" (text: Text) {
   if Name.read(text) is some(name) { expect Name.read("{name}") == name }
 }
+
+test "an e-mail address is kept whole, however long it is" {
+  address = "ada.o'neil+jobs_2@" + "mail-7.".repeat(each(0, 30)) + "example.com"
+  expect Name.read(address)?.text() == address
+}
