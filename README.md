@@ -89,6 +89,8 @@ printed. They cover every input, for calls that return.
   verdict. None counts twice for an application.
 - Nobody is listed as waiting unless the log has a rejection of them that's recent enough. So nobody
   waits because a job closed.
+- Each rejection in the log, up to the report's day, is either refused or has its candidate listed
+  as waiting until its period is over.
 - Each application in the log, up to the report's day, is either refused or has a row with its job,
   candidate and date.
 

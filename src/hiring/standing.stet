@@ -3,7 +3,7 @@ import time { Date }
 import ./candidates { Application, Candidate, Status }
 import ./evidence { Assessment, Dossier, Scorecard }
 import ./jobs { Job }
-import ./log { Line }
+import ./log { Change, Line }
 import ./names { Name }
 import ./pipeline { Pipeline }
 import ./progress { Step }
@@ -232,6 +232,13 @@ proof fn log_covers(lines: [Line], dossier: Dossier, job: Job, day: Date) {
   claim is_covered(lines, dossier.candidate, job, day)
 }
 
+// The waiting period that this rejection starts is over.
+pub spec fn has_served(all_jobs: [Job], rejection: Change, today: Date) -> Bool {
+  any job in all_jobs {
+    job.id == rejection.job and time.days_between(rejection.date, today) >= job.wait_days
+  }
+}
+
 // Plays a log up to the end of a day. It goes in order of date, and within a day in the order of
 // the lines, so that several recruiters' logs can be joined end to end.
 pub fn replay(all_jobs: [Job], lines: [Line], today: Date) -> Replay {
@@ -279,6 +286,17 @@ pub fn replay(all_jobs: [Job], lines: [Line], today: Date) -> Replay {
     }
   }
 
+  // No rejection is lost. Unless it's refused, its candidate is listed until their wait is over.
+  claim if succeeds {
+    every line in lines {
+      if line.entry is :reject(change) and change.date <= today {
+        any each in result.refused { each.line == line }
+          or has_served(all_jobs, change, today)
+          or any each in result.report.waiting { each.candidate == change.candidate }
+      }
+    }
+  }
+
   var due = lines.filter(line => line.entry.date() <= today)
   due.sort_by_int(line => line.entry.date().day_number())
 
@@ -295,6 +313,14 @@ pub fn replay(all_jobs: [Job], lines: [Line], today: Date) -> Replay {
           or any application in hiring.applications_of(change.candidate) {
             application.job.id == change.job and application.applied == change.date
           }
+      }
+    }
+
+    invariant every played in due[..at] {
+      if played.entry is :reject(change) {
+        any each in refused { each.line == played }
+          or has_served(all_jobs, change, today)
+          or hiring.is_waiting(change.candidate, today)
       }
     }
 
