@@ -87,6 +87,9 @@ printed. They cover every input, for calls that return.
   log from an eligible interviewer for every skill of that job.
 - Every scorecard that's shown is one that the log files for that person, with the same date and
   verdict. None counts twice for an application.
+- Each scorecard in the log, up to the report's day, is either refused or heard: wherever it's
+  current and its interviewer is eligible, that person's applications in progress count it, or one
+  that's no older from the same interviewer for the same skill.
 - Nobody is listed as waiting unless the log has a rejection of them that's recent enough. So nobody
   waits because a job closed.
 - Each rejection in the log, up to the report's day, is either refused or has its candidate listed

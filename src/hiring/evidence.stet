@@ -178,6 +178,13 @@ pub spec fn Dossier.can_ask(self, interviewer: Name, job: Job, skill: Skill, tod
     and every card in @counted(job, skill, today) { card.interviewer != interviewer }
 }
 
+// It counts this scorecard, or one that's no older from the same interviewer.
+pub spec fn Assessment.hears(self, card: Scorecard) -> Bool {
+  @skill == card.skill and any kept in @counted {
+    kept.interviewer == card.interviewer and kept.date >= card.date
+  }
+}
+
 pub fn Dossier.assess(self, job: Job, skill: Skill, today: Date) -> Assessment {
   claim result.skill == skill.name
   claim result.counted == @counted(job, skill, today)
@@ -186,6 +193,10 @@ pub fn Dossier.assess(self, job: Job, skill: Skill, today: Date) -> Assessment {
   claim every name in result.unheard { @can_ask(name, job, skill, today) }
   claim every name in skill.panel {
     if @can_ask(name, job, skill, today) { result.unheard.has(name) }
+  }
+
+  claim every card in @scorecards {
+    if is_evidence(card, @candidate, job, skill, today) { result.hears(card) }
   }
 
   counted = @counted(job, skill, today)
@@ -213,6 +224,24 @@ spec fn skill_names(stages: [Stage]) -> [Name] {
   stages.flat_map(stage => stage.skills.map(skill => skill.name))
 }
 
+// If the scorecard is evidence for the job, then one of these assessments hears it.
+pub spec fn is_heard(
+  card: Scorecard,
+  assessments: [Assessment],
+  candidate: Name,
+  job: Job,
+  today: Date,
+) -> Bool {
+  opaque
+  every stage in job.stages {
+    every skill in stage.skills {
+      if is_evidence(card, candidate, job, skill, today) {
+        any each in assessments { each.hears(card) }
+      }
+    }
+  }
+}
+
 // Assesses each of a job's skills, in order.
 pub fn Dossier.assess_job(self, job: Job, today: Date) -> List<Assessment> {
   claim result.all_distinct(each => each.skill)
@@ -233,6 +262,8 @@ pub fn Dossier.assess_job(self, job: Job, today: Date) -> List<Assessment> {
       and every card in each.counted { @scorecards.has(card) and card.skill == each.skill }
   }
 
+  claim every card in @scorecards { is_heard(card, result, @candidate, job, today) }
+
   var assessments = List<Assessment>()
   for done, stage in job.stages {
     invariant assessments.map(each => each.skill) == skill_names(job.stages[..done])
@@ -245,6 +276,16 @@ pub fn Dossier.assess_job(self, job: Job, today: Date) -> List<Assessment> {
     invariant every each in assessments {
       any other in job.stages {
         any skill in other.skills { identical(each, @assess(job, skill, today)) }
+      }
+    }
+
+    invariant every earlier in job.stages[..done] {
+      every skill in earlier.skills {
+        every card in @scorecards {
+          if is_evidence(card, @candidate, job, skill, today) {
+            any each in assessments { each.hears(card) }
+          }
+        }
       }
     }
 

@@ -55,6 +55,12 @@ pub spec fn Standing.shows_only(self, scorecards: [Scorecard]) -> Bool {
   }
 }
 
+// While the application is in progress, the row passes over none of these scorecards' interviewers.
+pub spec fn Standing.hears(self, scorecards: [Scorecard], job: Job, today: Date) -> Bool {
+  @status != :in_progress
+    or every card in scorecards { evidence.is_heard(card, @skills, @candidate, job, today) }
+}
+
 // No scorecard's id counts twice in the row, for one skill or for two.
 pub spec fn Standing.counts_each_once(self) -> Bool {
   every at, skill in @skills {
@@ -71,6 +77,7 @@ fn standing_of(candidate: Candidate, application: Application, today: Date) -> S
   claim result.shows_only(candidate.dossier.scorecards)
   claim if candidate.dossier.scorecards.all_distinct(card => card.id) { result.counts_each_once() }
   claim (result.next is not none) == result.status.is_open
+  claim result.hears(candidate.dossier.scorecards, application.job, today)
 
   prove if candidate.dossier.scorecards.all_distinct(card => card.id) {
     every card in candidate.dossier.scorecards {
@@ -125,6 +132,14 @@ pub fn report(hiring: Pipeline, today: Date) -> Report {
   claim if succeeds {
     every row in result.standings {
       row.shows_only(hiring.scorecards_of(row.candidate)) and row.counts_each_once()
+    }
+  }
+
+  // A row leaves out no eligible interviewer who has a current scorecard for its candidate.
+  claim if succeeds {
+    every row in result.standings {
+      hiring.job(row.job) is some(job)
+        and row.hears(hiring.scorecards_of(row.candidate), job, today)
     }
   }
 
@@ -297,6 +312,24 @@ pub fn replay(all_jobs: [Job], lines: [Line], today: Date) -> Replay {
     }
   }
 
+  // No interviewer goes unheard, whatever their verdict and whichever job they gave it for.
+  claim if succeeds {
+    every row in result.report.standings {
+      if row.status == :in_progress {
+        any job in all_jobs {
+          job.id == row.job and every line in lines {
+            if line.entry is :scorecard(filing)
+                and filing.date <= today
+                and filing.candidate == row.candidate {
+              any each in result.refused { each.line == line }
+                or evidence.is_heard(filing.scorecard(), row.skills, row.candidate, job, today)
+            }
+          }
+        }
+      }
+    }
+  }
+
   var due = lines.filter(line => line.entry.date() <= today)
   due.sort_by_int(line => line.entry.date().day_number())
 
@@ -321,6 +354,13 @@ pub fn replay(all_jobs: [Job], lines: [Line], today: Date) -> Replay {
         any each in refused { each.line == played }
           or has_served(all_jobs, change, today)
           or hiring.is_waiting(change.candidate, today)
+      }
+    }
+
+    invariant every played in due[..at] {
+      if played.entry is :scorecard(filing) {
+        any each in refused { each.line == played }
+          or hiring.scorecards_of(filing.candidate).has(filing.scorecard())
       }
     }
 
