@@ -389,10 +389,6 @@ pub fn replay(all_jobs: [Job], lines: [Line], today: Date) -> Replay {
   } by {
     if hiring.job(row.job) is some(job)
         and hiring.candidates.get(row.candidate) is some(candidate) {
-      prove every card in hiring.scorecards_of(row.candidate) {
-        is_logged(lines, row.candidate, card)
-      }
-
       log_covers(lines, candidate.dossier, job, row.since)
     }
   }
