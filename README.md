@@ -78,6 +78,10 @@ what the command does, and returns the report as data. To go an entry at a time,
 `standing.report(pipeline, today)`. [example/reminders.stet](example/reminders.stet) does that.
 A pipeline's `candidates` can be read, but only `record` changes them.
 
+To use it in another project, run `stet add DIR/src/hiring hiring/standing` there, where DIR is this
+folder. Then write `import hiring/standing`, and `import hiring/standing/jobs` and so on for its
+other modules.
+
 ## What's proved, and what's tested
 The proofs begin once the jobs and the log have been read, and end at the report's data, before it's
 printed. They cover every input, for calls that return.

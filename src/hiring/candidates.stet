@@ -1,4 +1,7 @@
 // One person's applications and scorecards, and the rules for changing them.
+
+pub module
+
 import time { Date }
 import ./evidence { Dossier, Scorecard }
 import ./jobs { Job }

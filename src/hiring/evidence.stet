@@ -1,4 +1,7 @@
 // Decides which of a person's scorecards count for a job, and what they add up to.
+
+pub module
+
 import time { Date }
 import ./jobs { Job, Skill, Stage }
 import ./names { Name }

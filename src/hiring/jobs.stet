@@ -1,4 +1,7 @@
 // What recruiters say about each opening: its stages, and the skills that they have to cover.
+
+pub module
+
 import json { Json }
 import ./names { Name }
 
@@ -41,4 +44,4 @@ fn are_distinct(names: [Name]) -> Bool { Set.of(names).size == names.size }
 
 // Reads a JSON list of jobs. An unknown field is refused, since a misspelled "debrief" or
 // "scorecards" would otherwise lower the bar without a word.
-pub fn parse(source: [u8]) -> List<Job> { json.decode_strict<List<Job>>(source) }
+pub fn parse(source: [u8]) -> List<Job> fails json.Error { json.decode_strict<List<Job>>(source) }

@@ -1,4 +1,7 @@
 // The log of what has happened, which has one JSON object on each line.
+
+pub module
+
 import json { Json }
 import time { Date }
 import ./evidence { Scorecard, Verdict }
@@ -76,7 +79,7 @@ pub BadLine is Shown {
 
 // Skips blank lines. One line that can't be read fails the whole log, since it might be a rejection
 // or a no that later entries depend on.
-pub fn parse(source: Str) -> List<Line> {
+pub fn parse(source: Str) -> List<Line> fails BadLine {
   var lines = List<Line>()
   for index, text in source.lines() {
     if text.is_blank() { continue }

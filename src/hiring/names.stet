@@ -1,4 +1,7 @@
 // The names of people, jobs, stages, skills and scorecards.
+
+pub module
+
 import unicode
 
 // A name has only one spelling, so that "Ada " can't get around a waiting period for "ada".

@@ -1,4 +1,7 @@
 // Every job and every candidate. This is where a user of the library starts.
+
+pub module
+
 import time { Date }
 import ./candidates { Application, Candidate, Status }
 import ./evidence { Scorecard }
@@ -44,7 +47,7 @@ pub DuplicateJob is Shown {
   fn text(self) -> Text { "two jobs have the id {@id}" }
 }
 
-pub fn Pipeline.new(all_jobs: [Job]) -> Pipeline {
+pub fn Pipeline.new(all_jobs: [Job]) -> Pipeline fails DuplicateJob {
   claim fails == any i in 0..all_jobs.size {
     any j in 0..i { all_jobs[i].id == all_jobs[j].id }
   }
@@ -275,7 +278,7 @@ spec fn Pipeline.is_outcome(self, before: Pipeline, entry: Entry, was_recorded: 
 }
 
 // Records what happened, or fails with a Refusal. Entries have to come in order of date.
-pub fn Pipeline.record(edit self, entry: Entry) {
+pub fn Pipeline.record(edit self, entry: Entry) fails Refusal {
   claim if fails { identical(self, old self) }
 
   // Every valid entry is recorded, and no other.

@@ -1,5 +1,8 @@
 // Works out what an application needs next, and from whom. Nothing here is stored, so an
 // application falls back to an earlier stage when a scorecard expires.
+
+pub module
+
 import time { Date }
 import ./evidence { Dossier, Scorecard }
 import ./jobs { Job, Skill, Stage }

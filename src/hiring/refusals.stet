@@ -1,4 +1,7 @@
 // The reasons why something can't be recorded.
+
+pub module
+
 import time { Date }
 import ./jobs { Days }
 import ./names { Name }

@@ -1,11 +1,14 @@
 // Says where every application stands on a given day.
+
+pub module
+
 import time { Date }
 import ./candidates { Application, Candidate, Status }
 import ./evidence { Assessment, Dossier, Scorecard }
 import ./jobs { Job }
 import ./log { Change, Line }
 import ./names { Name }
-import ./pipeline { Pipeline }
+import ./pipeline { DuplicateJob, Pipeline }
 import ./progress { Step }
 import ./refusals { Refusal, Wait }
 
@@ -104,7 +107,7 @@ fn standing_of(candidate: Candidate, application: Application, today: Date) -> S
 }
 
 // Fails for a day before the pipeline's latest entry. To look back, use `replay`.
-pub fn report(hiring: Pipeline, today: Date) -> Report {
+pub fn report(hiring: Pipeline, today: Date) -> Report fails Refusal {
   claim fails == (hiring.latest is some(latest) and today < latest)
 
   // Every application is listed, once, and nothing else is.
@@ -256,7 +259,7 @@ pub spec fn has_served(all_jobs: [Job], rejection: Change, today: Date) -> Bool 
 
 // Plays a log up to the end of a day. It goes in order of date, and within a day in the order of
 // the lines, so that several recruiters' logs can be joined end to end.
-pub fn replay(all_jobs: [Job], lines: [Line], today: Date) -> Replay {
+pub fn replay(all_jobs: [Job], lines: [Line], today: Date) -> Replay fails DuplicateJob {
   // Only two jobs with one id make it fail.
   claim fails == any i in 0..all_jobs.size {
     any j in 0..i { all_jobs[i].id == all_jobs[j].id }
