@@ -24,6 +24,22 @@ if stet check src/refresh.stet > out 2>&1; then
 fi
 
 grep -q 'file.*internal' out || { echo "refused for another reason: $(cat out)"; exit 1; }
+rm src/refresh.stet
+
+# A candidate keeps no history, so this would show last month's rejection as a wait last year.
+cat > src/look_back.stet <<'END'
+import time { Date }
+import ./hiring/candidates { Candidate }
+
+pub fn was_waiting(candidate: Candidate, day: Date) -> Bool { candidate.wait(day) is not none }
+END
+
+if stet check src/look_back.stet > out 2>&1; then
+  echo "a caller can ask a candidate about a day that the pipeline has passed"
+  exit 1
+fi
+
+grep -q 'wait.*internal' out || { echo "refused for another reason: $(cat out)"; exit 1; }
 
 # The rules are proved of Pipeline.record, so any other way to make a change would get around them.
 for module in src/hiring/*.stet; do stet doc "$module" --quiet; done > interface
