@@ -48,3 +48,10 @@ if [ "$editors" != Pipeline.record ]; then
   echo "only Pipeline.record should change anything for a caller, but these do:" $editors
   exit 1
 fi
+
+# Only these two keep what happened later out of an answer about a day.
+dated=$(sed -nE 's/^(pub|export) [a-z_ ]*fn ([^(<]*).*: (time\.)?Date[?,) ].*/\2/p' interface)
+if [ "$(echo $dated)" != "report replay" ]; then
+  echo "only report and replay should answer a caller about a day, but these do:" $dated
+  exit 1
+fi
