@@ -76,7 +76,8 @@ It's in src/hiring/, and uses no files and no clock. `standing.replay(jobs, line
 what the command does, and returns the report as data. To go an entry at a time, make a
 `Pipeline.new(jobs)`, call its `record(entry)`, which fails with a `Refusal`, and ask
 `standing.report(pipeline, today)`. [example/reminders.stet](example/reminders.stet) does that.
-A pipeline's `candidates` can be read, but only `record` changes them.
+A pipeline's `candidates` can be read, but only `record` changes them, and only `report` and
+`replay` say how things stand on a day.
 
 To use it in another project, run `stet add DIR/src/hiring hiring/standing` there, where DIR is this
 folder. Then write `import hiring/standing`, and `import hiring/standing/jobs` and so on for its

@@ -38,7 +38,7 @@ pub spec fn Application.with_status(self, status: Status, today: Date) -> Applic
   Application { ..self, status, since: today }
 }
 
-// Callers may read one, but its changes are internal, since it takes Pipeline to refuse a used
+// Callers may read one, but its methods are internal, since it takes Pipeline to refuse a used
 // scorecard id, a closed job or a date that's out of order.
 pub type Candidate {
   pub readonly dossier: Dossier,
@@ -138,7 +138,7 @@ pub spec fn Candidate.has_moved(
 }
 
 // Returns the waiting period that has longest to run, if any is running.
-pub fn Candidate.wait(self, today: Date) -> Wait? {
+internal fn Candidate.wait(self, today: Date) -> Wait? {
   claim (result is not none) == @is_waiting(today)
 
   // It ends on the first day that the candidate is free to apply.
@@ -213,7 +213,7 @@ internal fn Candidate.file(edit self, take card: Scorecard) {
 }
 
 // Returns an application's next step, or none if it has ended.
-pub fn Candidate.next_step(self, application: Application, today: Date) -> Step? {
+internal fn Candidate.next_step(self, application: Application, today: Date) -> Step? {
   claim (result is not none) == application.status.is_open
   claim if application.status == :in_progress {
     result == progress.next_step(application.job, @dossier, application.debriefed, today)

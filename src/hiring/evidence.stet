@@ -102,7 +102,7 @@ fn Dossier.latest_from(self, interviewer: Name, job: Job, skill: Skill, today: D
 }
 
 // Returns the scorecards that count for a skill today, whichever job they were written for.
-pub fn Dossier.counted(self, job: Job, skill: Skill, today: Date) -> List<Scorecard> {
+internal fn Dossier.counted(self, job: Job, skill: Skill, today: Date) -> List<Scorecard> {
   // Each is evidence, and is just as it was filed, with its original date.
   claim every card in result {
     @scorecards.has(card) and is_evidence(card, @candidate, job, skill, today)
@@ -149,7 +149,7 @@ pub spec fn Dossier.counts(self, id: Name, job: Job, stage: Stage, today: Date) 
   }
 }
 
-pub fn Dossier.counted_ids(self, job: Job, stage: Stage, today: Date) -> List<Name> {
+internal fn Dossier.counted_ids(self, job: Job, stage: Stage, today: Date) -> List<Name> {
   claim every id: Name { result.has(id) == @counts(id, job, stage, today) }
 
   var ids = List<Name>()
@@ -188,7 +188,7 @@ pub spec fn Assessment.hears(self, card: Scorecard) -> Bool {
   }
 }
 
-pub fn Dossier.assess(self, job: Job, skill: Skill, today: Date) -> Assessment {
+internal fn Dossier.assess(self, job: Job, skill: Skill, today: Date) -> Assessment {
   claim result.skill == skill.name
   claim result.counted == @counted(job, skill, today)
   claim result.finding == finding(skill, @counted(job, skill, today))
@@ -246,7 +246,7 @@ pub spec fn is_heard(
 }
 
 // Assesses each of a job's skills, in order.
-pub fn Dossier.assess_job(self, job: Job, today: Date) -> List<Assessment> {
+internal fn Dossier.assess_job(self, job: Job, today: Date) -> List<Assessment> {
   claim result.all_distinct(each => each.skill)
   claim every stage in job.stages {
     every skill in stage.skills {

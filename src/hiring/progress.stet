@@ -74,7 +74,7 @@ spec fn is_interview_for(
 }
 
 // Returns the step toward the first interview that a stage still needs.
-pub fn next_interview(job: Job, stage: Stage, dossier: Dossier, today: Date) -> Step? {
+internal fn next_interview(job: Job, stage: Stage, dossier: Dossier, today: Date) -> Step? {
   claim (result is none) == every skill in stage.skills {
     evidence.finding(skill, dossier.counted(job, skill, today)) == :settled
   }
@@ -134,7 +134,7 @@ spec fn is_step_in(step: Step, job: Job, stage: Stage, dossier: Dossier, today: 
 }
 
 // Returns the next step of an application that has no offer yet.
-pub fn next_step(job: Job, dossier: Dossier, debriefed: Set<Name>, today: Date) -> Step {
+internal fn next_step(job: Job, dossier: Dossier, debriefed: Set<Name>, today: Date) -> Step {
   // The offer is next exactly when every skill of every stage is passed.
   claim (result.action == :make_offer) == every stage in job.stages {
     every skill in stage.skills {
