@@ -12,10 +12,21 @@ SPEC.md is silent on these. Each has the answer that the program gives today.
 - **Who is eligible?** Those whom the job lists for that skill, apart from the candidate. A reused
   scorecard is judged by the panel and `fresh_days` of the job that reuses it.
 - **What if a job's panel or limits change?** Jobs have no history, so the whole log is judged by
-  the jobs as they are now. Taking an interviewer off a panel can turn a past offer into a refusal.
+  the jobs as they are now. Taking an interviewer off a panel, or raising `wait_days`, can turn a
+  past offer or hire into a refusal. The alternative is to log each change to a job, with its date.
 - **May a job's own manager or recruiter apply for it?** Yes. They can't interview themselves, but
   the report names them as the one to hold their own debrief or make their own offer.
 - **Does closing a job end an unanswered offer?** Yes.
+- **Should a scorecard from somebody who isn't on its job's panel be refused?** It's kept, and
+  doesn't count there. So a no from a misspelled interviewer doesn't hold up an offer, and only
+  `--scorecards` shows it. Refusing it would flag the typo, but no other job could reuse it.
+- **Can a split end with no tie-breaker and no debrief?** Yes, if the no expires before the yes, or
+  its interviewer later says yes, for any job. The alternative is a debrief of every no that has
+  ever counted for the application.
+- **Is a scorecard that's logged again under a new `id` a new interview?** Yes, on the date given,
+  so a copy can make an old one current. Requiring `interviewed` would make that slip less likely.
+- **Does a rejection just before its job closes start a waiting period?** Yes, even on the same day.
+  So a recruiter mustn't reject the remaining candidates in order to close a job.
 
 ## Rules that must always hold
 1. Nobody gets an offer until every required skill has a current scorecard from an eligible
@@ -35,9 +46,8 @@ SPEC.md is silent on these. Each has the answer that the program gives today.
   e-mail address suits a candidate. A name can't be blank, or hold a control character or a mark
   that changes the direction of text.
 - A scorecard covers one skill, which has to be one of its job's. Its `id` is used once in the log.
-- A scorecard that's logged again under a new `id` is taken for a new interview, on the date given.
 - A scorecard needs an application for its job, but is still accepted after that application has
-  ended or the job has closed. One from an ineligible interviewer is kept, and doesn't count there.
+  ended or the job has closed.
 - Of one interviewer's two scorecards for the same skill and day, the one filed last counts.
 - Noes are reused as yeses are, even from a rejected application. Debriefs aren't reused.
 - A debrief is refused until its stage has enough scorecards and no tie. Stages may be interviewed
