@@ -40,6 +40,12 @@ pub fn Job.requires(self, skill_name: Name) -> Bool {
   @stages.any(stage => stage.skills.any(skill => skill.name == skill_name))
 }
 
+pub spec fn Job.has_on_panel(self, interviewer: Name, skill_name: Name) -> Bool {
+  any stage in @stages {
+    any skill in stage.skills { skill.name == skill_name and skill.panel.has(interviewer) }
+  }
+}
+
 fn are_distinct(names: [Name]) -> Bool { Set.of(names).size == names.size }
 
 // Reads a JSON list of jobs. An unknown field is refused, since a misspelled "debrief" or

@@ -333,6 +333,16 @@ pub fn replay(all_jobs: [Job], lines: [Line], today: Date) -> Replay fails Dupli
     }
   }
 
+  // No scorecard passes in silence when no job would listen to its interviewer.
+  claim if succeeds {
+    every line in lines {
+      if line.entry is :scorecard(filing) and filing.date <= today {
+        any each in result.refused { each.line == line }
+          or any job in all_jobs { job.has_on_panel(filing.interviewer, filing.skill) }
+      }
+    }
+  }
+
   var due = lines.filter(line => line.entry.date() <= today)
   due.sort_by_int(line => line.entry.date().day_number())
 
