@@ -17,9 +17,6 @@ SPEC.md is silent on these. Each has the answer that the program gives today.
 - **May a job's own manager or recruiter apply for it?** Yes. They can't interview themselves, but
   the report names them as the one to hold their own debrief or make their own offer.
 - **Does closing a job end an unanswered offer?** Yes.
-- **Should a scorecard from somebody who isn't on its job's panel be refused?** It's kept, and
-  doesn't count there. So a no from a misspelled interviewer doesn't hold up an offer, and only
-  `--scorecards` shows it. Refusing it would flag the typo, but no other job could reuse it.
 - **Can a split end with no tie-breaker and no debrief?** Yes, if the no expires before the yes, or
   its interviewer later says yes, for any job. The alternative is a debrief of every no that has
   ever counted for the application.
@@ -38,6 +35,8 @@ SPEC.md is silent on these. Each has the answer that the program gives today.
    seen.
 6. Every open application has a next step, and one person who has to take it.
 7. A log entry that's refused changes nothing.
+8. A scorecard from somebody who is on no job's panel for its skill is always refused, and never
+   passes in silence.
 
 ## Other rules
 - Names ignore case, invisible characters, surrounding spaces, and the kind and number of spaces

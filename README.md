@@ -59,6 +59,12 @@ and within a day in the order of their lines.
 | `reject` | | Ends the application, even one with an offer, and starts the waiting period. |
 | `close` | | Ends the job's open applications, with no waiting period. |
 
+A scorecard is refused if no job in the list, open or closed, has its interviewer on the panel for
+its skill. That catches a misspelled name. Like any refused entry it doesn't hold up an offer, so
+correct it first. Its `id` stays free for that. A scorecard from somebody who is only on another
+job's panel for the skill is kept for that job to reuse, so a typo that spells such a person's name
+can't be detected.
+
 ## How a stage is passed
 For each skill, each eligible interviewer's latest current scorecard counts, whichever job it was
 written for. The first of these that applies is the next step:
@@ -95,6 +101,8 @@ printed. They cover every input, for calls that return.
 - Each scorecard in the log, up to the report's day, is either refused or heard: wherever it's
   current and its interviewer is eligible, that person's applications in progress count it, or one
   that's no older from the same interviewer for the same skill.
+- Each scorecard in the log, up to the report's day, is listed as refused if no job has its
+  interviewer on the panel for its skill.
 - Nobody is listed as waiting unless the log has a rejection of them that's recent enough. So nobody
   waits because a job closed.
 - Each rejection in the log, up to the report's day, is either refused or has its candidate listed
@@ -114,7 +122,9 @@ That it plays each entry that's due, in order, and lists the right ones as refus
 - Each entry changes statuses and their dates as the table of events says, and changes no others. So
   nobody is hired without an offer, and a closed job has no open application.
 - A rejection bars that person for its job's `wait_days`. No other entry changes a waiting period.
-- A scorecard is added once, as it was filed, and never changes. One with a used `id` is refused.
+- A scorecard is added once, as it was filed, and never changes. One with a used `id` is refused,
+  and so is one from somebody on no job's panel for its skill. Any job's panel will do, even a
+  closed job's.
 - A debrief sees just the scorecards that count for its stage that day, and only for its own
   application.
 

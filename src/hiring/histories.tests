@@ -122,6 +122,7 @@ fn random_entry(edit rng: Rng, plain: Model, today: Int) -> Entry {
       skill = pick(edit rng, stage.skills.map(each => each.name))
       interviewer = pick(edit rng, names(interviewers))
       var filing = random_filing(edit rng, about, skill, interviewer)
+      if rng.below(20) == 0 { filing.interviewer = name("de") }
       if rng.below(10) == 0 { filing.skill = pick(edit rng, names(skill_names)) }
       if rng.below(10) == 0 {
         filing.interviewed = date.plus_days(pick(edit rng, [1, -11, -31]))
@@ -265,6 +266,8 @@ test "random histories reach every status, step and refusal, even with long jobs
     "the job has no skill called coding",
     "the scorecard was filed before its interview",
     "has been filed already",
+    "no job has ann on its panel for coding",
+    "no job has de on its panel for",
     "the candidate already has an open application for this job",
     "the candidate was rejected for",
     "the candidate never applied for this job",

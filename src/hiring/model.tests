@@ -192,6 +192,11 @@ fn Model.file(edit self, filing: Filing) {
 
   if filing.interviewed is some(date) and date > filing.date { fail Refusal.filed_before_interview }
   if @filings.any(other => other.id == filing.id) { fail Refusal.already_filed(filing.id) }
+  skills = @all_jobs.flat_map(each => each.stages).flat_map(stage => stage.skills)
+  if not skills.any(skill => skill.name == filing.skill and skill.panel.has(filing.interviewer)) {
+    fail Refusal.on_no_panel(filing.interviewer, filing.skill)
+  }
+
   if not @rows.any(row => row.person == filing.candidate and row.job == filing.job) {
     fail Refusal.never_applied
   }

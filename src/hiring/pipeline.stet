@@ -14,6 +14,7 @@ type Opening { job: Frozen<Job>, closed: Date? = none, applicants: Set<Name> = S
 
 pub type Pipeline {
   openings: Map<Name, Opening>,
+  panelists: Set<(Name, Name)>,  // Each interviewer and skill that any job lists, open or closed.
   pub readonly candidates: Map<Name, Candidate> = Map(),
   scorecard_ids: Set<Name> = Set(),
   pub readonly latest: Date? = none,  // The date of the last entry that was recorded.
@@ -70,13 +71,40 @@ pub fn Pipeline.new(all_jobs: [Job]) -> Pipeline fails DuplicateJob {
     }
   }
 
+  // Somebody is a panelist for a skill just when one of these jobs says so.
+  claim if succeeds {
+    every interviewer: Name {
+      every skill: Name {
+        result.is_panelist(interviewer, skill)
+          == any job in all_jobs { job.has_on_panel(interviewer, skill) }
+      }
+    }
+  }
+
   var openings = Map<Name, Opening>()
-  for job in all_jobs {
+  for at, job in all_jobs {
+    invariant every id, _ in openings {
+      any earlier in 0..at { all_jobs[earlier].id == id }
+    }
+
     if openings.has(job.id) { fail DuplicateJob { id: job.id } }
     openings[job.id] = Opening { job: Frozen.of(job) }
   }
 
-  Pipeline { openings }
+  Pipeline { openings, panelists: panelists_of(all_jobs) }
+}
+
+fn panelists_of(all_jobs: [Job]) -> Set<(Name, Name)> {
+  claim every interviewer: Name {
+    every skill: Name {
+      result.has((interviewer, skill))
+        == any job in all_jobs { job.has_on_panel(interviewer, skill) }
+    }
+  }
+
+  var panelists = Set<(Name, Name)>()
+  for job in all_jobs { panelists.extend(job.panelists()) }
+  panelists
 }
 
 pub spec fn Pipeline.is_waiting(self, person: Name, day: Date) -> Bool {
@@ -100,6 +128,10 @@ pub spec fn Pipeline.scorecards_of(self, person: Name) -> [Scorecard] {
 
 pub spec fn Pipeline.has_filed(self, id: Name) -> Bool { @scorecard_ids.has(id) }
 
+pub spec fn Pipeline.is_panelist(self, interviewer: Name, skill: Name) -> Bool {
+  @panelists.has((interviewer, skill))
+}
+
 pub spec fn Pipeline.is_hiring(self, job: Name) -> Bool {
   @openings.get(job) is some(opening) and opening.closed is none
 }
@@ -116,6 +148,7 @@ spec fn Pipeline.can_file(self, filing: Filing) -> Bool {
     }
     and (filing.interviewed else filing.date) <= filing.date
     and not @has_filed(filing.id)
+    and @is_panelist(filing.interviewer, filing.skill)
     and @candidates.get(filing.candidate) is some(candidate)
     and candidate.has_applied(filing.job)
 }
@@ -239,10 +272,12 @@ pub spec fn Pipeline.debriefs_follow(self, before: Pipeline, entry: Entry) -> Bo
 
 // A job's rules never change, and it's hiring until it's closed.
 pub spec fn Pipeline.jobs_follow(self, before: Pipeline, entry: Entry) -> Bool {
-  every id: Name { identical(@job(id), before.job(id)) } and every id: Name {
-    @is_hiring(id)
-      == (before.is_hiring(id) and not (entry is :close(closing) and closing.job == id))
-  }
+  identical(@panelists, before.panelists)
+    and every id: Name { identical(@job(id), before.job(id)) }
+    and every id: Name {
+      @is_hiring(id)
+        == (before.is_hiring(id) and not (entry is :close(closing) and closing.job == id))
+    }
 }
 
 // A rejection adds its job's waiting period to any that the person has. Nothing else changes one.
@@ -359,6 +394,10 @@ fn Pipeline.file(edit self, filing: Filing) {
   if not opening.job.requires(card.skill) { fail Refusal.unknown_skill(card.skill) }
   if card.date > filing.date { fail Refusal.filed_before_interview }
   if @scorecard_ids.has(card.id) { fail Refusal.already_filed(card.id) }
+  if not @panelists.has((card.interviewer, card.skill)) {
+    fail Refusal.on_no_panel(card.interviewer, card.skill)
+  }
+
   edit candidate = @candidates.get(filing.candidate) else fail Refusal.never_applied
   candidate.file(card)
   @scorecard_ids.add(filing.id)

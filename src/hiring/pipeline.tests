@@ -29,6 +29,15 @@ test "a scorecard has to be for one of the job's skills, and follow its intervie
   expect hiring.record(filing("ada", card("coding", "ann", 3), 2)) fails :filed_before_interview
 }
 
+test "a scorecard has to be from somebody on a panel for its skill, or its id stays free" {
+  var hiring = started()
+  corrected = card("coding", "cy", 2, :no)
+  mistaken = Scorecard { ..corrected, interviewer: name(each("cyy", "dee", "mona")) }
+  expect hiring.record(filing("ada", mistaken, 3)) fails :on_no_panel(_, _)
+  hiring.record(filing("ada", corrected, 2))
+  expect hiring.candidates[name("ada")].dossier.scorecards == [corrected]
+}
+
 test "a scorecard can't be filed again to give it a new date" {
   var hiring = started()
   original = card("coding", "bob", 2)

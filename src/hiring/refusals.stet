@@ -27,6 +27,7 @@ pub type Refusal =
   | unknown_skill(Name)
   | filed_before_interview
   | already_filed(Name)
+  | on_no_panel(Name, Name)  // No job lists this interviewer for this skill.
   | already_applied
   | waiting(Wait)
   | never_applied
@@ -45,6 +46,7 @@ pub Refusal is Shown {
       :unknown_skill(skill) => "the job has no skill called {skill}"
       :filed_before_interview => "the scorecard was filed before its interview"
       :already_filed(id) => "scorecard {id} has been filed already"
+      :on_no_panel(interviewer, skill) => "no job has {interviewer} on its panel for {skill}"
       :already_applied => "the candidate already has an open application for this job"
       :waiting(wait) => "the candidate {wait}"
       :never_applied => "the candidate never applied for this job"
