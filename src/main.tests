@@ -365,3 +365,56 @@ test "a scorecard from somebody on a closed job's panel isn't refused" with scen
     """
   expect_report(entries, 0, printed)
 }
+
+test "a manager can't apply for their own job, and so can't pass themselves" with scenarios {
+  entries = [
+    change_line("apply", "sam", "support"),
+    scorecard_line("sam", "support", "s1 teamwork bob no"),
+    entry_line("debrief", [("job", "support"), ("candidate", "sam"), ("stage", "chat")]),
+    change_line("offer", "sam", "support"),
+  ]
+  printed = """
+    No applications.
+
+    Refused
+      line 1: the candidate is this job's manager
+      line 2: the candidate never applied for this job
+      line 3: the candidate has no open application for this job
+      line 4: the candidate has no open application for this job
+    """
+  expect_report(entries, 1, printed)
+}
+
+test "a recruiter or manager is refused for their own job, and for no other" with scenarios {
+  entries = [
+    change_line("apply", " RAJ ", "mobile"),
+    change_line("apply", "raj", "backend"),
+    change_line("apply", "max", "support"),
+  ]
+  printed = """
+    JOB      CANDIDATE  STAGE   HELD UP BY  NEXT STEP               MISSING
+    backend  raj        screen  ann         interview for teamwork  teamwork (1), coding (2)
+    support  max        chat    bob         interview for teamwork  teamwork (1)
+
+    Refused
+      line 1: the candidate is this job's recruiter
+    """
+  expect_report(entries, 1, printed)
+}
+
+test "a panel member may apply, and their own scorecard is kept but doesn't count" with scenarios {
+  entries = [
+    change_line("apply", "cy", "mobile"),
+    scorecard_line("cy", "mobile", "s1 coding cy yes"),
+  ]
+  printed = """
+    JOB     CANDIDATE  STAGE  HELD UP BY  NEXT STEP             MISSING
+    mobile  cy         panel  dee         interview for coding  coding (1), design (1)
+
+    cy for mobile
+      coding: yes from cy on 2027-01-05 (s1) doesn't count, as the interviewer isn't eligible
+      coding: needs 1 more scorecard; ask dee
+      design: needs 1 more scorecard; ask dee
+    """
+  expect_report(entries, 0, printed, "--scorecards")
+}
