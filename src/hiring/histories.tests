@@ -33,6 +33,11 @@ fn random_skill(edit rng: Rng, title: Name) -> Skill {
   Skill { name: title, panel, scorecards: Quorum(wanted) }
 }
 
+// Now and then it's one of the candidates, who may have both of a job's roles.
+fn random_staff(edit rng: Rng, job: Name, role: Str) -> Name {
+  if rng.below(5) == 0 { pick(edit rng, names(people)) } else { name("{job} {role}") }
+}
+
 // Has up to seven skills, which may all be in one stage or each in its own.
 fn random_job(edit rng: Rng, id: Name) -> Job {
   var stages = List<Stage>()
@@ -51,8 +56,8 @@ fn random_job(edit rng: Rng, id: Name) -> Job {
 
   Job {
     id,
-    recruiter: name("{id} recruiter"),
-    manager: name("{id} manager"),
+    recruiter: random_staff(edit rng, id, "recruiter"),
+    manager: random_staff(edit rng, id, "manager"),
     fresh_days: pick(edit rng, [0, 3, 10, 30, 30, 400]),
     wait_days: pick(edit rng, [0, 1, 5, 5, 20]),
     stages,
@@ -184,6 +189,22 @@ fn compare(history: History) {
 }
 
 test "the library agrees with the model" (seed: u64) { compare(random_history(seed)) }
+
+// This asks nothing of the model, which could share a mistake. A refusal names people too.
+test "nobody is told to take a step in their own hiring, but to answer an offer" (seed: u64) {
+  history = random_history(seed)
+  var hiring = Pipeline.new(history.all_jobs)
+  for turn in history.turns {
+    if hiring.refusal(turn.entry) is some(:too_early(step)) {
+      expect turn.entry is :offer(Change { candidate, .. }) | :debrief(Debrief { candidate, .. })
+        and step.holder != candidate
+    }
+
+    for row in standing.report(hiring, turn.report.date).standings {
+      expect row.next?.holder != row.candidate or row.next?.action == :answer_offer
+    }
+  }
+}
 
 // What the command is given.
 pub data Input { all_jobs: List<Job>, lines: List<Line>, today: Date }

@@ -75,6 +75,11 @@ pub spec fn Standing.counts_each_once(self) -> Bool {
   }
 }
 
+// The only step that the row leaves to its own candidate is to answer an offer.
+pub spec fn Standing.is_impartial(self) -> Bool {
+  if @next is some(step) { step.holder != @candidate or step.action == :answer_offer } else { true }
+}
+
 fn standing_of(candidate: Candidate, application: Application, today: Date) -> Standing {
   claim result.shows(candidate, application, today)
   claim result.shows_only(candidate.dossier.scorecards)
@@ -177,6 +182,11 @@ pub fn report(hiring: Pipeline, today: Date) -> Report fails Refusal {
   // Every open application that's listed has a next step, and so somebody who has to take it.
   claim if succeeds {
     every standing in result.standings { (standing.next is not none) == standing.status.is_open }
+  }
+
+  // Nobody is named to hold their own debrief, find their own interviewer or make their own offer.
+  claim if succeeds {
+    every row in result.standings { row.is_impartial() }
   }
 
   if hiring.latest is some(latest) and today < latest { fail Refusal.out_of_order(latest) }
@@ -341,6 +351,11 @@ pub fn replay(all_jobs: [Job], lines: [Line], today: Date) -> Replay fails Dupli
           or any job in all_jobs { job.has_on_panel(filing.interviewer, filing.skill) }
       }
     }
+  }
+
+  // Nobody is named to hold their own debrief, find their own interviewer or make their own offer.
+  claim if succeeds {
+    every row in result.report.standings { row.is_impartial() }
   }
 
   var due = lines.filter(line => line.entry.date() <= today)
