@@ -14,8 +14,6 @@ SPEC.md is silent on these. Each has the answer that the program gives today.
 - **What if a job's panel or limits change?** Jobs have no history, so the whole log is judged by
   the jobs as they are now. Taking an interviewer off a panel, or raising `wait_days`, can turn a
   past offer or hire into a refusal. The alternative is to log each change to a job, with its date.
-- **May a job's own manager or recruiter apply for it?** Yes. They can't interview themselves, but
-  the report names them as the one to hold their own debrief or make their own offer.
 - **Does closing a job end an unanswered offer?** Yes.
 - **Can a split end with no tie-breaker and no debrief?** Yes, if the no expires before the yes, or
   its interviewer later says yes, for any job. The alternative is a debrief of every no that has
@@ -37,6 +35,8 @@ SPEC.md is silent on these. Each has the answer that the program gives today.
 7. A log entry that's refused changes nothing.
 8. A scorecard from somebody who is on no job's panel for its skill is always refused, and never
    passes in silence.
+9. Nobody is ever named to hold their own debrief, find their own interviewer or make their own
+   offer.
 
 ## Other rules
 - Names ignore case, invisible characters, surrounding spaces, and the kind and number of spaces
@@ -57,5 +57,7 @@ SPEC.md is silent on these. Each has the answer that the program gives today.
 - Of a person's waiting periods, the report shows the one that ends last. If two end together, it
   shows the one whose application came first.
 - An entry that breaks several rules is refused with just one reason.
+- Somebody who is both a job's manager and its recruiter, and applies for it, is refused as its
+  manager.
 - A refused application isn't queued. The candidate applies again when the waiting period is over.
 - An unknown field, or a log line that can't be read, stops the command with no report.

@@ -59,6 +59,9 @@ and within a day in the order of their lines.
 | `reject` | | Ends the application, even one with an offer, and starts the waiting period. |
 | `close` | | Ends the job's open applications, with no waiting period. |
 
+An application is refused if it's from that job's own manager or recruiter, under the name that the
+job gives them. They may apply for other jobs, and a panel member may apply for the job.
+
 A scorecard is refused if no job in the list, open or closed, has its interviewer on the panel for
 its skill. That catches a misspelled name. Like any refused entry it doesn't hold up an offer, so
 correct it first. Its `id` stays free for that. A scorecard from somebody who is only on another
@@ -109,14 +112,17 @@ printed. They cover every input, for calls that return.
   as waiting until its period is over.
 - Each application in the log, up to the report's day, is either refused or has a row with its job,
   candidate and date.
+- No row is held up by its own candidate, except to answer an offer. So none names somebody to hold
+  their own debrief, find their own interviewer or make their own offer. That a refusal's reason
+  doesn't either is only tested.
 
 That it plays each entry that's due, in order, and lists the right ones as refused, is only tested.
 
 **Proved of `Pipeline.record`:**
 - An entry is recorded exactly when it's valid and in order of date. One that's refused changes
   nothing. Which reason it's given is only tested.
-- An application is valid when its job is open, the person isn't in a waiting period, and they have
-  no open application for that job.
+- An application is valid when its job is open, the person is neither its manager nor its recruiter,
+  they aren't in a waiting period, and they have no open application for that job.
 - An offer is valid when its application is in progress, and each skill has enough scorecards, no
   tie, and a debrief of each counted no, or of every scorecard in a stage that asks for one.
 - Each entry changes statuses and their dates as the table of events says, and changes no others. So
@@ -136,7 +142,7 @@ That it plays each entry that's due, in order, and lists the right ones as refus
 - Every open application has a next step. Before the offer, that's in the first stage that isn't
   passed, and is held by an eligible interviewer who hasn't been heard, or else by the manager for a
   debrief or when there's nobody left to ask. The offer is the recruiter's, and the answer is the
-  candidate's.
+  candidate's. No other step is ever the candidate's own.
 - It lists just the people who are in a waiting period, each with one that ends when they're free.
 
 **Only tested,** besides those named above:

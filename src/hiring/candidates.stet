@@ -49,6 +49,9 @@ pub type Candidate {
     if application.status == :offered { @dossier.covers(application.job, application.since) }
   }
 
+  // Nobody is a candidate for a job whose debriefs or offers are theirs.
+  claim every application in @applications { not application.job.is_run_by(@dossier.candidate) }
+
   // Nobody has two open applications for one job.
   claim every at, application in @applications {
     every earlier in 0..at {
@@ -184,6 +187,8 @@ fn Candidate.find_open(self, job: Name) -> Int? {
 }
 
 internal fn Candidate.apply(edit self, take job: Frozen<Job>, today: Date) {
+  proved require not job.is_run_by(@dossier.candidate)
+
   // Nobody can apply during a waiting period, and nobody is kept waiting after it.
   claim fails == ((old self).is_waiting(today) or (old self).find_open((old job).id) is not none)
   claim if succeeds {

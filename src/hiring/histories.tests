@@ -289,6 +289,8 @@ test "random histories reach every status, step and refusal, even with long jobs
     "has been filed already",
     "no job has ann on its panel for coding",
     "no job has de on its panel for",
+    "the candidate is this job's manager",
+    "the candidate is this job's recruiter",
     "the candidate already has an open application for this job",
     "the candidate was rejected for",
     "the candidate never applied for this job",

@@ -40,6 +40,8 @@ pub fn Job.requires(self, skill_name: Name) -> Bool {
   @stages.any(stage => stage.skills.any(skill => skill.name == skill_name))
 }
 
+pub spec fn Job.is_run_by(self, person: Name) -> Bool { person == @manager or person == @recruiter }
+
 pub spec fn Job.has_on_panel(self, interviewer: Name, skill_name: Name) -> Bool {
   any stage in @stages {
     any skill in stage.skills { skill.name == skill_name and skill.panel.has(interviewer) }

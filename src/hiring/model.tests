@@ -179,6 +179,8 @@ fn Model.open_row(self, person: Name, job: Name) -> Int {
 fn Model.apply(edit self, change: Change) {
   Change { date, job, candidate } = change
   @check_job(job)
+  if @job(job)?.manager == candidate { fail Refusal.is_manager }
+  if @job(job)?.recruiter == candidate { fail Refusal.is_recruiter }
   if @find_open(candidate, job) is not none { fail Refusal.already_applied }
   if @wait(candidate, date) is some(wait) { fail Refusal.waiting(wait) }
   @rows.push(Row { person: candidate, job, applied: date, status: :in_progress, since: date })

@@ -157,6 +157,8 @@ spec fn Pipeline.can_file(self, filing: Filing) -> Bool {
 pub spec fn Pipeline.allows(self, entry: Entry) -> Bool {
   match entry {
     :apply(change) => @is_hiring(change.job)
+      and @job(change.job) is some(job)
+      and not job.is_run_by(change.candidate)
       and not @is_waiting(change.candidate, change.date)
       and @open_status(change.candidate, change.job) is none
     :scorecard(filing) => @can_file(filing)
@@ -380,6 +382,8 @@ fn Pipeline.apply(edit self, change: Change) {
 
   @check_open(change.job)
   edit opening = @openings[change.job]
+  if change.candidate == opening.job.manager { fail Refusal.is_manager }
+  if change.candidate == opening.job.recruiter { fail Refusal.is_recruiter }
   @candidates.get_or_insert(change.candidate, Candidate.new(change.candidate))
     .apply(opening.job, change.date)
   opening.applicants.add(change.candidate)

@@ -23,6 +23,14 @@ test "an entry has to be in order, and about a job and an applicant that exist" 
   expect hiring.latest == day(1) and hiring.candidates.size == 2
 }
 
+test "a job's manager or recruiter can't apply for it, and one who is both is its manager" {
+  var hiring = Pipeline.new([backend(), Job { ..mobile(), recruiter: name("max") }])
+  expect hiring.record(:apply(change("mona", "backend", 1))) fails :is_manager
+  expect hiring.record(:apply(change("rita", "backend", 1))) fails :is_recruiter
+  expect hiring.record(:apply(change("max", "mobile", 1))) fails :is_manager
+  expect hiring.candidates.is_empty() and hiring.latest is none
+}
+
 test "a scorecard has to be for one of the job's skills, and follow its interview" {
   var hiring = started()
   expect hiring.record(filing("ada", card("design", "dee", 2), 2)) fails :unknown_skill(_)

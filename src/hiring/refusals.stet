@@ -28,6 +28,8 @@ pub type Refusal =
   | filed_before_interview
   | already_filed(Name)
   | on_no_panel(Name, Name)  // No job lists this interviewer for this skill.
+  | is_manager
+  | is_recruiter
   | already_applied
   | waiting(Wait)
   | never_applied
@@ -47,6 +49,8 @@ pub Refusal is Shown {
       :filed_before_interview => "the scorecard was filed before its interview"
       :already_filed(id) => "scorecard {id} has been filed already"
       :on_no_panel(interviewer, skill) => "no job has {interviewer} on its panel for {skill}"
+      :is_manager => "the candidate is this job's manager"
+      :is_recruiter => "the candidate is this job's recruiter"
       :already_applied => "the candidate already has an open application for this job"
       :waiting(wait) => "the candidate {wait}"
       :never_applied => "the candidate never applied for this job"

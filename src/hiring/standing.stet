@@ -86,6 +86,7 @@ fn standing_of(candidate: Candidate, application: Application, today: Date) -> S
   claim if candidate.dossier.scorecards.all_distinct(card => card.id) { result.counts_each_once() }
   claim (result.next is not none) == result.status.is_open
   claim result.hears(candidate.dossier.scorecards, application.job, today)
+  claim if not application.job.is_run_by(candidate.dossier.candidate) { result.is_impartial() }
 
   prove if candidate.dossier.scorecards.all_distinct(card => card.id) {
     every card in candidate.dossier.scorecards {
