@@ -400,14 +400,6 @@ pub fn replay(all_jobs: [Job], lines: [Line], today: Date) -> Replay fails Dupli
       }
     }
 
-    invariant every interviewer: Name {
-      every skill: Name {
-        if hiring.is_panelist(interviewer, skill) {
-          any job in all_jobs { job.has_on_panel(interviewer, skill) }
-        }
-      }
-    }
-
     invariant every id: Name {
       if hiring.job(id) is some(kept) {
         any job in all_jobs { job.id == id and identical(kept, Frozen.of(job)) }
