@@ -387,6 +387,17 @@ fn Pipeline.apply(edit self, change: Change) {
   @candidates.get_or_insert(change.candidate, Candidate.new(change.candidate))
     .apply(opening.job, change.date)
   opening.applicants.add(change.candidate)
+
+  // This step splits up a proof that's otherwise slow.
+  prove every name, candidate in @candidates {
+    every at, application in candidate.applications {
+      if (old self).applications_of(name).get(at) is some(was) {
+        identical(application, was)
+      } else {
+        name == change.candidate and identical(application.job, opening.job)
+      }
+    }
+  }
 }
 
 // A scorecard is accepted after its job has closed, since other jobs can reuse it.
