@@ -1,27 +1,7 @@
 # Notes
 
 ## Open questions
-SPEC.md is silent on these. Each has the answer that the program gives today.
-
-- **Does a waiting period cover every job?** Yes. A rejection bars new applications to any job, for
-  the rejecting job's `wait_days`. Applications that were already open carry on, even to an offer.
-- **When is a panel split?** When a skill has as many yeses as noes. Two against one needs no
-  further interview, but it does need a debrief.
-- **Can somebody get an offer in spite of a no?** Yes, even if every scorecard is a no, but only
-  after the hiring manager's debrief has seen each one.
-- **Who is eligible?** Those whom the job lists for that skill, apart from the candidate. A reused
-  scorecard is judged by the panel and `fresh_days` of the job that reuses it.
-- **What if a job's panel or limits change?** Jobs have no history, so the whole log is judged by
-  the jobs as they are now. Taking an interviewer off a panel, or raising `wait_days`, can turn a
-  past offer or hire into a refusal. The alternative is to log each change to a job, with its date.
-- **Does closing a job end an unanswered offer?** Yes.
-- **Can a split end with no tie-breaker and no debrief?** Yes, if the no expires before the yes, or
-  its interviewer later says yes, for any job. The alternative is a debrief of every no that has
-  ever counted for the application.
-- **Is a scorecard that's logged again under a new `id` a new interview?** Yes, on the date given,
-  so a copy can make an old one current. Requiring `interviewed` would make that slip less likely.
-- **Does a rejection just before its job closes start a waiting period?** Yes, even on the same day.
-  So a recruiter mustn't reject the remaining candidates in order to close a job.
+None.
 
 ## Rules that must always hold
 1. Nobody gets an offer until every required skill has a current scorecard from an eligible
@@ -39,6 +19,17 @@ SPEC.md is silent on these. Each has the answer that the program gives today.
    offer.
 
 ## Other rules
+- A waiting period bars new applications for every job, for the rejecting job's `wait_days`. Open
+  applications carry on, even to an offer.
+- A panel is split only by a tie. Two against one needs a debrief, but no further interview. A split
+  may end because a scorecard expires, or because its interviewer files a later one, for any job.
+- The manager's debrief may override any number of noes, even if every scorecard is a no.
+- Those whom a job lists for a skill are eligible, apart from the candidate. A reused scorecard is
+  judged by the panel and `fresh_days` of the job that reuses it.
+- Closing a job ends its unanswered offers.
+- A rejection logged before its job closes starts a waiting period, even on the same day.
+- A scorecard with a new `id` is a new interview, on the date that it gives.
+- The whole log is judged by the jobs as they're listed now.
 - Names ignore case, invisible characters, surrounding spaces, and the kind and number of spaces
   between words. They're shown in lower case, without what's ignored. Any other difference makes
   another name, such as a curly apostrophe or a Turkish İ for i. Two people need two names, so an

@@ -80,6 +80,16 @@ written for. The first of these that applies is the next step:
 After the last stage it's held up by the recruiter, and after the offer by the candidate. Until the
 offer, an application falls back to an earlier stage if a scorecard that it needs expires.
 
+## Warnings for recruiters
+- **Close a job without rejecting those who remain.** A rejection that's logged before the job
+  closes starts a waiting period, even on the same day. Closing ends their applications by itself.
+- **Don't log an interview twice.** A scorecard with a new `id` is a new interview, so a copy can
+  make an expired one current, or replace its interviewer's later verdict.
+- **Expect an edit to a job to change how its past is judged.** The whole log is judged by the jobs
+  as they're listed now. Taking an interviewer off a panel, raising `wait_days`, or making somebody
+  who applied for the job its manager or recruiter can turn a past scorecard, application, offer or
+  hire into a refusal.
+
 ## The library
 It's in src/hiring/, and uses no files and no clock. `standing.replay(jobs, lines, today)` does
 what the command does, and returns the report as data. To go an entry at a time, make a

@@ -1,5 +1,6 @@
+import ./jobs { Skill, Stage }
 import ./log { Entry }
-import ./samples { backend, card, change, day, filing, mobile, name }
+import ./samples { backend, card, change, closing, day, filing, mobile, name }
 
 fn replay_on(today: Int, entries: [Entry]) -> Replay {
   var lines = List<Line>()
@@ -49,4 +50,39 @@ test "a pipeline can't report on a day that it has passed" {
   var hiring = Pipeline.new([backend()])
   hiring.record(:apply(change("ada", "backend", 2)))
   expect report(hiring, day(1)) fails :out_of_order(_)
+}
+
+test "a rejection on the day that its job closes starts a waiting period, if it's logged first" {
+  applying = Entry.apply(change("ada", "mobile", 1))
+  rejecting = Entry.reject(change("ada", "mobile", 2))
+  expect replay_on(2, [applying, rejecting, closing("mobile", 2)]).report.waiting.size == 1
+  expect replay_on(2, [applying, closing("mobile", 2), rejecting]).report.waiting.is_empty()
+}
+
+test "a scorecard that's logged again under a new id is a new interview" {
+  expired: List<Entry> = [
+    :apply(change("ada", "backend", 1)),
+    filing("ada", card("teamwork", "ann", 1), 1),
+  ]
+  again = expired + [filing("ada", card("teamwork", "ann", 40), 40)]
+  expect replay_on(40, expired).report.standings[0].skills[0].finding == :missing(1)
+  expect replay_on(40, again).report.standings[0].skills[0].finding == :settled
+}
+
+test "an edit to a job changes how its past is judged" {
+  lines = [
+    Line { number: 1, entry: :apply(change("ada", "backend", 1)) },
+    Line { number: 2, entry: filing("ada", card("teamwork", "ann", 1), 1) },
+  ]
+  expect replay([backend()], lines, day(1)).refused.is_empty()
+
+  promoted = Job { ..backend(), manager: name("ada") }
+  expect replay([promoted], lines, day(1)).refused.map(each => each.refusal)
+    == [:is_manager, :never_applied]
+
+  screen = backend().stages[0]
+  without_ann = Skill { ..screen.skills[0], panel: Set.of([name("bob")]) }
+  reduced = Job { ..backend(), stages: [Stage { ..screen, skills: [without_ann] }] }
+  expect replay([reduced], lines, day(1)).refused.map(each => each.refusal)
+    == [:on_no_panel(name("ann"), name("teamwork"))]
 }
