@@ -13,23 +13,37 @@ None.
    seen.
 6. Every open application has a next step, and one person who has to take it.
 7. A log entry that's refused changes nothing.
-8. A scorecard from somebody who is on no job's panel for its skill is always refused, and never
-   passes in silence.
+8. A scorecard from somebody who was on no job's panel for its skill on the day of the interview is
+   always refused, and never passes in silence.
 9. Nobody is ever named to hold their own debrief, find their own interviewer or make their own
    offer.
+10. Leaving, departing or going away never stops a scorecard from counting, so it never clears a no
+    or a tie.
+11. Nobody is asked for an interview while they're away or off that panel.
+12. A log with no `join`, `leave`, `depart` or `away` gives the same report as it did before there
+    were such entries.
 
 ## Other rules
 - A waiting period bars new applications for every job, for the rejecting job's `wait_days`. Open
   applications carry on, even to an offer.
 - A panel is split only by a tie. Two against one needs a debrief, but no further interview. A split
-  may end because a scorecard expires, or because its interviewer files a later one, for any job.
+  may end because a scorecard expires, or because its interviewer files a later one that's
+  eligible, for any job.
 - The manager's debrief may override any number of noes, even if every scorecard is a no.
-- Those whom a job lists for a skill are eligible, apart from the candidate. A reused scorecard is
-  judged by the panel and `fresh_days` of the job that reuses it.
+- Those who were on a job's panel for a skill on the day of the interview are eligible, apart from
+  the candidate. A reused scorecard is judged by the panel and `fresh_days` of the job that reuses
+  it.
+- Those whom a job lists have been on its panel since before any interview.
+- A scorecard is refused by the entries played so far. So if it's logged above its interviewer's
+  first `join`, even on the same day, it has to be logged again.
+- Scorecards that count are shown in panel order. Somebody who has left keeps their place in that
+  order, unless they join again.
+- Of the entries that change a panel, only `depart` ends an absence. Somebody who is away may join a
+  panel, and is still listed as away after a `leave` from their last one.
 - Closing a job ends its unanswered offers.
 - A rejection logged before its job closes starts a waiting period, even on the same day.
 - A scorecard with a new `id` is a new interview, on the date that it gives.
-- The whole log is judged by the jobs as they're listed now.
+- The whole log is judged by the jobs as they're listed now, which give each panel as it starts.
 - Names ignore case, invisible characters, surrounding spaces, and the kind and number of spaces
   between words. They're shown in lower case, without what's ignored. Any other difference makes
   another name, such as a curly apostrophe or a Turkish İ for i. Two people need two names, so an
