@@ -38,6 +38,8 @@ pub type Refusal =
   | too_early(Step)  // This step has to come first.
   | already_offered
   | no_offer
+  | already_on_panel(Name, Name)  // These two hold the interviewer and the skill.
+  | not_on_panel(Name, Name)
 
 pub Refusal is Shown {
   fn text(self) -> Text {
@@ -59,6 +61,9 @@ pub Refusal is Shown {
       :too_early(step) => "{step.holder} has yet to {step.action}"
       :already_offered => "the candidate already has an offer for this job"
       :no_offer => "the candidate has no offer for this job"
+      :already_on_panel(interviewer, skill) =>
+        "{interviewer} is already on this job's panel for {skill}"
+      :not_on_panel(interviewer, skill) => "{interviewer} isn't on this job's panel for {skill}"
     }
   }
 }
