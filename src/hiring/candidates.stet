@@ -6,6 +6,7 @@ import time { Date }
 import ./evidence { Dossier, Scorecard }
 import ./jobs { Job }
 import ./names { Name }
+import ./panels { Panels }
 import ./progress { Step }
 import ./refusals { Refusal, Wait }
 
@@ -44,11 +45,6 @@ pub type Candidate {
   pub readonly dossier: Dossier,
   pub readonly applications: List<Application> = [],
 }
-  // However an application came to have an offer, its skills were covered on that day.
-  claim every application in @applications {
-    if application.status == :offered { @dossier.covers(application.job, application.since) }
-  }
-
   // Nobody is a candidate for a job whose debriefs or offers are theirs.
   claim every application in @applications { not application.job.is_run_by(@dossier.candidate) }
 
@@ -218,10 +214,15 @@ internal fn Candidate.file(edit self, take card: Scorecard) {
 }
 
 // Returns an application's next step, or none if it has ended.
-internal fn Candidate.next_step(self, application: Application, today: Date) -> Step? {
+internal fn Candidate.next_step(
+  self,
+  application: Application,
+  panels: Panels,
+  today: Date,
+) -> Step? {
   claim (result is not none) == application.status.is_open
   claim if application.status == :in_progress {
-    result == progress.next_step(application.job, @dossier, application.debriefed, today)
+    result == progress.next_step(application.job, @dossier, application.debriefed, panels, today)
   }
 
   claim if application.status == :offered {
@@ -229,7 +230,8 @@ internal fn Candidate.next_step(self, application: Application, today: Date) -> 
   }
 
   match application.status {
-    :in_progress => progress.next_step(application.job, @dossier, application.debriefed, today)
+    :in_progress =>
+      progress.next_step(application.job, @dossier, application.debriefed, panels, today)
     :offered => Step { stage: none, action: :answer_offer, holder: @dossier.candidate }
     :hired | :hired_elsewhere | :withdrawn | :rejected | :job_closed => none
   }
@@ -242,19 +244,25 @@ fn Candidate.find_in_progress(self, job: Name) -> Int {
 }
 
 // The application is in progress, and every skill of the stage has enough scorecards and no tie.
-pub spec fn Candidate.can_debrief(self, job: Name, stage_name: Name, today: Date) -> Bool {
+pub spec fn Candidate.can_debrief(
+  self,
+  job: Name,
+  stage_name: Name,
+  panels: Panels,
+  today: Date,
+) -> Bool {
   at = @find_open(job) else return false
   application = @applications[at]
   stage = application.job.stages.first_where(stage => stage.name == stage_name) else return false
   application.status == :in_progress and every skill in stage.skills {
-    evidence.finding(skill, @dossier.counted(application.job, skill, today)) == :settled
+    evidence.finding(skill, @dossier.counted(application.job, skill, panels, today)) == :settled
   }
 }
 
 // Records that the manager has seen a stage's scorecards, and wants to go on.
-internal fn Candidate.debrief(edit self, job: Name, stage_name: Name, today: Date) {
+internal fn Candidate.debrief(edit self, job: Name, stage_name: Name, panels: Panels, today: Date) {
   // A debrief is held exactly when its stage's interviews are done.
-  claim succeeds == (old self).can_debrief(job, stage_name, today)
+  claim succeeds == (old self).can_debrief(job, stage_name, panels, today)
 
   // It sees every scorecard that counts for its stage, and no other.
   claim if succeeds {
@@ -263,7 +271,7 @@ internal fn Candidate.debrief(edit self, job: Name, stage_name: Name, today: Dat
       and was.job.stages.first_where(stage => stage.name == stage_name) is some(stage)
       and every id: Name {
         @applications[at].debriefed.has(id)
-          == (was.debriefed.has(id) or @dossier.counts(id, was.job, stage, today))
+          == (was.debriefed.has(id) or @dossier.counts(id, was.job, stage, panels, today))
       }
   }
 
@@ -280,15 +288,15 @@ internal fn Candidate.debrief(edit self, job: Name, stage_name: Name, today: Dat
   opening = @applications[at].job
   stage = opening.stages.first_where(stage => stage.name == stage_name)
     else fail Refusal.unknown_stage(stage_name)
-  if progress.next_interview(opening, stage, @dossier, today) is some(step) {
+  if progress.next_interview(opening, stage, @dossier, panels, today) is some(step) {
     fail Refusal.too_early(step)
   }
 
-  seen = @dossier.counted_ids(opening, stage, today)
+  seen = @dossier.counted_ids(opening, stage, panels, today)
   @applications[at].debriefed.extend(seen)
 }
 
-pub spec fn Candidate.is_ready(self, job: Name, today: Date) -> Bool {
+pub spec fn Candidate.is_ready(self, job: Name, panels: Panels, today: Date) -> Bool {
   at = @find_open(job) else return false
   application = @applications[at]
   application.status == :in_progress and every stage in application.job.stages {
@@ -296,21 +304,26 @@ pub spec fn Candidate.is_ready(self, job: Name, today: Date) -> Bool {
       progress.is_passed(
         stage,
         skill,
-        @dossier.counted(application.job, skill, today),
+        @dossier.counted(application.job, skill, panels, today),
         application.debriefed,
       )
     }
   }
 }
 
-internal fn Candidate.offer(edit self, job: Name, today: Date) {
+internal fn Candidate.offer(edit self, job: Name, panels: Panels, today: Date) {
   // An open application gets its offer exactly when every skill of every stage is passed.
-  claim succeeds == (old self).is_ready(job, today)
+  claim succeeds == (old self).is_ready(job, panels, today)
   claim if succeeds { @has_moved(old self, job, :offered, today) }
+  claim if succeeds {
+    every application in @applications {
+      if application.is_open_for(job) { @dossier.covers(application.job, panels, today) }
+    }
+  }
 
   at = @find_in_progress(job)
   application = @applications[at]
-  step = progress.next_step(application.job, @dossier, application.debriefed, today)
+  step = progress.next_step(application.job, @dossier, application.debriefed, panels, today)
   if step.action != :make_offer { fail Refusal.too_early(step) }
   @applications[at].change_status(:offered, today)
 }

@@ -5,6 +5,7 @@ pub module
 import time { Date }
 import ./jobs { Job, Skill, Stage }
 import ./names { Name }
+import ./panels { Panels, Seat }
 
 pub type Verdict = yes | no
 
@@ -37,7 +38,7 @@ pub data Assessment {
   finding: Finding,
   counted: List<Scorecard>,
   set_aside: List<SetAside>,
-  unheard: List<Name>,  // The eligible interviewers with no scorecard that counts, in panel order.
+  unheard: List<Name>,  // Those who can be asked for a scorecard, in panel order.
 }
 
 // A current scorecard for this skill from an eligible interviewer, in the words of the spec.
@@ -46,27 +47,39 @@ pub spec fn is_evidence(
   candidate: Name,
   job: Job,
   skill: Skill,
+  panels: Panels,
   today: Date,
 ) -> Bool {
   card.skill == skill.name
-    and skill.panel.has(card.interviewer)
+    and panels.was_held(
+      Seat { job: job.id, skill: skill.name, interviewer: card.interviewer },
+      card.date,
+    )
     and card.interviewer != candidate
     and 0 <= time.days_between(card.date, today) <= job.fresh_days
 }
 
-pub spec fn Dossier.has_evidence(self, job: Job, skill: Skill, today: Date) -> Bool {
-  any card in @scorecards { is_evidence(card, @candidate, job, skill, today) }
+pub spec fn Dossier.has_evidence(
+  self,
+  job: Job,
+  skill: Skill,
+  panels: Panels,
+  today: Date,
+) -> Bool {
+  any card in @scorecards { is_evidence(card, @candidate, job, skill, panels, today) }
 }
 
 // What the spec asks of every offer.
-pub spec fn Dossier.covers(self, job: Job, today: Date) -> Bool {
+pub spec fn Dossier.covers(self, job: Job, panels: Panels, today: Date) -> Bool {
   every stage in job.stages {
-    every skill in stage.skills { @has_evidence(job, skill, today) }
+    every skill in stage.skills { @has_evidence(job, skill, panels, today) }
   }
 }
 
-fn Dossier.is_eligible(self, interviewer: Name, skill: Skill) -> Bool {
-  skill.panel.has(interviewer) and interviewer != @candidate
+// It goes by the panel of the job that's judging the scorecard, on the day of the interview.
+fn Dossier.is_eligible(self, card: Scorecard, job: Job, panels: Panels) -> Bool {
+  seat = Seat { job: job.id, skill: card.skill, interviewer: card.interviewer }
+  panels.was_held(seat, card.date) and card.interviewer != @candidate
 }
 
 fn Scorecard.is_current(self, job: Job, today: Date) -> Bool {
@@ -74,18 +87,23 @@ fn Scorecard.is_current(self, job: Job, today: Date) -> Bool {
 }
 
 // Of two interviews on one day, the one that was filed last wins.
-fn Dossier.latest_from(self, interviewer: Name, job: Job, skill: Skill, today: Date) -> Scorecard? {
+fn Dossier.latest_from(
+  self,
+  interviewer: Name,
+  job: Job,
+  skill: Skill,
+  panels: Panels,
+  today: Date,
+) -> Scorecard? {
   claim if result is some(card) {
     @scorecards.has(card)
       and card.interviewer == interviewer
-      and card.skill == skill.name
-      and card.is_current(job, today)
+      and is_evidence(card, @candidate, job, skill, panels, today)
   }
 
   claim every card in @scorecards {
     if card.interviewer == interviewer
-        and card.skill == skill.name
-        and card.is_current(job, today) {
+        and is_evidence(card, @candidate, job, skill, panels, today) {
       result is some(kept) and kept.date >= card.date
     }
   }
@@ -93,7 +111,7 @@ fn Dossier.latest_from(self, interviewer: Name, job: Job, skill: Skill, today: D
   var latest: Scorecard? = none
   for card in @scorecards {
     if card.interviewer != interviewer or card.skill != skill.name { continue }
-    if not card.is_current(job, today) { continue }
+    if not card.is_current(job, today) or not @is_eligible(card, job, panels) { continue }
     if latest is some(other) and other.date > card.date { continue }
     latest = card
   }
@@ -102,13 +120,19 @@ fn Dossier.latest_from(self, interviewer: Name, job: Job, skill: Skill, today: D
 }
 
 // Returns the scorecards that count for a skill today, whichever job they were written for.
-internal fn Dossier.counted(self, job: Job, skill: Skill, today: Date) -> List<Scorecard> {
+internal fn Dossier.counted(
+  self,
+  job: Job,
+  skill: Skill,
+  panels: Panels,
+  today: Date,
+) -> List<Scorecard> {
   // Each is evidence, and is just as it was filed, with its original date.
   claim every card in result {
-    @scorecards.has(card) and is_evidence(card, @candidate, job, skill, today)
+    @scorecards.has(card) and is_evidence(card, @candidate, job, skill, panels, today)
   }
 
-  claim if result.size > 0 { @has_evidence(job, skill, today) }
+  claim if result.size > 0 { @has_evidence(job, skill, panels, today) }
 
   // No interviewer counts twice, and so no scorecard does.
   claim every i in 0..result.size {
@@ -117,7 +141,7 @@ internal fn Dossier.counted(self, job: Job, skill: Skill, today: Date) -> List<S
 
   // Evidence is only left out in favor of the same interviewer's latest, whatever its verdict.
   claim every card in @scorecards {
-    if is_evidence(card, @candidate, job, skill, today) {
+    if is_evidence(card, @candidate, job, skill, panels, today) {
       any kept in result {
         kept.interviewer == card.interviewer and kept.date >= card.date
       }
@@ -125,36 +149,50 @@ internal fn Dossier.counted(self, job: Job, skill: Skill, today: Date) -> List<S
   }
 
   var counted = List<Scorecard>()
-  for interviewer in skill.panel {
+  roster = panels.roster(job.id, skill.name)
+  for interviewer in roster {
     invariant every card in counted { not _rest.has(card.interviewer) }
     invariant every card in @scorecards {
-      if is_evidence(card, @candidate, job, skill, today) and not _rest.has(card.interviewer) {
+      if is_evidence(card, @candidate, job, skill, panels, today)
+          and not _rest.has(card.interviewer) {
         any kept in counted {
           kept.interviewer == card.interviewer and kept.date >= card.date
         }
       }
     }
 
-    if not @is_eligible(interviewer, skill) { continue }
-    if @latest_from(interviewer, job, skill, today) is some(card) { counted.push(card) }
+    if @latest_from(interviewer, job, skill, panels, today) is some(card) { counted.push(card) }
   }
 
   counted
 }
 
 // The scorecard with this id counts for one of the stage's skills.
-pub spec fn Dossier.counts(self, id: Name, job: Job, stage: Stage, today: Date) -> Bool {
+pub spec fn Dossier.counts(
+  self,
+  id: Name,
+  job: Job,
+  stage: Stage,
+  panels: Panels,
+  today: Date,
+) -> Bool {
   any skill in stage.skills {
-    any card in @counted(job, skill, today) { card.id == id }
+    any card in @counted(job, skill, panels, today) { card.id == id }
   }
 }
 
-internal fn Dossier.counted_ids(self, job: Job, stage: Stage, today: Date) -> List<Name> {
-  claim every id: Name { result.has(id) == @counts(id, job, stage, today) }
+internal fn Dossier.counted_ids(
+  self,
+  job: Job,
+  stage: Stage,
+  panels: Panels,
+  today: Date,
+) -> List<Name> {
+  claim every id: Name { result.has(id) == @counts(id, job, stage, panels, today) }
 
   var ids = List<Name>()
   for skill in stage.skills {
-    for card in @counted(job, skill, today) { ids.push(card.id) }
+    for card in @counted(job, skill, panels, today) { ids.push(card.id) }
   }
 
   ids
@@ -174,11 +212,18 @@ pub fn finding(skill: Skill, counted: [Scorecard]) -> Finding {
   if 2 * counted.count(card => card.verdict == :yes) == counted.size { :split } else { :settled }
 }
 
-// An eligible interviewer whose scorecard would add one to those that count.
-pub spec fn Dossier.can_ask(self, interviewer: Name, job: Job, skill: Skill, today: Date) -> Bool {
-  skill.panel.has(interviewer)
+// Somebody who is on the panel now, and whose scorecard would add one to those that count.
+pub spec fn Dossier.can_ask(
+  self,
+  interviewer: Name,
+  job: Job,
+  skill: Skill,
+  panels: Panels,
+  today: Date,
+) -> Bool {
+  panels.is_held(Seat { job: job.id, skill: skill.name, interviewer })
     and interviewer != @candidate
-    and every card in @counted(job, skill, today) { card.interviewer != interviewer }
+    and every card in @counted(job, skill, panels, today) { card.interviewer != interviewer }
 }
 
 // It counts this scorecard, or one that's no older from the same interviewer.
@@ -188,27 +233,33 @@ pub spec fn Assessment.hears(self, card: Scorecard) -> Bool {
   }
 }
 
-internal fn Dossier.assess(self, job: Job, skill: Skill, today: Date) -> Assessment {
+internal fn Dossier.assess(
+  self,
+  job: Job,
+  skill: Skill,
+  panels: Panels,
+  today: Date,
+) -> Assessment {
   claim result.skill == skill.name
-  claim result.counted == @counted(job, skill, today)
-  claim result.finding == finding(skill, @counted(job, skill, today))
+  claim result.counted == @counted(job, skill, panels, today)
+  claim result.finding == finding(skill, @counted(job, skill, panels, today))
   claim every each in result.set_aside { @scorecards.has(each.scorecard) }
-  claim every name in result.unheard { @can_ask(name, job, skill, today) }
-  claim every name in skill.panel {
-    if @can_ask(name, job, skill, today) { result.unheard.has(name) }
+  claim every name in result.unheard { @can_ask(name, job, skill, panels, today) }
+  claim every name: Name {
+    if @can_ask(name, job, skill, panels, today) { result.unheard.has(name) }
   }
 
   claim every card in @scorecards {
-    if is_evidence(card, @candidate, job, skill, today) { result.hears(card) }
+    if is_evidence(card, @candidate, job, skill, panels, today) { result.hears(card) }
   }
 
-  counted = @counted(job, skill, today)
+  counted = @counted(job, skill, panels, today)
   heard = Map.of(counted, card => (card.interviewer, card.id))
 
   var set_aside = List<SetAside>()
   for card in @scorecards {
     if card.skill != skill.name or heard.get(card.interviewer) == card.id { continue }
-    flaw: Flaw = if not @is_eligible(card.interviewer, skill) {
+    flaw: Flaw = if not @is_eligible(card, job, panels) {
       :ineligible
     } else if card.is_current(job, today) {
       :superseded
@@ -219,7 +270,13 @@ internal fn Dossier.assess(self, job: Job, skill: Skill, today: Date) -> Assessm
     set_aside.push(SetAside { scorecard: card, flaw })
   }
 
-  unheard = skill.panel.keys().filter(name => @is_eligible(name, skill) and not heard.has(name))
+  var unheard = List<Name>()
+  for interviewer in panels.roster(job.id, skill.name) {
+    if interviewer == @candidate or heard.has(interviewer) { continue }
+    if not panels.is_held(Seat { job: job.id, skill: skill.name, interviewer }) { continue }
+    unheard.push(interviewer)
+  }
+
   Assessment { skill: skill.name, finding: finding(skill, counted), counted, set_aside, unheard }
 }
 
@@ -233,12 +290,13 @@ pub spec fn is_heard(
   assessments: [Assessment],
   candidate: Name,
   job: Job,
+  panels: Panels,
   today: Date,
 ) -> Bool {
   opaque
   every stage in job.stages {
     every skill in stage.skills {
-      if is_evidence(card, candidate, job, skill, today) {
+      if is_evidence(card, candidate, job, skill, panels, today) {
         any each in assessments { each.hears(card) }
       }
     }
@@ -246,17 +304,17 @@ pub spec fn is_heard(
 }
 
 // Assesses each of a job's skills, in order.
-internal fn Dossier.assess_job(self, job: Job, today: Date) -> List<Assessment> {
+internal fn Dossier.assess_job(self, job: Job, panels: Panels, today: Date) -> List<Assessment> {
   claim result.all_distinct(each => each.skill)
   claim every stage in job.stages {
     every skill in stage.skills {
-      any each in result { identical(each, @assess(job, skill, today)) }
+      any each in result { identical(each, @assess(job, skill, panels, today)) }
     }
   }
 
   claim every each in result {
     any stage in job.stages {
-      any skill in stage.skills { identical(each, @assess(job, skill, today)) }
+      any skill in stage.skills { identical(each, @assess(job, skill, panels, today)) }
     }
   }
 
@@ -265,34 +323,34 @@ internal fn Dossier.assess_job(self, job: Job, today: Date) -> List<Assessment> 
       and every card in each.counted { @scorecards.has(card) and card.skill == each.skill }
   }
 
-  claim every card in @scorecards { is_heard(card, result, @candidate, job, today) }
+  claim every card in @scorecards { is_heard(card, result, @candidate, job, panels, today) }
 
   var assessments = List<Assessment>()
   for done, stage in job.stages {
     invariant assessments.map(each => each.skill) == skill_names(job.stages[..done])
     invariant every earlier in job.stages[..done] {
       every skill in earlier.skills {
-        any each in assessments { identical(each, @assess(job, skill, today)) }
+        any each in assessments { identical(each, @assess(job, skill, panels, today)) }
       }
     }
 
     invariant every each in assessments {
       any other in job.stages {
-        any skill in other.skills { identical(each, @assess(job, skill, today)) }
+        any skill in other.skills { identical(each, @assess(job, skill, panels, today)) }
       }
     }
 
     invariant every earlier in job.stages[..done] {
       every skill in earlier.skills {
         every card in @scorecards {
-          if is_evidence(card, @candidate, job, skill, today) {
+          if is_evidence(card, @candidate, job, skill, panels, today) {
             any each in assessments { each.hears(card) }
           }
         }
       }
     }
 
-    added = stage.skills.map(skill => @assess(job, skill, today))
+    added = stage.skills.map(skill => @assess(job, skill, panels, today))
     assessments.append(added)
   }
 

@@ -1,10 +1,11 @@
-import ./samples { backend, card, day, mobile, name }
+import ./samples { backend, card, day, mobile, name, starting_panels }
 
 fn backend_coding(cards: [Scorecard], on: Int, candidate: Str = "ada") -> Assessment {
   job = backend()
   Dossier { candidate: name(candidate), scorecards: copy cards }.assess(
     job,
     job.stages[1].skills[0],
+    starting_panels(),
     day(on),
   )
 }
@@ -14,6 +15,7 @@ fn mobile_coding(cards: [Scorecard], on: Int) -> Assessment {
   Dossier { candidate: name("ada"), scorecards: copy cards }.assess(
     job,
     job.stages[0].skills[0],
+    starting_panels(),
     day(on),
   )
 }

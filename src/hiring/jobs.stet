@@ -10,7 +10,7 @@ pub type Quorum = Int where it >= 1
 
 pub data Skill {
   name: Name,
-  panel: Set<Name>,        // Who may assess it. The first who hasn't yet is asked next.
+  panel: Set<Name>,        // Who may assess it at the start, in the order to ask them.
   scorecards: Quorum = 1,  // How many of them have to.
 } where scorecards <= panel.size, "needs more scorecards than its panel has interviewers"
 

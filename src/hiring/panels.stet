@@ -10,6 +10,11 @@ import ./refusals { Refusal }
 // An interviewer's place on one job's panel for one skill.
 pub data Seat { job: Name, skill: Name, interviewer: Name }
 
+// One of these jobs starts with somebody in this seat.
+pub spec fn Seat.is_listed(self, all_jobs: [Job]) -> Bool {
+  any job in all_jobs { job.id == @job and job.has_on_panel(@interviewer, @skill) }
+}
+
 type Move = listed | joined(Date) | left(Date)
 
 // The days of joining and of leaving are both spent on the panel.

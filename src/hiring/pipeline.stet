@@ -8,13 +8,14 @@ import ./evidence { Scorecard }
 import ./jobs { Job }
 import ./log { Change, Closing, Debrief, Entry, Filing }
 import ./names { Name }
+import ./panels { Panels, Seat }
 import ./refusals { Refusal }
 
 type Opening { job: Frozen<Job>, closed: Date? = none, applicants: Set<Name> = Set() }
 
 pub type Pipeline {
   openings: Map<Name, Opening>,
-  panelists: Set<(Name, Name)>,  // Each interviewer and skill that any job lists, open or closed.
+  pub readonly panels: Panels,
   pub readonly candidates: Map<Name, Candidate> = Map(),
   scorecard_ids: Set<Name> = Set(),
   pub readonly latest: Date? = none,  // The date of the last entry that was recorded.
@@ -32,6 +33,15 @@ pub type Pipeline {
     }
   }
 
+  // However an application came to have an offer, its skills were covered on that day.
+  claim every _, candidate in @candidates {
+    every application in candidate.applications {
+      if application.status == :offered {
+        candidate.dossier.covers(application.job, @panels, application.since)
+      }
+    }
+  }
+
   // Every scorecard's id is taken, so that it can't be filed again with a new date.
   claim every _, candidate in @candidates {
     every card in candidate.dossier.scorecards { @scorecard_ids.has(card.id) }
@@ -46,6 +56,13 @@ pub data DuplicateJob { id: Name }
 
 pub DuplicateJob is Shown {
   fn text(self) -> Text { "two jobs have the id {@id}" }
+}
+
+pub spec fn are_as_listed(panels: Panels, all_jobs: [Job]) -> Bool {
+  every seat: Seat {
+    panels.is_held(seat) == seat.is_listed(all_jobs)
+      and every day: Date { panels.was_held(seat, day) == seat.is_listed(all_jobs) }
+  }
 }
 
 pub fn Pipeline.new(all_jobs: [Job]) -> Pipeline fails DuplicateJob {
@@ -71,15 +88,8 @@ pub fn Pipeline.new(all_jobs: [Job]) -> Pipeline fails DuplicateJob {
     }
   }
 
-  // Somebody is a panelist for a skill just when one of these jobs says so.
-  claim if succeeds {
-    every interviewer: Name {
-      every skill: Name {
-        result.is_panelist(interviewer, skill)
-          == any job in all_jobs { job.has_on_panel(interviewer, skill) }
-      }
-    }
-  }
+  // Each panel starts as its job lists it.
+  claim if succeeds { are_as_listed(result.panels, all_jobs) }
 
   var openings = Map<Name, Opening>()
   for at, job in all_jobs {
@@ -91,20 +101,7 @@ pub fn Pipeline.new(all_jobs: [Job]) -> Pipeline fails DuplicateJob {
     openings[job.id] = Opening { job: Frozen.of(job) }
   }
 
-  Pipeline { openings, panelists: panelists_of(all_jobs) }
-}
-
-fn panelists_of(all_jobs: [Job]) -> Set<(Name, Name)> {
-  claim every interviewer: Name {
-    every skill: Name {
-      result.has((interviewer, skill))
-        == any job in all_jobs { job.has_on_panel(interviewer, skill) }
-    }
-  }
-
-  var panelists = Set<(Name, Name)>()
-  for job in all_jobs { panelists.extend(job.panelists()) }
-  panelists
+  Pipeline { openings, panels: Panels.new(all_jobs) }
 }
 
 pub spec fn Pipeline.is_waiting(self, person: Name, day: Date) -> Bool {
@@ -128,10 +125,6 @@ pub spec fn Pipeline.scorecards_of(self, person: Name) -> [Scorecard] {
 
 pub spec fn Pipeline.has_filed(self, id: Name) -> Bool { @scorecard_ids.has(id) }
 
-pub spec fn Pipeline.is_panelist(self, interviewer: Name, skill: Name) -> Bool {
-  @panelists.has((interviewer, skill))
-}
-
 pub spec fn Pipeline.is_hiring(self, job: Name) -> Bool {
   @openings.get(job) is some(opening) and opening.closed is none
 }
@@ -148,7 +141,7 @@ spec fn Pipeline.can_file(self, filing: Filing) -> Bool {
     }
     and (filing.interviewed else filing.date) <= filing.date
     and not @has_filed(filing.id)
-    and @is_panelist(filing.interviewer, filing.skill)
+    and @panels.was_panelist(filing.interviewer, filing.skill, filing.interviewed else filing.date)
     and @candidates.get(filing.candidate) is some(candidate)
     and candidate.has_applied(filing.job)
 }
@@ -164,10 +157,10 @@ pub spec fn Pipeline.allows(self, entry: Entry) -> Bool {
     :scorecard(filing) => @can_file(filing)
     :debrief(debrief) => @is_hiring(debrief.job)
       and @candidates.get(debrief.candidate) is some(candidate)
-      and candidate.can_debrief(debrief.job, debrief.stage, debrief.date)
+      and candidate.can_debrief(debrief.job, debrief.stage, @panels, debrief.date)
     :offer(change) => @is_hiring(change.job)
       and @candidates.get(change.candidate) is some(candidate)
-      and candidate.is_ready(change.job, change.date)
+      and candidate.is_ready(change.job, @panels, change.date)
     :accept(change) =>
       @is_hiring(change.job) and @open_status(change.candidate, change.job) == :offered
     :withdraw(change) | :reject(change) =>
@@ -254,7 +247,7 @@ pub spec fn Pipeline.sees(
     and application.status.is_open
     and application.job.stages.first_where(stage => stage.name == debrief.stage) is some(stage)
     and @candidates.get(person) is some(candidate)
-    and candidate.dossier.counts(id, application.job, stage, debrief.date)
+    and candidate.dossier.counts(id, application.job, stage, @panels, debrief.date)
 }
 
 // Only an application's own debrief marks a scorecard as seen for it.
@@ -274,7 +267,7 @@ pub spec fn Pipeline.debriefs_follow(self, before: Pipeline, entry: Entry) -> Bo
 
 // A job's rules never change, and it's hiring until it's closed.
 pub spec fn Pipeline.jobs_follow(self, before: Pipeline, entry: Entry) -> Bool {
-  identical(@panelists, before.panelists)
+  identical(@panels, before.panels)
     and every id: Name { identical(@job(id), before.job(id)) }
     and every id: Name {
       @is_hiring(id)
@@ -343,7 +336,7 @@ pub fn Pipeline.record(edit self, entry: Entry) fails Refusal {
 
   claim if succeeds and entry is :offer(change) {
     (old @candidates).get(change.candidate) is some(candidate)
-      and candidate.is_ready(change.job, change.date)
+      and candidate.is_ready(change.job, old @panels, change.date)
   }
 
   if @latest is some(latest) and entry.date() < latest { fail Refusal.out_of_order(latest) }
@@ -409,7 +402,7 @@ fn Pipeline.file(edit self, filing: Filing) {
   if not opening.job.requires(card.skill) { fail Refusal.unknown_skill(card.skill) }
   if card.date > filing.date { fail Refusal.filed_before_interview }
   if @scorecard_ids.has(card.id) { fail Refusal.already_filed(card.id) }
-  if not @panelists.has((card.interviewer, card.skill)) {
+  if not @panels.was_panelist(card.interviewer, card.skill, card.date) {
     fail Refusal.on_no_panel(card.interviewer, card.skill)
   }
 
@@ -421,13 +414,14 @@ fn Pipeline.file(edit self, filing: Filing) {
 fn Pipeline.debrief(edit self, debrief: Debrief) {
   claim @is_outcome(old self, :debrief(debrief), succeeds)
 
-  @applicant(debrief.job, debrief.candidate).debrief(debrief.job, debrief.stage, debrief.date)
+  @applicant(debrief.job, debrief.candidate)
+    .debrief(debrief.job, debrief.stage, @panels, debrief.date)
 }
 
 fn Pipeline.offer(edit self, change: Change) {
   claim @is_outcome(old self, :offer(change), succeeds)
 
-  @applicant(change.job, change.candidate).offer(change.job, change.date)
+  @applicant(change.job, change.candidate).offer(change.job, @panels, change.date)
 }
 
 fn Pipeline.accept(edit self, change: Change) {

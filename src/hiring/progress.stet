@@ -7,6 +7,7 @@ import time { Date }
 import ./evidence { Dossier, Scorecard }
 import ./jobs { Job, Skill, Stage }
 import ./names { Name }
+import ./panels { Panels }
 
 // Those that hold a name are about that skill.
 pub type Action =
@@ -58,35 +59,42 @@ spec fn is_interview_for(
   job: Job,
   skill: Skill,
   dossier: Dossier,
+  panels: Panels,
   today: Date,
 ) -> Bool {
-  finding = evidence.finding(skill, dossier.counted(job, skill, today))
-  can_ask = dossier.can_ask(step.holder, job, skill, today)
+  finding = evidence.finding(skill, dossier.counted(job, skill, panels, today))
+  can_ask = dossier.can_ask(step.holder, job, skill, panels, today)
   match step.action {
     :interview(name) => name == skill.name and finding is :missing(_) and can_ask
     :break_tie(name) => name == skill.name and finding == :split and can_ask
     :find_interviewer(name) => name == skill.name
       and finding != :settled
       and step.holder == job.manager
-      and every other in skill.panel { not dossier.can_ask(other, job, skill, today) }
+      and every other: Name { not dossier.can_ask(other, job, skill, panels, today) }
     :debrief | :make_offer | :answer_offer => false
   }
 }
 
 // Returns the step toward the first interview that a stage still needs.
-internal fn next_interview(job: Job, stage: Stage, dossier: Dossier, today: Date) -> Step? {
+internal fn next_interview(
+  job: Job,
+  stage: Stage,
+  dossier: Dossier,
+  panels: Panels,
+  today: Date,
+) -> Step? {
   claim (result is none) == every skill in stage.skills {
-    evidence.finding(skill, dossier.counted(job, skill, today)) == :settled
+    evidence.finding(skill, dossier.counted(job, skill, panels, today)) == :settled
   }
 
   claim if result is some(step) { step.action != :make_offer }
   claim if result is some(step) {
     step.stage == stage.name
-      and any skill in stage.skills { is_interview_for(step, job, skill, dossier, today) }
+      and any skill in stage.skills { is_interview_for(step, job, skill, dossier, panels, today) }
   }
 
   for skill in stage.skills {
-    assessment = dossier.assess(job, skill, today)
+    assessment = dossier.assess(job, skill, panels, today)
     action: Action = match assessment.finding {
       :missing(_) => :interview(skill.name)
       :split => :break_tie(skill.name)
@@ -114,54 +122,68 @@ spec fn is_stage_passed(
   stage: Stage,
   dossier: Dossier,
   debriefed: Set<Name>,
+  panels: Panels,
   today: Date,
 ) -> Bool {
   every skill in stage.skills {
-    is_passed(stage, skill, dossier.counted(job, skill, today), debriefed)
+    is_passed(stage, skill, dossier.counted(job, skill, panels, today), debriefed)
   }
 }
 
 // The step is an interview that the stage needs, or else its debrief, which is the manager's.
-spec fn is_step_in(step: Step, job: Job, stage: Stage, dossier: Dossier, today: Date) -> Bool {
+spec fn is_step_in(
+  step: Step,
+  job: Job,
+  stage: Stage,
+  dossier: Dossier,
+  panels: Panels,
+  today: Date,
+) -> Bool {
   step.stage == stage.name
     and if step.action == :debrief {
       step.holder == job.manager and every skill in stage.skills {
-        evidence.finding(skill, dossier.counted(job, skill, today)) == :settled
+        evidence.finding(skill, dossier.counted(job, skill, panels, today)) == :settled
       }
     } else {
-      any skill in stage.skills { is_interview_for(step, job, skill, dossier, today) }
+      any skill in stage.skills { is_interview_for(step, job, skill, dossier, panels, today) }
     }
 }
 
 // Returns the next step of an application that has no offer yet.
-internal fn next_step(job: Job, dossier: Dossier, debriefed: Set<Name>, today: Date) -> Step {
+internal fn next_step(
+  job: Job,
+  dossier: Dossier,
+  debriefed: Set<Name>,
+  panels: Panels,
+  today: Date,
+) -> Step {
   // The offer is next exactly when every skill of every stage is passed.
   claim (result.action == :make_offer) == every stage in job.stages {
     every skill in stage.skills {
-      is_passed(stage, skill, dossier.counted(job, skill, today), debriefed)
+      is_passed(stage, skill, dossier.counted(job, skill, panels, today), debriefed)
     }
   }
 
   // Whatever it takes to pass, nobody is sent on to an offer without evidence of every skill.
-  claim if result.action == :make_offer { dossier.covers(job, today) }
+  claim if result.action == :make_offer { dossier.covers(job, panels, today) }
 
   // The offer is the recruiter's. Any other step is in the first stage that isn't passed.
   claim if result.action == :make_offer {
     result.stage is none and result.holder == job.recruiter
   } else {
     any at, stage in job.stages {
-      is_step_in(result, job, stage, dossier, today)
-        and not is_stage_passed(job, stage, dossier, debriefed, today)
+      is_step_in(result, job, stage, dossier, panels, today)
+        and not is_stage_passed(job, stage, dossier, debriefed, panels, today)
         and every earlier in job.stages[..at] {
-          is_stage_passed(job, earlier, dossier, debriefed, today)
+          is_stage_passed(job, earlier, dossier, debriefed, panels, today)
         }
     }
   }
 
   for stage in job.stages {
-    if next_interview(job, stage, dossier, today) is some(step) { return step }
+    if next_interview(job, stage, dossier, panels, today) is some(step) { return step }
     if stage.skills.any(
-      skill => needs_debrief(stage, dossier.counted(job, skill, today), debriefed)
+      skill => needs_debrief(stage, dossier.counted(job, skill, panels, today), debriefed)
     ) {
       return Step { stage: stage.name, action: :debrief, holder: job.manager }
     }

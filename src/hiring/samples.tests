@@ -4,6 +4,7 @@ import ./evidence { Scorecard, Verdict }
 import ./jobs { Job, Quorum, Skill, Stage }
 import ./log { Change, Closing, Entry, Filing }
 import ./names { Name }
+import ./panels { Panels }
 
 pub fn name(text: Str) -> Name { Name.read(text) else panic("a test's names are valid") }
 
@@ -47,6 +48,8 @@ pub fn mobile() -> Job {
     ],
   }
 }
+
+pub fn starting_panels() -> Panels { Panels.new([backend(), mobile()]) }
 
 // A scorecard from an interview for backend.
 pub fn card(skill_name: Str, interviewer: Str, on: Int, verdict: Verdict = :yes) -> Scorecard {

@@ -8,6 +8,7 @@ import ./evidence { Assessment, Dossier, Scorecard }
 import ./jobs { Job }
 import ./log { Change, Line }
 import ./names { Name }
+import ./panels { Panels, Seat }
 import ./pipeline { DuplicateJob, Pipeline }
 import ./progress { Step }
 import ./refusals { Refusal, Wait }
@@ -35,6 +36,7 @@ pub spec fn Standing.shows(
   self,
   candidate: Candidate,
   application: Application,
+  panels: Panels,
   today: Date,
 ) -> Bool {
   @job == application.job.id
@@ -42,9 +44,9 @@ pub spec fn Standing.shows(
     and @applied == application.applied
     and @status == application.status
     and @since == application.since
-    and @next == candidate.next_step(application, today)
+    and @next == candidate.next_step(application, panels, today)
     and if @status == :in_progress {
-      identical(@skills, candidate.dossier.assess_job(application.job, today))
+      identical(@skills, candidate.dossier.assess_job(application.job, panels, today))
     } else {
       @skills.is_empty()
     }
@@ -59,9 +61,16 @@ pub spec fn Standing.shows_only(self, scorecards: [Scorecard]) -> Bool {
 }
 
 // While the application is in progress, the row passes over none of these scorecards' interviewers.
-pub spec fn Standing.hears(self, scorecards: [Scorecard], job: Job, today: Date) -> Bool {
-  @status != :in_progress
-    or every card in scorecards { evidence.is_heard(card, @skills, @candidate, job, today) }
+pub spec fn Standing.hears(
+  self,
+  scorecards: [Scorecard],
+  job: Job,
+  panels: Panels,
+  today: Date,
+) -> Bool {
+  @status != :in_progress or every card in scorecards {
+    evidence.is_heard(card, @skills, @candidate, job, panels, today)
+  }
 }
 
 // No scorecard's id counts twice in the row, for one skill or for two.
@@ -80,12 +89,17 @@ pub spec fn Standing.is_impartial(self) -> Bool {
   if @next is some(step) { step.holder != @candidate or step.action == :answer_offer } else { true }
 }
 
-fn standing_of(candidate: Candidate, application: Application, today: Date) -> Standing {
-  claim result.shows(candidate, application, today)
+fn standing_of(
+  candidate: Candidate,
+  application: Application,
+  panels: Panels,
+  today: Date,
+) -> Standing {
+  claim result.shows(candidate, application, panels, today)
   claim result.shows_only(candidate.dossier.scorecards)
   claim if candidate.dossier.scorecards.all_distinct(card => card.id) { result.counts_each_once() }
   claim (result.next is not none) == result.status.is_open
-  claim result.hears(candidate.dossier.scorecards, application.job, today)
+  claim result.hears(candidate.dossier.scorecards, application.job, panels, today)
   claim if not application.job.is_run_by(candidate.dossier.candidate) { result.is_impartial() }
 
   prove if candidate.dossier.scorecards.all_distinct(card => card.id) {
@@ -96,7 +110,7 @@ fn standing_of(candidate: Candidate, application: Application, today: Date) -> S
 
   job = application.job
   skills: List<Assessment> = if application.status == :in_progress {
-    candidate.dossier.assess_job(job, today)
+    candidate.dossier.assess_job(job, panels, today)
   } else {
     []
   }
@@ -107,7 +121,7 @@ fn standing_of(candidate: Candidate, application: Application, today: Date) -> S
     applied: application.applied,
     status: application.status,
     since: application.since,
-    next: candidate.next_step(application, today),
+    next: candidate.next_step(application, panels, today),
     skills,
   }
 }
@@ -120,7 +134,7 @@ pub fn report(hiring: Pipeline, today: Date) -> Report fails Refusal {
   claim if succeeds {
     every _, candidate in hiring.candidates {
       every application in candidate.applications {
-        any row in result.standings { row.shows(candidate, application, today) }
+        any row in result.standings { row.shows(candidate, application, hiring.panels, today) }
       }
     }
   }
@@ -128,7 +142,9 @@ pub fn report(hiring: Pipeline, today: Date) -> Report fails Refusal {
   claim if succeeds {
     every row in result.standings {
       any _, candidate in hiring.candidates {
-        any application in candidate.applications { row.shows(candidate, application, today) }
+        any application in candidate.applications {
+          row.shows(candidate, application, hiring.panels, today)
+        }
       }
     }
   }
@@ -148,7 +164,7 @@ pub fn report(hiring: Pipeline, today: Date) -> Report fails Refusal {
   claim if succeeds {
     every row in result.standings {
       hiring.job(row.job) is some(job)
-        and row.hears(hiring.scorecards_of(row.candidate), job, today)
+        and row.hears(hiring.scorecards_of(row.candidate), job, hiring.panels, today)
     }
   }
 
@@ -158,7 +174,7 @@ pub fn report(hiring: Pipeline, today: Date) -> Report fails Refusal {
       if row.status == :offered {
         hiring.job(row.job) is some(job)
           and hiring.candidates.get(row.candidate) is some(candidate)
-          and candidate.dossier.covers(job, row.since)
+          and candidate.dossier.covers(job, hiring.panels, row.since)
       }
     }
   }
@@ -194,7 +210,7 @@ pub fn report(hiring: Pipeline, today: Date) -> Report fails Refusal {
   var standings = List<Standing>(), waiting = List<Waiting>()
   for name, candidate in hiring.candidates {
     for application in candidate.applications {
-      standings.push(standing_of(candidate, application, today))
+      standings.push(standing_of(candidate, application, hiring.panels, today))
     }
 
     if candidate.wait(today) is some(wait) { waiting.push(Waiting { candidate: name, wait }) }
@@ -244,21 +260,22 @@ pub spec fn is_recently_rejected(
 
 // For each of the job's skills, the log has a scorecard from an eligible interviewer that was
 // current on this day.
-pub spec fn is_covered(lines: [Line], person: Name, job: Job, day: Date) -> Bool {
+pub spec fn is_covered(lines: [Line], person: Name, job: Job, panels: Panels, day: Date) -> Bool {
   opaque
   every stage in job.stages {
     every skill in stage.skills {
       any card: Scorecard {
-        is_logged(lines, person, card) and evidence.is_evidence(card, person, job, skill, day)
+        is_logged(lines, person, card)
+          and evidence.is_evidence(card, person, job, skill, panels, day)
       }
     }
   }
 }
 
-proof fn log_covers(lines: [Line], dossier: Dossier, job: Job, day: Date) {
-  require dossier.covers(job, day)
+proof fn log_covers(lines: [Line], dossier: Dossier, job: Job, panels: Panels, day: Date) {
+  require dossier.covers(job, panels, day)
   require every card in dossier.scorecards { is_logged(lines, dossier.candidate, card) }
-  claim is_covered(lines, dossier.candidate, job, day)
+  claim is_covered(lines, dossier.candidate, job, panels, day)
 }
 
 // The waiting period that this rejection starts is over.
@@ -278,10 +295,12 @@ pub fn replay(all_jobs: [Job], lines: [Line], today: Date) -> Replay fails Dupli
 
   // Whoever is listed with an offer had evidence of every skill on the day that it was made.
   claim if succeeds {
-    every row in result.report.standings {
-      if row.status == :offered {
-        any job in all_jobs {
-          job.id == row.job and is_covered(lines, row.candidate, job, row.since)
+    any panels: Panels {
+      pipeline.are_as_listed(panels, all_jobs) and every row in result.report.standings {
+        if row.status == :offered {
+          any job in all_jobs {
+            job.id == row.job and is_covered(lines, row.candidate, job, panels, row.since)
+          }
         }
       }
     }
@@ -328,15 +347,24 @@ pub fn replay(all_jobs: [Job], lines: [Line], today: Date) -> Replay fails Dupli
 
   // No interviewer goes unheard, whatever their verdict and whichever job they gave it for.
   claim if succeeds {
-    every row in result.report.standings {
-      if row.status == :in_progress {
-        any job in all_jobs {
-          job.id == row.job and every line in lines {
-            if line.entry is :scorecard(filing)
-                and filing.date <= today
-                and filing.candidate == row.candidate {
-              any each in result.refused { each.line == line }
-                or evidence.is_heard(filing.scorecard(), row.skills, row.candidate, job, today)
+    any panels: Panels {
+      pipeline.are_as_listed(panels, all_jobs) and every row in result.report.standings {
+        if row.status == :in_progress {
+          any job in all_jobs {
+            job.id == row.job and every line in lines {
+              if line.entry is :scorecard(filing)
+                  and filing.date <= today
+                  and filing.candidate == row.candidate {
+                any each in result.refused { each.line == line }
+                  or evidence.is_heard(
+                    filing.scorecard(),
+                    row.skills,
+                    row.candidate,
+                    job,
+                    panels,
+                    today,
+                  )
+              }
             }
           }
         }
@@ -396,7 +424,7 @@ pub fn replay(all_jobs: [Job], lines: [Line], today: Date) -> Replay fails Dupli
     invariant every played in due[..at] {
       if played.entry is :scorecard(filing) {
         any each in refused { each.line == played }
-          or hiring.is_panelist(filing.interviewer, filing.skill)
+          or hiring.panels.was_panelist(filing.interviewer, filing.skill, filing.scorecard().date)
       }
     }
 
@@ -420,12 +448,13 @@ pub fn replay(all_jobs: [Job], lines: [Line], today: Date) -> Replay fails Dupli
   current = report(hiring, today) catch _ { panic("no later entry was recorded") }
   prove every row in current.standings {
     if row.status == :offered {
-      hiring.job(row.job) is some(job) and is_covered(lines, row.candidate, job, row.since)
+      hiring.job(row.job) is some(job)
+        and is_covered(lines, row.candidate, job, hiring.panels, row.since)
     }
   } by {
     if hiring.job(row.job) is some(job)
         and hiring.candidates.get(row.candidate) is some(candidate) {
-      log_covers(lines, candidate.dossier, job, row.since)
+      log_covers(lines, candidate.dossier, job, hiring.panels, row.since)
     }
   }
 
