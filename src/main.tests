@@ -4,6 +4,7 @@ import ./hiring/candidates { Status }
 import ./hiring/evidence { Assessment, Flaw, Scorecard }
 import ./hiring/histories { Input }
 import ./hiring/model
+import ./hiring/samples { day }
 import ./hiring/standing { Standing }
 
 const example_jobs: [u8] = embed "../example/jobs.json"
@@ -252,27 +253,35 @@ test "the command prints all that the model finds in a random log" (seed: u64) w
   })
 }
 
-// The log's line for an entry of 2027-01-05.
-fn entry_line(event: Str, fields: [(Str, Str)]) -> Text {
+// The log's line for an entry on a day in January 2027.
+fn entry_line(event: Str, fields: [(Str, Str)], on: Int = 5) -> Text {
   members = fields.map(((field, value)) => "\"{field}\": \"{value}\"").join(", ")
-  "\{\"date\": \"2027-01-05\", \"event\": \"{event}\", {members}}"
+  "\{\"date\": \"{day(on)}\", \"event\": \"{event}\", {members}}"
 }
 
-fn change_line(event: Str, candidate: Str, job: Str) -> Text {
-  entry_line(event, [("job", job), ("candidate", candidate)])
+fn change_line(event: Str, candidate: Str, job: Str, on: Int = 5) -> Text {
+  entry_line(event, [("job", job), ("candidate", candidate)], on)
+}
+
+fn seating_line(event: Str, interviewer: Str, job: Str, skill: Str, on: Int = 5) -> Text {
+  entry_line(event, [("job", job), ("skill", skill), ("interviewer", interviewer)], on)
 }
 
 // `card` is its id, skill, interviewer and verdict, with spaces between them.
-fn scorecard_line(candidate: Str, job: Str, card: Str) -> Text {
+fn scorecard_line(candidate: Str, job: Str, card: Str, on: Int = 5) -> Text {
   [id, skill, interviewer, verdict] = card.words().list() else panic("a card has four words")
-  entry_line("scorecard", [
-    ("job", job),
-    ("candidate", candidate),
-    ("id", id),
-    ("skill", skill),
-    ("interviewer", interviewer),
-    ("verdict", verdict),
-  ])
+  entry_line(
+    "scorecard",
+    [
+      ("job", job),
+      ("candidate", candidate),
+      ("id", id),
+      ("skill", skill),
+      ("interviewer", interviewer),
+      ("verdict", verdict),
+    ],
+    on,
+  )
 }
 
 // Runs a log against the example's jobs, and compares all that's printed below the title.
@@ -414,6 +423,97 @@ test "a panel member may apply, and their own scorecard is kept but doesn't coun
     cy for mobile
       coding: yes from cy on 2027-01-05 (s1) doesn't count, as the interviewer isn't eligible
       coding: needs 1 more scorecard; ask dee
+      design: needs 1 more scorecard; ask dee
+    """
+  expect_report(entries, 0, printed, "--scorecards")
+}
+
+// Both members of mobile's coding panel have been heard, and they disagree.
+fn tied_panel() -> List<Text> {
+  [
+    change_line("apply", "ada", "mobile", on: 4),
+    scorecard_line("ada", "mobile", "s1 coding cy yes", on: 4),
+    scorecard_line("ada", "mobile", "s2 coding dee no", on: 4),
+    scorecard_line("ada", "mobile", "s3 design dee yes", on: 4),
+  ]
+}
+
+test "somebody who joins a tied panel is asked to break the tie" with scenarios {
+  entries = tied_panel() + [seating_line("join", "ann", "mobile", "coding")]
+  printed = """
+    JOB     CANDIDATE  STAGE  HELD UP BY  NEXT STEP                MISSING
+    mobile  ada        panel  ann         break the tie on coding  coding (split)
+    """
+  expect_report(entries, 0, printed)
+}
+
+test "somebody who has joined a tied panel can break the tie" with scenarios {
+  entries = tied_panel() + [
+    seating_line("join", "ann", "mobile", "coding"),
+    scorecard_line("ada", "mobile", "s4 coding ann yes", on: 6),
+  ]
+  printed = """
+    JOB     CANDIDATE  STAGE  HELD UP BY  NEXT STEP         MISSING
+    mobile  ada        panel  max         hold the debrief
+    """
+  expect_report(entries, 0, printed)
+}
+
+fn interview_before_joining(joined: Int) -> List<Text> {
+  [
+    change_line("apply", "ada", "mobile", on: 4),
+    scorecard_line("ada", "mobile", "s1 coding bob yes", on: 4),
+    seating_line("join", "bob", "mobile", "coding", on: joined),
+  ]
+}
+
+test "joining doesn't make an earlier day's interview count" with scenarios {
+  printed = """
+    JOB     CANDIDATE  STAGE  HELD UP BY  NEXT STEP             MISSING
+    mobile  ada        panel  cy          interview for coding  coding (1), design (1)
+
+    ada for mobile
+      coding: yes from bob on 2027-01-04 (s1) doesn't count, as the interviewer isn't eligible
+      coding: needs 1 more scorecard; ask cy or dee or bob
+      design: needs 1 more scorecard; ask dee
+    """
+  expect_report(interview_before_joining(5), 0, printed, "--scorecards")
+}
+
+test "joining makes the same day's interview count" with scenarios {
+  printed = """
+    JOB     CANDIDATE  STAGE  HELD UP BY  NEXT STEP             MISSING
+    mobile  ada        panel  dee         interview for design  design (1)
+
+    ada for mobile
+      coding: yes from bob on 2027-01-04 (s1)
+      design: needs 1 more scorecard; ask dee
+    """
+  expect_report(interview_before_joining(4), 0, printed, "--scorecards")
+}
+
+test "a leaver's later yes doesn't replace their no for the job that they left" with scenarios {
+  entries = [
+    change_line("apply", "ada", "mobile", on: 4),
+    change_line("apply", "ada", "backend", on: 4),
+    scorecard_line("ada", "mobile", "s1 coding cy no", on: 4),
+    seating_line("leave", "cy", "mobile", "coding", on: 4),
+    scorecard_line("ada", "backend", "s2 coding cy yes"),
+  ]
+  printed = """
+    JOB      CANDIDATE  STAGE   HELD UP BY  NEXT STEP               MISSING
+    backend  ada        screen  ann         interview for teamwork  teamwork (1), coding (1)
+    mobile   ada        panel   dee         interview for design    design (1)
+
+    ada for backend
+      teamwork: needs 1 more scorecard; ask ann or bob
+      coding: yes from cy on 2027-01-05 (s2)
+      coding: no from cy on 2027-01-04 (s1, from mobile) doesn't count, as the interviewer has a later one
+      coding: needs 1 more scorecard; ask bob or ann
+
+    ada for mobile
+      coding: no from cy on 2027-01-04 (s1)
+      coding: yes from cy on 2027-01-05 (s2, from backend) doesn't count, as the interviewer isn't eligible
       design: needs 1 more scorecard; ask dee
     """
   expect_report(entries, 0, printed, "--scorecards")

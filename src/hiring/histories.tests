@@ -4,7 +4,7 @@ import time { Date }
 import ./candidates { Status }
 import ./evidence { Flaw }
 import ./jobs { Job, Quorum, Skill, Stage }
-import ./log { Change, Closing, Debrief, Entry, Filing, Line }
+import ./log { Change, Closing, Debrief, Entry, Filing, Line, Seating }
 import ./model { Model }
 import ./names { Name }
 import ./pipeline { Pipeline }
@@ -153,6 +153,20 @@ fn random_entry(edit rng: Rng, plain: Model, today: Int) -> Entry {
   }
 }
 
+// Returns an entry about an interviewer. Flo is on no panel until she joins one.
+fn random_panel_entry(edit rng: Rng, plain: Model, today: Int) -> Entry {
+  spell = pick(edit rng, plain.spells)
+  date = day(if rng.below(30) == 0 { today - 1 } else { today })
+  var seating = Seating { date, job: spell.job, skill: spell.skill, interviewer: spell.who }
+  if rng.below(3) == 0 {
+    seating.interviewer = pick(edit rng, names("{interviewers} flo"))
+  }
+
+  if rng.below(20) == 0 { seating.job = name("unknown") }
+  if rng.below(20) == 0 { seating.skill = pick(edit rng, names(skill_names)) }
+  if rng.below(5) < 3 { :join(seating) } else { :leave(seating) }
+}
+
 // An entry, and what the model made of it.
 data Turn { entry: Entry, refusal: Refusal?, report: Report }
 data History { all_jobs: List<Job>, turns: List<Turn> }
@@ -161,12 +175,22 @@ fn random_history(seed: u64) -> History {
   var rng = random.new(seed), today = 1, turns = List<Turn>()
   all_jobs = shuffled(edit rng, "backend mobile data web")[..1 + rng.below(4)]
     .map(id => random_job(edit rng, id))
-  var plain = Model { all_jobs }, report = plain.report(day(today))
-  for _ in 0..100 {
+  var plain = Model.new(all_jobs), report = plain.report(day(today))
+
+  // Entries about interviewers come on top of 100 others, and a third of the histories have none.
+  panel_entries = pick(edit rng, [0, 10, 40])
+  var is_about_panels = List.filled_by(100 + panel_entries, at => at < panel_entries)
+  rng.shuffle(edit is_about_panels)
+  for is_panel_turn in is_about_panels {
     if rng.below(6) == 0 { today += pick(edit rng, [1, 1, 1, 4]) }
     report.date = day(today)
-    helpful = if rng.below(2) == 0 { helpful_entry(edit rng, report) } else { none }
-    entry = helpful else random_entry(edit rng, plain, today)
+    entry = if is_panel_turn {
+      random_panel_entry(edit rng, plain, today)
+    } else {
+      helpful = if rng.below(2) == 0 { helpful_entry(edit rng, report) } else { none }
+      helpful else random_entry(edit rng, plain, today)
+    }
+
     refusal = plain.play(entry)
     report = plain.report(day(today))
     turns.push(Turn { entry, refusal, report })
@@ -229,10 +253,16 @@ test "a replay agrees with the model, whatever the order of the dates" (seed: u6
 
 test "a replay agrees with the model when the dates are years apart" (seed: u64) {
   var rng = random.new(seed), lines = List<Line>()
-  plain = Model { all_jobs: [random_job(edit rng, name("backend"))] }
-  for number in 1..=50 {
+  plain = Model.new([random_job(edit rng, name("backend"))])
+  for number in 1..=60 {
     on = rng.below(40_000) - 25_000
-    lines.push(Line { number, entry: random_entry(edit rng, plain, on) })
+    entry = if number <= 50 {
+      random_entry(edit rng, plain, on)
+    } else {
+      random_panel_entry(edit rng, plain, on)
+    }
+
+    lines.push(Line { number, entry })
   }
 
   today = day(rng.below(15_000))
@@ -299,6 +329,8 @@ test "random histories reach every status, step and refusal, even with long jobs
     "has yet to",
     "the candidate already has an offer for this job",
     "the candidate has no offer for this job",
+    "flo is already on this job's panel for",
+    "ann isn't on this job's panel for",
   ]
   expect wanted.filter(words => not reached.any(sight => sight.contains(words))) == []
 }

@@ -6,6 +6,7 @@ import json { Json }
 import time { Date }
 import ./evidence { Scorecard, Verdict }
 import ./names { Name }
+import ./panels { Seat }
 
 pub type Entry =
   | apply(Change)
@@ -16,12 +17,17 @@ pub type Entry =
   | withdraw(Change)
   | reject(Change)
   | close(Closing)
+  | join(Seating)
+  | leave(Seating)
 
 pub Entry is Json { tag = :member("event") }
 
 pub data Change { date: Date, job: Name, candidate: Name }
 pub data Debrief { date: Date, job: Name, candidate: Name, stage: Name }
 pub data Closing { date: Date, job: Name }
+pub data Seating { date: Date, job: Name, skill: Name, interviewer: Name }
+
+pub fn Seating.seat(self) -> Seat { Seat { job: @job, skill: @skill, interviewer: @interviewer } }
 
 pub data Filing {
   date: Date,
@@ -67,7 +73,20 @@ pub fn Entry.date(self) -> Date {
     :scorecard(filing) => filing.date
     :debrief(debrief) => debrief.date
     :close(closing) => closing.date
+    :join(seating) | :leave(seating) => seating.date
   }
+}
+
+spec fn Seating.is_about(self, seat: Seat) -> Bool {
+  @job == seat.job and @skill == seat.skill and @interviewer == seat.interviewer
+}
+
+pub spec fn Entry.fills(self, seat: Seat) -> Bool {
+  self is :join(seating) and seating.is_about(seat)
+}
+
+pub spec fn Entry.vacates(self, seat: Seat) -> Bool {
+  self is :leave(seating) and seating.is_about(seat)
 }
 
 pub data Line { number: Int, entry: Entry }

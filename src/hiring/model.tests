@@ -4,7 +4,7 @@ import time { Date }
 import ./candidates { Status }
 import ./evidence { Assessment, Finding, Flaw, Scorecard, SetAside }
 import ./jobs { Job, Skill, Stage }
-import ./log { Change, Closing, Debrief, Entry, Filing, Line }
+import ./log { Change, Closing, Debrief, Entry, Filing, Line, Seating }
 import ./names { Name }
 import ./progress { Action, Step }
 import ./refusals { Refusal, Wait }
@@ -19,12 +19,30 @@ data Row {
   seen: List<Scorecard> = [],
 }
 
+// An unbroken time on a panel. It has no first day if the job lists it, and no last one until it
+// ends.
+pub data Spell { job: Name, skill: Name, who: Name, first: Date? = none, last: Date? = none }
+
+fn Spell.includes(self, day: Date) -> Bool { (@first else day) <= day <= (@last else day) }
+
 pub data Model {
   all_jobs: List<Job>,
+  spells: List<Spell>,  // In the order that they began.
   rows: List<Row> = [],
   filings: List<Filing> = [],
   closings: List<Closing> = [],
   latest: Date? = none,
+}
+
+pub fn Model.new(all_jobs: [Job]) -> Model {
+  var spells = List<Spell>()
+  for job in all_jobs {
+    for skill in job.stages.flat_map(stage => stage.skills) {
+      for who in skill.panel { spells.push(Spell { job: job.id, skill: skill.name, who }) }
+    }
+  }
+
+  Model { all_jobs: copy all_jobs, spells }
 }
 
 fn Row.is_open(self) -> Bool { @status == :in_progress or @status == :offered }
@@ -67,17 +85,26 @@ fn Model.cards(self, person: Name, skill: Skill) -> List<Scorecard> {
 }
 
 fn Model.assess(self, row: Row, skill: Skill, today: Date) -> Assessment {
-  eligible = skill.panel.keys().filter(who => who != row.person)
+  spells = @spells.filter(
+    each => each.job == row.job and each.skill == skill.name and each.who != row.person
+  )
   cards = @cards(row.person, skill)
+  eligible = cards.filter(
+    card => spells.any(each => each.who == card.interviewer and each.includes(card.date))
+  )
   var votes = List<Scorecard>(), set_aside = List<SetAside>()
   for at, card in cards {
     is_replaced = cards[..at].any(
-      other => other.interviewer == card.interviewer and other.date > card.date
+      other => eligible.has(other)
+        and other.interviewer == card.interviewer
+        and other.date > card.date
     )
       or cards[at + 1..].any(
-        other => other.interviewer == card.interviewer and other.date >= card.date
+        other => eligible.has(other)
+          and other.interviewer == card.interviewer
+          and other.date >= card.date
       )
-    flaw: Flaw = if not eligible.has(card.interviewer) {
+    flaw: Flaw = if not eligible.has(card) {
       :ineligible
     } else if card.date.day_number() + @job_of(row).fresh_days < today.day_number() {
       :not_current
@@ -99,12 +126,16 @@ fn Model.assess(self, row: Row, skill: Skill, today: Date) -> Assessment {
     :settled
   }
 
+  panel = spells.filter(each => each.last is none).map(each => each.who)
   Assessment {
     skill: skill.name,
     finding,
-    counted: eligible.flat_map(who => votes.filter(card => card.interviewer == who)),
+    counted: votes.sorted_by(
+      card => spells.find_last_where(each => each.who == card.interviewer)
+        else panic("an eligible interviewer has a spell")
+    ),
     set_aside,
-    unheard: eligible.filter(who => votes.all(card => card.interviewer != who)),
+    unheard: panel.filter(who => votes.all(card => card.interviewer != who)),
   }
 }
 
@@ -186,16 +217,19 @@ fn Model.apply(edit self, change: Change) {
   @rows.push(Row { person: candidate, job, applied: date, status: :in_progress, since: date })
 }
 
-fn Model.file(edit self, filing: Filing) {
-  job = @job(filing.job) else fail Refusal.unknown_job(filing.job)
-  if not job.stages.flat_map(stage => stage.skills.map(skill => skill.name)).has(filing.skill) {
-    fail Refusal.unknown_skill(filing.skill)
+fn Model.check_skill(self, id: Name, wanted: Name) {
+  job = @job(id) else fail Refusal.unknown_job(id)
+  if not job.stages.flat_map(stage => stage.skills.map(skill => skill.name)).has(wanted) {
+    fail Refusal.unknown_skill(wanted)
   }
+}
 
+fn Model.file(edit self, filing: Filing) {
+  @check_skill(filing.job, filing.skill)
   if filing.interviewed is some(date) and date > filing.date { fail Refusal.filed_before_interview }
   if @filings.any(other => other.id == filing.id) { fail Refusal.already_filed(filing.id) }
-  skills = @all_jobs.flat_map(each => each.stages).flat_map(stage => stage.skills)
-  if not skills.any(skill => skill.name == filing.skill and skill.panel.has(filing.interviewer)) {
+  spells = @spells.filter(each => each.who == filing.interviewer and each.skill == filing.skill)
+  if not spells.any(each => each.includes(filing.interviewed else filing.date)) {
     fail Refusal.on_no_panel(filing.interviewer, filing.skill)
   }
 
@@ -252,6 +286,29 @@ fn Model.close(edit self, closing: Closing) {
   }
 }
 
+fn Model.find_spell(self, seating: Seating) -> Int? {
+  Seating { job, skill, interviewer, .. } = seating
+  @check_job(job)
+  @check_skill(job, skill)
+  @spells.find_where(
+    each => each.job == job
+      and each.skill == skill
+      and each.who == interviewer
+      and each.last is none
+  )
+}
+
+fn Model.join(edit self, seating: Seating) {
+  Seating { date, job, skill, interviewer } = seating
+  if @find_spell(seating) is not none { fail Refusal.already_on_panel(interviewer, skill) }
+  @spells.push(Spell { job, skill, who: interviewer, first: date })
+}
+
+fn Model.leave(edit self, seating: Seating) {
+  at = @find_spell(seating) else fail Refusal.not_on_panel(seating.interviewer, seating.skill)
+  @spells[at].last = seating.date
+}
+
 fn date_of(entry: Entry) -> Date {
   match entry {
     :apply(Change { date, .. }) | :offer(Change { date, .. }) | :accept(Change { date, .. }) => date
@@ -259,6 +316,7 @@ fn date_of(entry: Entry) -> Date {
     :scorecard(Filing { date, .. })
       | :debrief(Debrief { date, .. })
       | :close(Closing { date, .. }) => date
+    :join(Seating { date, .. }) | :leave(Seating { date, .. }) => date
   }
 }
 
@@ -276,6 +334,8 @@ pub fn Model.play(edit self, entry: Entry) -> Refusal? {
       :withdraw(change) => @end(change, :withdrawn)
       :reject(change) => @end(change, :rejected)
       :close(closing) => @close(closing)
+      :join(seating) => @join(seating)
+      :leave(seating) => @leave(seating)
     }
   } catch refusal {
     return refusal
@@ -287,7 +347,7 @@ pub fn Model.play(edit self, entry: Entry) -> Refusal? {
 
 // Plays a log a day at a time, up to the end of `today`.
 pub fn replay(all_jobs: [Job], lines: [Line], today: Date) -> Replay {
-  var plain = Model { all_jobs: copy all_jobs }, refused = List<Refused>()
+  var plain = Model.new(all_jobs), refused = List<Refused>()
   dates = Set.of(lines.map(line => date_of(line.entry))).keys().filter(date => date <= today)
   for date in dates.sorted() {
     for line in lines.filter(line => date_of(line.entry) == date) {

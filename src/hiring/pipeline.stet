@@ -6,7 +6,7 @@ import time { Date }
 import ./candidates { Application, Candidate, Status }
 import ./evidence { Scorecard }
 import ./jobs { Job }
-import ./log { Change, Closing, Debrief, Entry, Filing }
+import ./log { Change, Closing, Debrief, Entry, Filing, Seating }
 import ./names { Name }
 import ./panels { Panels, Seat }
 import ./refusals { Refusal }
@@ -146,6 +146,10 @@ spec fn Pipeline.can_file(self, filing: Filing) -> Bool {
     and candidate.has_applied(filing.job)
 }
 
+spec fn Pipeline.has_open_panel(self, job: Name, skill: Name) -> Bool {
+  @is_hiring(job) and @job(job) is some(rules) and rules.requires(skill)
+}
+
 // All that an entry has to meet, apart from coming in order of date.
 pub spec fn Pipeline.allows(self, entry: Entry) -> Bool {
   match entry {
@@ -166,6 +170,10 @@ pub spec fn Pipeline.allows(self, entry: Entry) -> Bool {
     :withdraw(change) | :reject(change) =>
       @is_hiring(change.job) and @open_status(change.candidate, change.job) is not none
     :close(closing) => @is_hiring(closing.job)
+    :join(seating) =>
+      @has_open_panel(seating.job, seating.skill) and not @panels.is_held(seating.seat())
+    :leave(seating) =>
+      @has_open_panel(seating.job, seating.skill) and @panels.is_held(seating.seat())
   }
 }
 
@@ -267,11 +275,29 @@ pub spec fn Pipeline.debriefs_follow(self, before: Pipeline, entry: Entry) -> Bo
 
 // A job's rules never change, and it's hiring until it's closed.
 pub spec fn Pipeline.jobs_follow(self, before: Pipeline, entry: Entry) -> Bool {
-  identical(@panels, before.panels)
-    and every id: Name { identical(@job(id), before.job(id)) }
-    and every id: Name {
-      @is_hiring(id)
-        == (before.is_hiring(id) and not (entry is :close(closing) and closing.job == id))
+  every id: Name { identical(@job(id), before.job(id)) } and every id: Name {
+    @is_hiring(id)
+      == (before.is_hiring(id) and not (entry is :close(closing) and closing.job == id))
+  }
+}
+
+// Somebody is on a panel from the day that they join it through the day that they leave.
+pub spec fn Pipeline.panels_follow(self, before: Pipeline, entry: Entry) -> Bool {
+  every seat: Seat {
+    @panels.is_held(seat)
+      == (entry.fills(seat) or (before.panels.is_held(seat) and not entry.vacates(seat)))
+  }
+    and every seat: Seat {
+      every day: Date {
+        @panels.was_held(seat, day)
+          == if entry.fills(seat) {
+            before.panels.was_held(seat, day) or day >= entry.date()
+          } else if entry.vacates(seat) {
+            before.panels.was_held(seat, day) and day <= entry.date()
+          } else {
+            before.panels.was_held(seat, day)
+          }
+      }
     }
 }
 
@@ -301,6 +327,7 @@ spec fn Pipeline.is_outcome(self, before: Pipeline, entry: Entry, was_recorded: 
         and @scorecards_follow(before, entry)
         and @debriefs_follow(before, entry)
         and @jobs_follow(before, entry)
+        and @panels_follow(before, entry)
         and @waits_follow(before, entry)
     } else {
       identical(self, before)
@@ -319,6 +346,7 @@ pub fn Pipeline.record(edit self, entry: Entry) fails Refusal {
   claim if succeeds { @scorecards_follow(old self, entry) }
   claim if succeeds { @debriefs_follow(old self, entry) }
   claim if succeeds { @jobs_follow(old self, entry) }
+  claim if succeeds { @panels_follow(old self, entry) }
   claim if succeeds { @waits_follow(old self, entry) }
 
   // Nobody's waiting period starts or ends early, unless this entry rejects them. So closing a job
@@ -356,6 +384,8 @@ fn Pipeline.play(edit self, entry: Entry) {
     :withdraw(change) => @withdraw(change)
     :reject(change) => @reject(change)
     :close(closing) => @close(closing)
+    :join(seating) => @join(seating)
+    :leave(seating) => @leave(seating)
   }
 }
 
@@ -489,4 +519,23 @@ fn Pipeline.close(edit self, closing: Closing) {
   prove @applications_follow(old self, :close(closing))
   prove @debriefs_follow(old self, :close(closing))
   prove @waits_follow(old self, :close(closing))
+}
+
+fn Pipeline.check_panel(self, job: Name, skill: Name) {
+  @check_open(job)
+  if not @openings[job].job.requires(skill) { fail Refusal.unknown_skill(skill) }
+}
+
+fn Pipeline.join(edit self, seating: Seating) {
+  claim @is_outcome(old self, :join(seating), succeeds)
+
+  @check_panel(seating.job, seating.skill)
+  @panels.join(seating.seat(), seating.date)
+}
+
+fn Pipeline.leave(edit self, seating: Seating) {
+  claim @is_outcome(old self, :leave(seating), succeeds)
+
+  @check_panel(seating.job, seating.skill)
+  @panels.leave(seating.seat(), seating.date)
 }

@@ -13,7 +13,7 @@ import ./panels { Panels }
 pub type Action =
   | interview(Name)
   | break_tie(Name)
-  | find_interviewer(Name)  // Another interview is needed, and the whole panel has been heard.
+  | find_interviewer(Name)  // Another interview is needed, and there's nobody left to ask.
   | debrief
   | make_offer
   | answer_offer

@@ -258,6 +258,73 @@ pub spec fn is_recently_rejected(
   }
 }
 
+pub spec fn is_refused(refused: [Refused], line: Line) -> Bool {
+  any each in refused { each.line == line }
+}
+
+// The seat was listed, or joined by this day, and wasn't then vacated before it. This goes by dates
+// alone, so it overlooks a seat that's vacated on the day that it was joined.
+pub spec fn may_have_held(
+  seat: Seat,
+  day: Date,
+  all_jobs: [Job],
+  lines: [Line],
+  refused: [Refused],
+) -> Bool {
+  (seat.is_listed(all_jobs) and every end in lines {
+    if end.entry.vacates(seat) and end.entry.date() < day { is_refused(refused, end) }
+  })
+    or any start in lines {
+      start.entry.fills(seat) and start.entry.date() <= day and every end in lines {
+        if end.entry.vacates(seat) and start.entry.date() < end.entry.date() < day {
+          is_refused(refused, end)
+        }
+      }
+    }
+}
+
+// The seat was listed, or joined by this day, and no line vacates it from then to the day before.
+pub spec fn must_have_held(
+  seat: Seat,
+  day: Date,
+  all_jobs: [Job],
+  lines: [Line],
+  refused: [Refused],
+) -> Bool {
+  (seat.is_listed(all_jobs)
+      and every end in lines { not (end.entry.vacates(seat) and end.entry.date() < day) })
+    or any start in lines {
+      start.entry.fills(seat)
+        and start.entry.date() <= day
+        and not is_refused(refused, start)
+        and every end in lines {
+          not (end.entry.vacates(seat) and start.entry.date() <= end.entry.date() < day)
+        }
+    }
+}
+
+// Up to today, these panels are as the jobs and the log say. With no entry that changes a panel,
+// they're exactly as the jobs list them.
+pub spec fn are_as_logged(
+  panels: Panels,
+  all_jobs: [Job],
+  lines: [Line],
+  refused: [Refused],
+  today: Date,
+) -> Bool {
+  every seat: Seat {
+    every day: Date {
+      if day <= today {
+        if panels.was_held(seat, day) {
+          may_have_held(seat, day, all_jobs, lines, refused)
+        } else {
+          not must_have_held(seat, day, all_jobs, lines, refused)
+        }
+      }
+    }
+  }
+}
+
 // For each of the job's skills, the log has a scorecard from an eligible interviewer that was
 // current on this day.
 pub spec fn is_covered(lines: [Line], person: Name, job: Job, panels: Panels, day: Date) -> Bool {
@@ -296,13 +363,14 @@ pub fn replay(all_jobs: [Job], lines: [Line], today: Date) -> Replay fails Dupli
   // Whoever is listed with an offer had evidence of every skill on the day that it was made.
   claim if succeeds {
     any panels: Panels {
-      pipeline.are_as_listed(panels, all_jobs) and every row in result.report.standings {
-        if row.status == :offered {
-          any job in all_jobs {
-            job.id == row.job and is_covered(lines, row.candidate, job, panels, row.since)
+      are_as_logged(panels, all_jobs, lines, result.refused, today)
+        and every row in result.report.standings {
+          if row.status == :offered {
+            any job in all_jobs {
+              job.id == row.job and is_covered(lines, row.candidate, job, panels, row.since)
+            }
           }
         }
-      }
     }
   }
 
@@ -348,27 +416,28 @@ pub fn replay(all_jobs: [Job], lines: [Line], today: Date) -> Replay fails Dupli
   // No interviewer goes unheard, whatever their verdict and whichever job they gave it for.
   claim if succeeds {
     any panels: Panels {
-      pipeline.are_as_listed(panels, all_jobs) and every row in result.report.standings {
-        if row.status == :in_progress {
-          any job in all_jobs {
-            job.id == row.job and every line in lines {
-              if line.entry is :scorecard(filing)
-                  and filing.date <= today
-                  and filing.candidate == row.candidate {
-                any each in result.refused { each.line == line }
-                  or evidence.is_heard(
-                    filing.scorecard(),
-                    row.skills,
-                    row.candidate,
-                    job,
-                    panels,
-                    today,
-                  )
+      are_as_logged(panels, all_jobs, lines, result.refused, today)
+        and every row in result.report.standings {
+          if row.status == :in_progress {
+            any job in all_jobs {
+              job.id == row.job and every line in lines {
+                if line.entry is :scorecard(filing)
+                    and filing.date <= today
+                    and filing.candidate == row.candidate {
+                  any each in result.refused { each.line == line }
+                    or evidence.is_heard(
+                      filing.scorecard(),
+                      row.skills,
+                      row.candidate,
+                      job,
+                      panels,
+                      today,
+                    )
+                }
               }
             }
           }
         }
-      }
     }
   }
 
@@ -376,8 +445,15 @@ pub fn replay(all_jobs: [Job], lines: [Line], today: Date) -> Replay fails Dupli
   claim if succeeds {
     every line in lines {
       if line.entry is :scorecard(filing) and filing.date <= today {
-        any each in result.refused { each.line == line }
-          or any job in all_jobs { job.has_on_panel(filing.interviewer, filing.skill) }
+        any each in result.refused { each.line == line } or any job in all_jobs {
+          may_have_held(
+            Seat { job: job.id, skill: filing.skill, interviewer: filing.interviewer },
+            filing.scorecard().date,
+            all_jobs,
+            lines,
+            result.refused,
+          )
+        }
       }
     }
   }
