@@ -518,3 +518,48 @@ test "a leaver's later yes doesn't replace their no for the job that they left" 
     """
   expect_report(entries, 0, printed, "--scorecards")
 }
+
+fn departure_line(interviewer: Str, on: Int = 5) -> Text {
+  entry_line("depart", [("interviewer", interviewer)], on)
+}
+
+test "departing doesn't clear a tie" with scenarios {
+  entries = tied_panel() + [departure_line("dee"), change_line("offer", "ada", "mobile")]
+  printed = """
+    JOB     CANDIDATE  STAGE  HELD UP BY  NEXT STEP                            MISSING
+    mobile  ada        panel  max         find another interviewer for coding  coding (split)
+
+    Refused
+      line 6: max has yet to find another interviewer for coding
+
+    ada for mobile
+      coding: yes from cy on 2027-01-04 (s1)
+      coding: no from dee on 2027-01-04 (s2)
+      coding: needs a tie-breaker; everyone who is eligible has been heard
+      design: yes from dee on 2027-01-04 (s3)
+    """
+  expect_report(entries, 1, printed, "--scorecards")
+}
+
+test "a scorecard counts if it's for the day of departing, and is refused after" with scenarios {
+  late = scorecard_line("ada", "support", "s1 teamwork bob yes", on: 4)
+    .replace(`"id"`, `"interviewed": "2027-01-03", "id"`)
+  entries = [
+    change_line("apply", "ada", "support", on: 2),
+    departure_line("bob", on: 3),
+    late,
+    change_line("offer", "ada", "support", on: 4),
+    change_line("accept", "ada", "support", on: 4),
+    change_line("apply", "ben", "support", on: 4),
+    scorecard_line("ben", "support", "s2 teamwork bob yes", on: 4),
+  ]
+  printed = """
+    JOB      CANDIDATE  STAGE             HELD UP BY  NEXT STEP                              MISSING
+    support  ada        hired 2027-01-04
+    support  ben        chat              sam         find another interviewer for teamwork  teamwork (1)
+
+    Refused
+      line 7: no job has bob on its panel for teamwork on 2027-01-04
+    """
+  expect_report(entries, 1, printed)
+}

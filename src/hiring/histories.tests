@@ -4,7 +4,7 @@ import time { Date }
 import ./candidates { Status }
 import ./evidence { Flaw }
 import ./jobs { Job, Quorum, Skill, Stage }
-import ./log { Change, Closing, Debrief, Entry, Filing, Line, Seating }
+import ./log { Change, Closing, Debrief, Departure, Entry, Filing, Line, Seating }
 import ./model { Model }
 import ./names { Name }
 import ./pipeline { Pipeline }
@@ -164,7 +164,11 @@ fn random_panel_entry(edit rng: Rng, plain: Model, today: Int) -> Entry {
 
   if rng.below(20) == 0 { seating.job = name("unknown") }
   if rng.below(20) == 0 { seating.skill = pick(edit rng, names(skill_names)) }
-  if rng.below(5) < 3 { :join(seating) } else { :leave(seating) }
+  match rng.below(10) {
+    0 => :depart(Departure { date, interviewer: seating.interviewer })
+    1..=3 => :leave(seating)
+    else => :join(seating)
+  }
 }
 
 // An entry, and what the model made of it.
@@ -331,6 +335,8 @@ test "random histories reach every status, step and refusal, even with long jobs
     "the candidate has no offer for this job",
     "flo is already on this job's panel for",
     "ann isn't on this job's panel for",
+    "ann isn't on any panel",
+    "no job has ann on its panel for coding on 2027-01-",
   ]
   expect wanted.filter(words => not reached.any(sight => sight.contains(words))) == []
 }

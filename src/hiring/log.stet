@@ -19,6 +19,7 @@ pub type Entry =
   | close(Closing)
   | join(Seating)
   | leave(Seating)
+  | depart(Departure)
 
 pub Entry is Json { tag = :member("event") }
 
@@ -26,6 +27,7 @@ pub data Change { date: Date, job: Name, candidate: Name }
 pub data Debrief { date: Date, job: Name, candidate: Name, stage: Name }
 pub data Closing { date: Date, job: Name }
 pub data Seating { date: Date, job: Name, skill: Name, interviewer: Name }
+pub data Departure { date: Date, interviewer: Name }
 
 pub fn Seating.seat(self) -> Seat { Seat { job: @job, skill: @skill, interviewer: @interviewer } }
 
@@ -74,6 +76,7 @@ pub fn Entry.date(self) -> Date {
     :debrief(debrief) => debrief.date
     :close(closing) => closing.date
     :join(seating) | :leave(seating) => seating.date
+    :depart(departure) => departure.date
   }
 }
 
@@ -86,7 +89,8 @@ pub spec fn Entry.fills(self, seat: Seat) -> Bool {
 }
 
 pub spec fn Entry.vacates(self, seat: Seat) -> Bool {
-  self is :leave(seating) and seating.is_about(seat)
+  (self is :leave(seating) and seating.is_about(seat))
+    or (self is :depart(departure) and departure.interviewer == seat.interviewer)
 }
 
 pub data Line { number: Int, entry: Entry }

@@ -4,7 +4,7 @@ import time { Date }
 import ./candidates { Status }
 import ./evidence { Assessment, Finding, Flaw, Scorecard, SetAside }
 import ./jobs { Job, Skill, Stage }
-import ./log { Change, Closing, Debrief, Entry, Filing, Line, Seating }
+import ./log { Change, Closing, Debrief, Departure, Entry, Filing, Line, Seating }
 import ./names { Name }
 import ./progress { Action, Step }
 import ./refusals { Refusal, Wait }
@@ -229,8 +229,10 @@ fn Model.file(edit self, filing: Filing) {
   if filing.interviewed is some(date) and date > filing.date { fail Refusal.filed_before_interview }
   if @filings.any(other => other.id == filing.id) { fail Refusal.already_filed(filing.id) }
   spells = @spells.filter(each => each.who == filing.interviewer and each.skill == filing.skill)
-  if not spells.any(each => each.includes(filing.interviewed else filing.date)) {
-    fail Refusal.on_no_panel(filing.interviewer, filing.skill)
+  if spells.is_empty() { fail Refusal.on_no_panel(filing.interviewer, filing.skill) }
+  interviewed = filing.interviewed else filing.date
+  if not spells.any(each => each.includes(interviewed)) {
+    fail Refusal.off_panel(filing.interviewer, filing.skill, interviewed)
   }
 
   if not @rows.any(row => row.person == filing.candidate and row.job == filing.job) {
@@ -309,6 +311,19 @@ fn Model.leave(edit self, seating: Seating) {
   @spells[at].last = seating.date
 }
 
+fn Model.check_interviewer(self, who: Name) {
+  if not @spells.any(each => each.who == who and each.last is none) {
+    fail Refusal.not_on_any_panel(who)
+  }
+}
+
+fn Model.depart(edit self, departure: Departure) {
+  @check_interviewer(departure.interviewer)
+  for edit spell in @spells {
+    if spell.who == departure.interviewer and spell.last is none { spell.last = departure.date }
+  }
+}
+
 fn date_of(entry: Entry) -> Date {
   match entry {
     :apply(Change { date, .. }) | :offer(Change { date, .. }) | :accept(Change { date, .. }) => date
@@ -317,6 +332,7 @@ fn date_of(entry: Entry) -> Date {
       | :debrief(Debrief { date, .. })
       | :close(Closing { date, .. }) => date
     :join(Seating { date, .. }) | :leave(Seating { date, .. }) => date
+    :depart(Departure { date, .. }) => date
   }
 }
 
@@ -336,6 +352,7 @@ pub fn Model.play(edit self, entry: Entry) -> Refusal? {
       :close(closing) => @close(closing)
       :join(seating) => @join(seating)
       :leave(seating) => @leave(seating)
+      :depart(departure) => @depart(departure)
     }
   } catch refusal {
     return refusal

@@ -81,6 +81,11 @@ internal fn Panels.was_ever_panelist(self, interviewer: Name, skill: Name) -> Bo
   @tenures.get(interviewer) is some(by_skill) and by_skill.has(skill)
 }
 
+internal fn Panels.is_on_any(self, interviewer: Name) -> Bool {
+  @tenures.get(interviewer) is some(by_skill)
+    and by_skill.any((_, by_job) => by_job.any((_, tenure) => tenure.is_running()))
+}
+
 fn Panels.add(edit self, seat: Seat, move: Move) {
   @rosters.get_or_insert((seat.job, seat.skill), Set()).add(seat.interviewer)
   edit by_skill = @tenures.get_or_insert(seat.interviewer, Map())
@@ -101,4 +106,13 @@ internal fn Panels.join(edit self, seat: Seat, today: Date) {
 internal fn Panels.leave(edit self, seat: Seat, today: Date) {
   if not @is_held(seat) { fail Refusal.not_on_panel(seat.interviewer, seat.skill) }
   @add(seat, :left(today))
+}
+
+internal fn Panels.depart(edit self, interviewer: Name, today: Date) {
+  if not @is_on_any(interviewer) { fail Refusal.not_on_any_panel(interviewer) }
+  for _, edit by_job in @tenures[interviewer] {
+    for _, edit tenure in by_job {
+      if tenure.is_running() { tenure.moves.push(:left(today)) }
+    }
+  }
 }

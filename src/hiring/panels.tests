@@ -52,3 +52,14 @@ test "somebody is a panelist for a skill until they've left every job's panel fo
   expect panels.was_ever_panelist(name("bob"), name("coding"))
   expect not panels.was_ever_panelist(name("bob"), name("design"))
 }
+
+test "departing ends every seat that's held, and leaves an earlier leaving's date alone" {
+  var panels = Panels.new([backend(), mobile()])
+  panels.leave(coding("bob"), day(2))
+  panels.depart(name("bob"), day(4))
+  expect panels.days_held(coding("bob")) == [1, 2]
+  expect panels.days_held(coding("bob", "backend")) == [1, 2, 3, 4]
+  expect not panels.was_panelist(name("bob"), name("teamwork"), day(5))
+  expect panels.is_held(coding("cy")) and not panels.is_on_any(name("bob"))
+  expect panels.depart(name(each("bob", "zed")), day(4)) fails :not_on_any_panel(_)
+}

@@ -6,7 +6,7 @@ import time { Date }
 import ./candidates { Application, Candidate, Status }
 import ./evidence { Scorecard }
 import ./jobs { Job }
-import ./log { Change, Closing, Debrief, Entry, Filing, Seating }
+import ./log { Change, Closing, Debrief, Departure, Entry, Filing, Seating }
 import ./names { Name }
 import ./panels { Panels, Seat }
 import ./refusals { Refusal }
@@ -150,6 +150,11 @@ spec fn Pipeline.has_open_panel(self, job: Name, skill: Name) -> Bool {
   @is_hiring(job) and @job(job) is some(rules) and rules.requires(skill)
 }
 
+// They're on some panel now, even if it's a closed job's.
+spec fn Pipeline.is_interviewer(self, person: Name) -> Bool {
+  any seat: Seat { seat.interviewer == person and @panels.is_held(seat) }
+}
+
 // All that an entry has to meet, apart from coming in order of date.
 pub spec fn Pipeline.allows(self, entry: Entry) -> Bool {
   match entry {
@@ -174,6 +179,7 @@ pub spec fn Pipeline.allows(self, entry: Entry) -> Bool {
       @has_open_panel(seating.job, seating.skill) and not @panels.is_held(seating.seat())
     :leave(seating) =>
       @has_open_panel(seating.job, seating.skill) and @panels.is_held(seating.seat())
+    :depart(departure) => @is_interviewer(departure.interviewer)
   }
 }
 
@@ -386,6 +392,7 @@ fn Pipeline.play(edit self, entry: Entry) {
     :close(closing) => @close(closing)
     :join(seating) => @join(seating)
     :leave(seating) => @leave(seating)
+    :depart(departure) => @depart(departure)
   }
 }
 
@@ -433,6 +440,10 @@ fn Pipeline.file(edit self, filing: Filing) {
   if card.date > filing.date { fail Refusal.filed_before_interview }
   if @scorecard_ids.has(card.id) { fail Refusal.already_filed(card.id) }
   if not @panels.was_panelist(card.interviewer, card.skill, card.date) {
+    if @panels.was_ever_panelist(card.interviewer, card.skill) {
+      fail Refusal.off_panel(card.interviewer, card.skill, card.date)
+    }
+
     fail Refusal.on_no_panel(card.interviewer, card.skill)
   }
 
@@ -538,4 +549,10 @@ fn Pipeline.leave(edit self, seating: Seating) {
 
   @check_panel(seating.job, seating.skill)
   @panels.leave(seating.seat(), seating.date)
+}
+
+fn Pipeline.depart(edit self, departure: Departure) {
+  claim @is_outcome(old self, :depart(departure), succeeds)
+
+  @panels.depart(departure.interviewer, departure.date)
 }

@@ -27,7 +27,8 @@ pub type Refusal =
   | unknown_skill(Name)
   | filed_before_interview
   | already_filed(Name)
-  | on_no_panel(Name, Name)  // No job lists this interviewer for this skill.
+  | on_no_panel(Name, Name)      // No job has ever had this interviewer for this skill.
+  | off_panel(Name, Name, Date)  // Some job has, but none did on the day of the interview.
   | is_manager
   | is_recruiter
   | already_applied
@@ -40,6 +41,7 @@ pub type Refusal =
   | no_offer
   | already_on_panel(Name, Name)  // These two hold the interviewer and the skill.
   | not_on_panel(Name, Name)
+  | not_on_any_panel(Name)
 
 pub Refusal is Shown {
   fn text(self) -> Text {
@@ -51,6 +53,8 @@ pub Refusal is Shown {
       :filed_before_interview => "the scorecard was filed before its interview"
       :already_filed(id) => "scorecard {id} has been filed already"
       :on_no_panel(interviewer, skill) => "no job has {interviewer} on its panel for {skill}"
+      :off_panel(interviewer, skill, date) =>
+        "no job has {interviewer} on its panel for {skill} on {date}"
       :is_manager => "the candidate is this job's manager"
       :is_recruiter => "the candidate is this job's recruiter"
       :already_applied => "the candidate already has an open application for this job"
@@ -64,6 +68,7 @@ pub Refusal is Shown {
       :already_on_panel(interviewer, skill) =>
         "{interviewer} is already on this job's panel for {skill}"
       :not_on_panel(interviewer, skill) => "{interviewer} isn't on this job's panel for {skill}"
+      :not_on_any_panel(interviewer) => "{interviewer} isn't on any panel"
     }
   }
 }
