@@ -194,7 +194,12 @@ fn expected_skill(skill: Assessment, row: Standing) -> List<Text> {
   }
 
   who = skill.unheard.map(name => "{name}").join(" or ")
-  advice = if who.is_empty() { "everyone who is eligible has been heard" } else { "ask {who}" }
+  advice = match (skill.unheard.size, skill.away.size) {
+    (0, 0) => "everyone who is eligible has been heard"
+    (0, _) => "everyone who is left to ask is away"
+    else => "ask {who}"
+  }
+
   cards + ["{skill.skill}: needs {need}; {advice}"]
 }
 
@@ -223,6 +228,10 @@ fn expected_lines(played: Replay) -> List<Text> {
     "{each.candidate} was rejected for {each.wait.job} on {each.wait.rejected}, and has to wait until {ends}"
   }))
 
+  lines += under(
+    "Away",
+    played.report.away.map(each => "{each.interviewer} is back on {each.back}"),
+  )
   lines += under("Refused", played.refused.map(each => "line {each.line.number}: {each.refusal}"))
   for row in rows {
     lines += under(
@@ -285,11 +294,11 @@ fn scorecard_line(candidate: Str, job: Str, card: Str, on: Int = 5) -> Text {
 }
 
 // Runs a log against the example's jobs, and compares all that's printed below the title.
-fn expect_report(entries: [Text], exit_code: Int, printed: Str, flags: Str = "") {
+fn expect_report(entries: [Text], exit_code: Int, printed: Str, flags: Str = "", on: Int = 6) {
   with_example(() => {
     write_file("log", entries.join("\n"))
-    run = run_command("jobs log --on 2027-01-06 {flags}")
-    expect run.stdout == "Standing on 2027-01-06\n\n{printed}\n"
+    run = run_command("jobs log --on {day(on)} {flags}")
+    expect run.stdout == "Standing on {day(on)}\n\n{printed}\n"
     expect run.exit_code == exit_code and run.stderr == ""
   })
 }
@@ -560,6 +569,99 @@ test "a scorecard counts if it's for the day of departing, and is refused after"
 
     Refused
       line 7: no job has bob on its panel for teamwork on 2027-01-04
+    """
+  expect_report(entries, 1, printed)
+}
+
+fn absence_line(interviewer: Str, back: Int, on: Int = 5) -> Text {
+  entry_line("away", [("interviewer", interviewer), ("back", "{day(back)}")], on)
+}
+
+fn whole_panel_away() -> List<Text> {
+  [
+    change_line("apply", "ada", "mobile", on: 4),
+    absence_line("cy", back: 8, on: 4),
+    absence_line("dee", back: 7),
+  ]
+}
+
+test "the manager has to find an interviewer while the whole panel is away" with scenarios {
+  printed = """
+    JOB     CANDIDATE  STAGE  HELD UP BY  NEXT STEP                            MISSING
+    mobile  ada        panel  max         find another interviewer for coding  coding (1), design (1)
+
+    Away
+      cy is back on 2027-01-08
+      dee is back on 2027-01-07
+
+    ada for mobile
+      coding: needs 1 more scorecard; everyone who is left to ask is away
+      design: needs 1 more scorecard; everyone who is left to ask is away
+    """
+  expect_report(whole_panel_away(), 0, printed, "--scorecards")
+}
+
+test "somebody is asked on the day that they're back" with scenarios {
+  printed = """
+    JOB     CANDIDATE  STAGE  HELD UP BY  NEXT STEP             MISSING
+    mobile  ada        panel  dee         interview for coding  coding (1), design (1)
+
+    Away
+      cy is back on 2027-01-08
+    """
+  expect_report(whole_panel_away(), 0, printed, on: 7)
+}
+
+test "the list of those who are away is left out once everybody is back" with scenarios {
+  printed = """
+    JOB     CANDIDATE  STAGE  HELD UP BY  NEXT STEP             MISSING
+    mobile  ada        panel  cy          interview for coding  coding (1), design (1)
+    """
+  expect_report(whole_panel_away(), 0, printed, on: 8)
+}
+
+test "an absence can end early, and a scorecard from during one counts" with scenarios {
+  entries = whole_panel_away() + [
+    absence_line("cy", back: 6, on: 6),
+    scorecard_line("ada", "mobile", "s1 design dee yes", on: 6),
+  ]
+  printed = """
+    JOB     CANDIDATE  STAGE  HELD UP BY  NEXT STEP             MISSING
+    mobile  ada        panel  cy          interview for coding  coding (1)
+
+    Away
+      dee is back on 2027-01-07
+
+    ada for mobile
+      coding: needs 1 more scorecard; ask cy
+      design: yes from dee on 2027-01-06 (s1)
+    """
+  expect_report(entries, 0, printed, "--scorecards")
+}
+
+test "each entry about an interviewer is refused with its reason" with scenarios {
+  entries = [
+    seating_line("join", " CY ", "mobile", "coding"),
+    seating_line("leave", "cy", "mobile", "design"),
+    seating_line("join", "cy", "mobile", "teamwork"),
+    absence_line("de", back: 8),
+    absence_line("dee", back: 4),
+    entry_line("close", [("job", "support")]),
+    seating_line("join", "ann", "support", "teamwork"),
+    departure_line("dee"),
+    departure_line("dee"),
+  ]
+  printed = """
+    No applications.
+
+    Refused
+      line 1: cy is already on this job's panel for coding
+      line 2: cy isn't on this job's panel for design
+      line 3: the job has no skill called teamwork
+      line 4: de isn't on any panel
+      line 5: the absence ends before it begins
+      line 7: the job closed on 2027-01-05
+      line 9: dee isn't on any panel
     """
   expect_report(entries, 1, printed)
 }

@@ -52,6 +52,7 @@ pub fn overview(played: Replay) -> Text {
 
   text += "\n\n{applications(report.standings)}"
   text += section("Waiting periods", report.waiting.map(each => "{each.candidate} {each.wait}"))
+  text += section("Away", report.away.map(each => "{each.interviewer} is back on {each.back}"))
   text += section("Refused", played.refused.map(each => "line {each.line.number}: {each.refusal}"))
   text
 }
@@ -79,10 +80,12 @@ fn skill_lines(assessment: Assessment, row: Standing) -> List<Text> {
     :settled => return lines
   }
 
-  who = if assessment.unheard.is_empty() {
+  who = if not assessment.unheard.is_empty() {
+    "ask {assessment.unheard.map(name => "{name}").join(" or ")}"
+  } else if assessment.away.is_empty() {
     "everyone who is eligible has been heard"
   } else {
-    "ask {assessment.unheard.map(name => "{name}").join(" or ")}"
+    "everyone who is left to ask is away"
   }
 
   lines + ["{assessment.skill}: {need}; {who}"]

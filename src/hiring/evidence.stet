@@ -39,6 +39,7 @@ pub data Assessment {
   counted: List<Scorecard>,
   set_aside: List<SetAside>,
   unheard: List<Name>,  // Those who can be asked for a scorecard, in panel order.
+  away: List<Name>,     // Those who could be asked if they weren't away, in panel order.
 }
 
 // A current scorecard for this skill from an eligible interviewer, in the words of the spec.
@@ -213,7 +214,7 @@ pub fn finding(skill: Skill, counted: [Scorecard]) -> Finding {
 }
 
 // Somebody who is on the panel now, and whose scorecard would add one to those that count.
-pub spec fn Dossier.can_ask(
+pub spec fn Dossier.has_yet_to_hear(
   self,
   interviewer: Name,
   job: Job,
@@ -224,6 +225,18 @@ pub spec fn Dossier.can_ask(
   panels.is_held(Seat { job: job.id, skill: skill.name, interviewer })
     and interviewer != @candidate
     and every card in @counted(job, skill, panels, today) { card.interviewer != interviewer }
+}
+
+pub spec fn Dossier.can_ask(
+  self,
+  interviewer: Name,
+  job: Job,
+  skill: Skill,
+  panels: Panels,
+  today: Date,
+) -> Bool {
+  @has_yet_to_hear(interviewer, job, skill, panels, today)
+    and not panels.is_away(interviewer, today)
 }
 
 // It counts this scorecard, or one that's no older from the same interviewer.
@@ -249,6 +262,11 @@ internal fn Dossier.assess(
     if @can_ask(name, job, skill, panels, today) { result.unheard.has(name) }
   }
 
+  claim every name: Name {
+    result.away.has(name)
+      == (@has_yet_to_hear(name, job, skill, panels, today) and panels.is_away(name, today))
+  }
+
   claim every card in @scorecards {
     if is_evidence(card, @candidate, job, skill, panels, today) { result.hears(card) }
   }
@@ -270,14 +288,25 @@ internal fn Dossier.assess(
     set_aside.push(SetAside { scorecard: card, flaw })
   }
 
-  var unheard = List<Name>()
+  var unheard = List<Name>(), away = List<Name>()
   for interviewer in panels.roster(job.id, skill.name) {
     if interviewer == @candidate or heard.has(interviewer) { continue }
     if not panels.is_held(Seat { job: job.id, skill: skill.name, interviewer }) { continue }
-    unheard.push(interviewer)
+    if panels.is_away(interviewer, today) {
+      away.push(interviewer)
+    } else {
+      unheard.push(interviewer)
+    }
   }
 
-  Assessment { skill: skill.name, finding: finding(skill, counted), counted, set_aside, unheard }
+  Assessment {
+    skill: skill.name,
+    finding: finding(skill, counted),
+    counted,
+    set_aside,
+    unheard,
+    away,
+  }
 }
 
 spec fn skill_names(stages: [Stage]) -> [Name] {

@@ -4,7 +4,7 @@ import time { Date }
 import ./candidates { Status }
 import ./evidence { Flaw }
 import ./jobs { Job, Quorum, Skill, Stage }
-import ./log { Change, Closing, Debrief, Departure, Entry, Filing, Line, Seating }
+import ./log { Absence, Change, Closing, Debrief, Departure, Entry, Filing, Line, Seating }
 import ./model { Model }
 import ./names { Name }
 import ./pipeline { Pipeline }
@@ -164,9 +164,14 @@ fn random_panel_entry(edit rng: Rng, plain: Model, today: Int) -> Entry {
 
   if rng.below(20) == 0 { seating.job = name("unknown") }
   if rng.below(20) == 0 { seating.skill = pick(edit rng, names(skill_names)) }
-  match rng.below(10) {
+  match rng.below(14) {
     0 => :depart(Departure { date, interviewer: seating.interviewer })
     1..=3 => :leave(seating)
+    4..=7 => :away(Absence {
+      date,
+      interviewer: seating.interviewer,
+      back: day(today + pick(edit rng, [-1, 0, 1, 2, 5, 40])),
+    })
     else => :join(seating)
   }
 }
@@ -287,6 +292,7 @@ fn sights(turn: Turn) -> List<Text> {
     seen.push("has {row.skills.count(skill => skill.finding != :settled)} gaps")
     for skill in row.skills {
       seen.push("counts {skill.counted.size}")
+      if skill.unheard.is_empty() and skill.away.size > 1 { seen.push("all who are left are away") }
       if skill.counted.any(card => card.job != row.job) { seen.push("reuses") }
       seen.extend(skill.set_aside.map(each => "{each.flaw}"))
     }
@@ -336,6 +342,8 @@ test "random histories reach every status, step and refusal, even with long jobs
     "flo is already on this job's panel for",
     "ann isn't on this job's panel for",
     "ann isn't on any panel",
+    "the absence ends before it begins",
+    "all who are left are away",
     "no job has ann on its panel for coding on 2027-01-",
   ]
   expect wanted.filter(words => not reached.any(sight => sight.contains(words))) == []

@@ -20,6 +20,7 @@ pub type Entry =
   | join(Seating)
   | leave(Seating)
   | depart(Departure)
+  | away(Absence)
 
 pub Entry is Json { tag = :member("event") }
 
@@ -28,6 +29,7 @@ pub data Debrief { date: Date, job: Name, candidate: Name, stage: Name }
 pub data Closing { date: Date, job: Name }
 pub data Seating { date: Date, job: Name, skill: Name, interviewer: Name }
 pub data Departure { date: Date, interviewer: Name }
+pub data Absence { date: Date, interviewer: Name, back: Date }
 
 pub fn Seating.seat(self) -> Seat { Seat { job: @job, skill: @skill, interviewer: @interviewer } }
 
@@ -77,6 +79,7 @@ pub fn Entry.date(self) -> Date {
     :close(closing) => closing.date
     :join(seating) | :leave(seating) => seating.date
     :depart(departure) => departure.date
+    :away(absence) => absence.date
   }
 }
 

@@ -4,8 +4,9 @@ import time { Date }
 import ./candidates { Status }
 import ./evidence { Assessment, Finding, Flaw, Scorecard, SetAside }
 import ./jobs { Job, Skill, Stage }
-import ./log { Change, Closing, Debrief, Departure, Entry, Filing, Line, Seating }
+import ./log { Absence, Change, Closing, Debrief, Departure, Entry, Filing, Line, Seating }
 import ./names { Name }
+import ./panels { Away }
 import ./progress { Action, Step }
 import ./refusals { Refusal, Wait }
 import ./standing { Refused, Replay, Report, Standing, Waiting }
@@ -31,6 +32,7 @@ pub data Model {
   rows: List<Row> = [],
   filings: List<Filing> = [],
   closings: List<Closing> = [],
+  absences: List<Absence> = [],
   latest: Date? = none,
 }
 
@@ -84,6 +86,13 @@ fn Model.cards(self, person: Name, skill: Skill) -> List<Scorecard> {
     })
 }
 
+fn Model.away(self, today: Date) -> List<Away> {
+  @absences
+    .filter(each => each.date <= today < each.back)
+    .sorted_by(each => "{each.interviewer}")
+    .map(each => Away { interviewer: each.interviewer, back: each.back })
+}
+
 fn Model.assess(self, row: Row, skill: Skill, today: Date) -> Assessment {
   spells = @spells.filter(
     each => each.job == row.job and each.skill == skill.name and each.who != row.person
@@ -127,6 +136,8 @@ fn Model.assess(self, row: Row, skill: Skill, today: Date) -> Assessment {
   }
 
   panel = spells.filter(each => each.last is none).map(each => each.who)
+  unheard = panel.filter(who => votes.all(card => card.interviewer != who))
+  absent = @away(today).map(each => each.interviewer)
   Assessment {
     skill: skill.name,
     finding,
@@ -135,7 +146,8 @@ fn Model.assess(self, row: Row, skill: Skill, today: Date) -> Assessment {
         else panic("an eligible interviewer has a spell")
     ),
     set_aside,
-    unheard: panel.filter(who => votes.all(card => card.interviewer != who)),
+    unheard: unheard.filter(who => not absent.has(who)),
+    away: unheard.filter(who => absent.has(who)),
   }
 }
 
@@ -192,7 +204,7 @@ pub fn Model.report(self, today: Date) -> Report {
   people = Set.of(@rows.map(row => row.person)).keys().sorted_by(person => "{person}")
   waiting = people.filter_map(person => @wait(person, today)
     .map(wait => Waiting { candidate: person, wait }))
-  Report { date: today, standings, waiting }
+  Report { date: today, standings, waiting, away: @away(today) }
 }
 
 fn Model.check_job(self, job: Name) {
@@ -322,6 +334,15 @@ fn Model.depart(edit self, departure: Departure) {
   for edit spell in @spells {
     if spell.who == departure.interviewer and spell.last is none { spell.last = departure.date }
   }
+
+  @absences.retain(each => each.interviewer != departure.interviewer)
+}
+
+fn Model.go_away(edit self, absence: Absence) {
+  @check_interviewer(absence.interviewer)
+  if absence.back < absence.date { fail Refusal.back_before_away }
+  @absences.retain(each => each.interviewer != absence.interviewer)
+  @absences.push(absence)
 }
 
 fn date_of(entry: Entry) -> Date {
@@ -332,7 +353,7 @@ fn date_of(entry: Entry) -> Date {
       | :debrief(Debrief { date, .. })
       | :close(Closing { date, .. }) => date
     :join(Seating { date, .. }) | :leave(Seating { date, .. }) => date
-    :depart(Departure { date, .. }) => date
+    :depart(Departure { date, .. }) | :away(Absence { date, .. }) => date
   }
 }
 
@@ -353,6 +374,7 @@ pub fn Model.play(edit self, entry: Entry) -> Refusal? {
       :join(seating) => @join(seating)
       :leave(seating) => @leave(seating)
       :depart(departure) => @depart(departure)
+      :away(absence) => @go_away(absence)
     }
   } catch refusal {
     return refusal

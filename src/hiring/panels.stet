@@ -1,4 +1,4 @@
-// Who is on each panel now, and who was on it on any day.
+// Who is on each panel now, who was on it on any day, and who is away.
 
 pub module
 
@@ -35,10 +35,13 @@ fn Tenure.includes(self, day: Date) -> Bool {
   @moves.last_where(move => move.is_in_effect(day)) is some(:listed | :joined(_))
 }
 
+pub data Away { interviewer: Name, back: Date }
+
 // Every job's panels, open or closed.
 pub type Panels {
   tenures: Map<Name, Map<Name, Map<Name, Tenure>>> = Map(),  // By interviewer, skill and job.
-  rosters: Map<(Name, Name), Set<Name>> = Map(),             // By job and skill.
+  rosters: Map<(Name, Name), Set<Name>> = Map(),  // By job and skill.
+  back_on: Map<Name, Date> = Map(),  // When each person's latest absence ends.
 }
 
 internal fn Panels.new(all_jobs: [Job]) -> Panels {
@@ -86,6 +89,22 @@ internal fn Panels.is_on_any(self, interviewer: Name) -> Bool {
     and by_skill.any((_, by_job) => by_job.any((_, tenure) => tenure.is_running()))
 }
 
+// Only the latest absence is kept, so this can't look back to a day before that began.
+internal fn Panels.is_away(self, interviewer: Name, today: Date) -> Bool {
+  @back_on.get(interviewer) is some(back) and today < back
+}
+
+// Returns those who are away, in order of name.
+internal fn Panels.away(self, today: Date) -> List<Away> {
+  var away = List<Away>()
+  for interviewer, back in @back_on {
+    if today < back { away.push(Away { interviewer, back }) }
+  }
+
+  away.sort_with((a, b) => a.interviewer < b.interviewer)
+  away
+}
+
 fn Panels.add(edit self, seat: Seat, move: Move) {
   @rosters.get_or_insert((seat.job, seat.skill), Set()).add(seat.interviewer)
   edit by_skill = @tenures.get_or_insert(seat.interviewer, Map())
@@ -115,4 +134,12 @@ internal fn Panels.depart(edit self, interviewer: Name, today: Date) {
       if tenure.is_running() { tenure.moves.push(:left(today)) }
     }
   }
+
+  _ = @back_on.swap_remove(interviewer)
+}
+
+internal fn Panels.go_away(edit self, interviewer: Name, back: Date, today: Date) {
+  if not @is_on_any(interviewer) { fail Refusal.not_on_any_panel(interviewer) }
+  if back < today { fail Refusal.back_before_away }
+  @back_on[interviewer] = back
 }

@@ -63,3 +63,24 @@ test "departing ends every seat that's held, and leaves an earlier leaving's dat
   expect panels.is_held(coding("cy")) and not panels.is_on_any(name("bob"))
   expect panels.depart(name(each("bob", "zed")), day(4)) fails :not_on_any_panel(_)
 }
+
+test "an absence lasts through the day before its end, and replaces any earlier one" {
+  var panels = Panels.new([mobile()])
+  panels.go_away(name("cy"), day(900_000), day(2))
+  panels.go_away(name("cy"), day(5), day(3))
+  expect panels.is_away(name("cy"), day(each(3, 4))) and not panels.is_away(name("cy"), day(5))
+  panels.go_away(name("cy"), day(4), day(4))
+  expect not panels.is_away(name("cy"), day(4)) and panels.away(day(4)).is_empty()
+}
+
+test "an absence outlasts leaving and joining, but not departing" {
+  var panels = Panels.new([mobile()])
+  panels.go_away(name("cy"), day(9), day(1))
+  panels.leave(coding("cy"), day(2))
+  expect panels.away(day(2)) == [Away { interviewer: name("cy"), back: day(9) }]
+  panels.join(coding("cy"), day(3))
+  expect panels.is_away(name("cy"), day(3))
+  panels.depart(name("cy"), day(4))
+  panels.join(coding("cy"), day(4))
+  expect not panels.is_away(name("cy"), day(4))
+}

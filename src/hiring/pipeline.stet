@@ -6,7 +6,7 @@ import time { Date }
 import ./candidates { Application, Candidate, Status }
 import ./evidence { Scorecard }
 import ./jobs { Job }
-import ./log { Change, Closing, Debrief, Departure, Entry, Filing, Seating }
+import ./log { Absence, Change, Closing, Debrief, Departure, Entry, Filing, Seating }
 import ./names { Name }
 import ./panels { Panels, Seat }
 import ./refusals { Refusal }
@@ -180,6 +180,7 @@ pub spec fn Pipeline.allows(self, entry: Entry) -> Bool {
     :leave(seating) =>
       @has_open_panel(seating.job, seating.skill) and @panels.is_held(seating.seat())
     :depart(departure) => @is_interviewer(departure.interviewer)
+    :away(absence) => @is_interviewer(absence.interviewer) and absence.back >= absence.date
   }
 }
 
@@ -307,6 +308,19 @@ pub spec fn Pipeline.panels_follow(self, before: Pipeline, entry: Entry) -> Bool
     }
 }
 
+// An absence replaces that person's last, and departing ends it. Nothing else changes one.
+pub spec fn Pipeline.absences_follow(self, before: Pipeline, entry: Entry) -> Bool {
+  every person: Name {
+    every day: Date {
+      @panels.is_away(person, day) == match entry {
+        :away(absence) if absence.interviewer == person => day < absence.back
+        :depart(departure) if departure.interviewer == person => false
+        else => before.panels.is_away(person, day)
+      }
+    }
+  }
+}
+
 // A rejection adds its job's waiting period to any that the person has. Nothing else changes one.
 pub spec fn Pipeline.waits_follow(self, before: Pipeline, entry: Entry) -> Bool {
   every person: Name {
@@ -334,6 +348,7 @@ spec fn Pipeline.is_outcome(self, before: Pipeline, entry: Entry, was_recorded: 
         and @debriefs_follow(before, entry)
         and @jobs_follow(before, entry)
         and @panels_follow(before, entry)
+        and @absences_follow(before, entry)
         and @waits_follow(before, entry)
     } else {
       identical(self, before)
@@ -353,6 +368,7 @@ pub fn Pipeline.record(edit self, entry: Entry) fails Refusal {
   claim if succeeds { @debriefs_follow(old self, entry) }
   claim if succeeds { @jobs_follow(old self, entry) }
   claim if succeeds { @panels_follow(old self, entry) }
+  claim if succeeds { @absences_follow(old self, entry) }
   claim if succeeds { @waits_follow(old self, entry) }
 
   // Nobody's waiting period starts or ends early, unless this entry rejects them. So closing a job
@@ -393,6 +409,7 @@ fn Pipeline.play(edit self, entry: Entry) {
     :join(seating) => @join(seating)
     :leave(seating) => @leave(seating)
     :depart(departure) => @depart(departure)
+    :away(absence) => @go_away(absence)
   }
 }
 
@@ -555,4 +572,10 @@ fn Pipeline.depart(edit self, departure: Departure) {
   claim @is_outcome(old self, :depart(departure), succeeds)
 
   @panels.depart(departure.interviewer, departure.date)
+}
+
+fn Pipeline.go_away(edit self, absence: Absence) {
+  claim @is_outcome(old self, :away(absence), succeeds)
+
+  @panels.go_away(absence.interviewer, absence.back, absence.date)
 }

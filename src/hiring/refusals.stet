@@ -42,6 +42,7 @@ pub type Refusal =
   | already_on_panel(Name, Name)  // These two hold the interviewer and the skill.
   | not_on_panel(Name, Name)
   | not_on_any_panel(Name)
+  | back_before_away
 
 pub Refusal is Shown {
   fn text(self) -> Text {
@@ -69,6 +70,7 @@ pub Refusal is Shown {
         "{interviewer} is already on this job's panel for {skill}"
       :not_on_panel(interviewer, skill) => "{interviewer} isn't on this job's panel for {skill}"
       :not_on_any_panel(interviewer) => "{interviewer} isn't on any panel"
+      :back_before_away => "the absence ends before it begins"
     }
   }
 }

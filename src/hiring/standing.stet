@@ -8,7 +8,7 @@ import ./evidence { Assessment, Dossier, Scorecard }
 import ./jobs { Job }
 import ./log { Change, Line }
 import ./names { Name }
-import ./panels { Panels, Seat }
+import ./panels { Away, Panels, Seat }
 import ./pipeline { DuplicateJob, Pipeline }
 import ./progress { Step }
 import ./refusals { Refusal, Wait }
@@ -29,6 +29,7 @@ pub data Report {
   date: Date,
   standings: List<Standing>,  // In order of job, then candidate, then when they applied.
   waiting: List<Waiting>,     // In order of candidate.
+  away: List<Away>,           // In order of interviewer.
 }
 
 // A row that gives an application's job, candidate, status and dates, and the step that's due.
@@ -223,7 +224,7 @@ pub fn report(hiring: Pipeline, today: Date) -> Report fails Refusal {
   })
 
   waiting.sort_with((a, b) => a.candidate < b.candidate)
-  Report { date: today, standings, waiting }
+  Report { date: today, standings, waiting, away: hiring.panels.away(today) }
 }
 
 pub data Refused { line: Line, refusal: Refusal }

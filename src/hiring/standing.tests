@@ -9,7 +9,7 @@ fn replay_on(today: Int, entries: [Entry]) -> Replay {
 }
 
 test "an empty log has nothing to report" {
-  expect replay_on(1, []).report == Report { date: day(1), standings: [], waiting: [] }
+  expect replay_on(1, []).report == Report { date: day(1), standings: [], waiting: [], away: [] }
 }
 
 test "applications are listed by job and candidate, with what each is missing" {
