@@ -2,12 +2,14 @@
 import random { Rng }
 import time { Date }
 import ./candidates { Status }
-import ./evidence { Flaw }
+import ./evidence { Assessment, Flaw }
 import ./jobs { Job, Quorum, Skill, Stage }
 import ./log { Absence, Change, Closing, Debrief, Departure, Entry, Filing, Line, Seating }
 import ./model { Model }
 import ./names { Name }
+import ./panels { Seat }
 import ./pipeline { Pipeline }
+import ./progress { Step }
 import ./refusals { Refusal }
 import ./samples { day, name }
 import ./standing { Report }
@@ -235,6 +237,73 @@ test "nobody is told to take a step in their own hiring, but to answer an offer"
 
     for row in standing.report(hiring, turn.report.date).standings {
       expect row.next?.holder != row.candidate or row.next?.action == :answer_offer
+    }
+  }
+}
+
+// All that a report makes of the scorecards, which leaves out who is asked.
+fn judgments(report: Report) -> List<Assessment> {
+  report.standings
+    .flat_map(row => row.skills)
+    .map(skill => Assessment { ..skill, unheard: [], away: [] })
+}
+
+// Like the last test, the next two ask nothing of the model.
+test "leaving, departing or going away changes no scorecard's standing, then or later" (seed: u64) {
+  history = random_history(seed)
+  var hiring = Pipeline.new(history.all_jobs)
+  for turn in history.turns {
+    before = copy hiring
+    _ = hiring.refusal(turn.entry)
+    if turn.entry is not :leave(_) | :depart(_) | :away(_) { continue }
+    for days in [0, 1, 12] {
+      on = turn.report.date.plus_days(days) else panic("a test's days are on the calendar")
+      expect judgments(standing.report(hiring, on)) == judgments(standing.report(before, on))
+    }
+  }
+}
+
+// Whether the last of these recorded entries to say so has them away, or off that panel.
+fn is_unavailable(recorded: [Entry], seat: Seat, today: Date) -> Bool {
+  var is_off = false, is_away = false
+  for entry in recorded {
+    match entry {
+      :join(seating) if seating.seat() == seat => is_off = false
+      :leave(seating) if seating.seat() == seat => is_off = true
+      :depart(departure) if departure.interviewer == seat.interviewer => {
+        is_off = true
+        is_away = false
+      }
+      :away(absence) if absence.interviewer == seat.interviewer => is_away = today < absence.back
+      else => {}
+    }
+  }
+
+  is_off or is_away
+}
+
+test "neither a report nor a refusal asks for somebody who is away or has left" (seed: u64) {
+  history = random_history(seed)
+  var hiring = Pipeline.new(history.all_jobs), recorded = List<Entry>()
+  for turn in history.turns {
+    refusal = hiring.refusal(turn.entry)
+    if refusal is none { recorded.push(turn.entry) }
+    if refusal
+        is some(:too_early(Step { action: :interview(skill) | :break_tie(skill), holder, .. })) {
+      expect turn.entry is :offer(Change { job, date, .. }) | :debrief(Debrief { job, date, .. })
+        and not is_unavailable(recorded, Seat { job, skill, interviewer: holder }, date)
+    }
+
+    report = standing.report(hiring, turn.report.date)
+    for row in report.standings {
+      var asked = row.skills.flat_map(each => each.unheard.map(who => (each.skill, who)))
+      if row.next is some(Step { action: :interview(skill) | :break_tie(skill), holder, .. }) {
+        asked.push((skill, holder))
+      }
+
+      for (skill, interviewer) in asked {
+        expect not is_unavailable(recorded, Seat { job: row.job, skill, interviewer }, report.date)
+      }
     }
   }
 }

@@ -58,3 +58,16 @@ test "wherever a line is damaged, the error names that line and no other" {
     expect "{e}".starts_with("line 2: ") and "{e}".count("line ") == 1
   }
 }
+
+test "an entry about an interviewer has just its own fields" {
+  fields = each(
+    `"join", "job": "mobile", "skill": "coding", "candidate": "ada"`,
+    `"leave", "job": "mobile"`,
+    `"depart", "job": "mobile"`,
+    `"away"`,
+    `"away", "back": "2027-02-30"`,
+  )
+  line = `{"date": "2027-01-05", "interviewer": "cy", "event": "depart"}`
+  expect parse(line)[0].entry == :depart(Departure { date: day(5), interviewer: name("cy") })
+  expect parse(line.replace(`"depart"`, fields)) fails BadLine { number: 1, .. }
+}

@@ -1,5 +1,5 @@
 import ./jobs { Skill, Stage }
-import ./log { Entry }
+import ./log { Departure, Entry, Seating }
 import ./samples { backend, card, change, closing, day, filing, mobile, name }
 
 fn replay_on(today: Int, entries: [Entry]) -> Replay {
@@ -85,4 +85,37 @@ test "an edit to a job changes how its past is judged" {
   reduced = Job { ..backend(), stages: [Stage { ..screen, skills: [without_ann] }] }
   expect replay([reduced], lines, day(1)).refused.map(each => each.refusal)
     == [:on_no_panel(name("ann"), name("teamwork"))]
+}
+
+test "an offer stands, and a hire too, when its interviewers depart" {
+  design = Scorecard { ..card("design", "dee", 2), job: name("mobile") }
+  entries: List<Entry> = [
+    :apply(change("ada", "mobile", 1)),
+    filing("ada", Scorecard { ..card("coding", "cy", 2), job: name("mobile") }, 2),
+    filing("ada", design, 2),
+    :offer(change("ada", "mobile", 2)),
+    :depart(Departure { date: day(2), interviewer: name("cy") }),
+    :depart(Departure { date: day(3), interviewer: name("dee") }),
+    :accept(change("ada", "mobile", 4)),
+  ]
+  expect replay_on(3, entries).report.standings[0].status == :offered
+  expect replay_on(4, entries).report.standings[0].status == :hired
+}
+
+test "a scorecard that's logged above its interviewer's join has to be logged again" {
+  scorecard = filing("ada", card("coding", "dee", 2), 2)
+  played = replay_on(2, [
+    :apply(change("ada", "backend", 1)),
+    scorecard,
+    :join(Seating {
+      date: day(2),
+      job: name("backend"),
+      skill: name("coding"),
+      interviewer: name("dee"),
+    }),
+    scorecard,
+  ])
+  expect played.refused.map(each => (each.line.number, each.refusal))
+    == [(2, :on_no_panel(name("dee"), name("coding")))]
+  expect played.report.standings[0].skills[1].counted == [card("coding", "dee", 2)]
 }
