@@ -151,7 +151,7 @@ internal fn Dossier.counted(
 
   var counted = List<Scorecard>()
   roster = panels.roster(job.id, skill.name)
-  for interviewer in roster {
+  for interviewer, _ in roster {
     invariant every card in counted { not _rest.has(card.interviewer) }
     invariant every card in @scorecards {
       if is_evidence(card, @candidate, job, skill, panels, today)
@@ -289,9 +289,8 @@ internal fn Dossier.assess(
   }
 
   var unheard = List<Name>(), away = List<Name>()
-  for interviewer in panels.roster(job.id, skill.name) {
-    if interviewer == @candidate or heard.has(interviewer) { continue }
-    if not panels.is_held(Seat { job: job.id, skill: skill.name, interviewer }) { continue }
+  for interviewer, tenure in panels.roster(job.id, skill.name) {
+    if not tenure.is_running() or interviewer == @candidate or heard.has(interviewer) { continue }
     if panels.is_away(interviewer, today) {
       away.push(interviewer)
     } else {

@@ -15,32 +15,42 @@ pub spec fn Seat.is_listed(self, all_jobs: [Job]) -> Bool {
   any job in all_jobs { job.id == @job and job.has_on_panel(@interviewer, @skill) }
 }
 
-type Move = listed | joined(Date) | left(Date)
+type Move = joined(Date) | left(Date)
 
 // The days of joining and of leaving are both spent on the panel.
 fn Move.is_in_effect(self, day: Date) -> Bool {
   match self {
-    :listed => true
     :joined(date) => date <= day
     :left(date) => date < day
   }
 }
 
-// How somebody came and went from one seat, oldest first.
-data Tenure { moves: List<Move> = [] }
+// How somebody came and went from one seat.
+internal type Tenure {
+  is_listed: Bool = false,
+  moves: List<Move> = [],  // Oldest first.
+}
 
-fn Tenure.is_running(self) -> Bool { @moves.last() is some(:listed | :joined(_)) }
+internal fn Tenure.is_running(self) -> Bool {
+  move = @moves.last() else return @is_listed
+  move is :joined(_)
+}
 
 fn Tenure.includes(self, day: Date) -> Bool {
-  @moves.last_where(move => move.is_in_effect(day)) is some(:listed | :joined(_))
+  move = @moves.last_where(each => each.is_in_effect(day)) else return @is_listed
+  move is :joined(_)
 }
+
+// Everybody who is or has been on one panel, in the order that they last joined it.
+internal type Roster = Map<Name, Tenure>
 
 pub data Away { interviewer: Name, back: Date }
 
 // Every job's panels, open or closed.
 pub type Panels {
-  tenures: Map<Name, Map<Name, Map<Name, Tenure>>> = Map(),  // By interviewer, skill and job.
-  rosters: Map<(Name, Name), Set<Name>> = Map(),  // By job and skill.
+  rosters: Map<(Name, Name), Roster> = Map(),  // By job and skill.
+  // Whose rosters have each interviewer, by skill.
+  jobs_of: Map<Name, Map<Name, Set<Name>>> = Map(),
   back_on: Map<Name, Date> = Map(),  // When each person's latest absence ends.
 }
 
@@ -48,15 +58,21 @@ internal fn Panels.new(all_jobs: [Job]) -> Panels {
   var panels = Panels {}
   for job in all_jobs {
     for (interviewer, skill) in job.panelists() {
-      panels.add(Seat { job: job.id, skill, interviewer }, :listed)
+      panels.put(Seat { job: job.id, skill, interviewer }, Tenure { is_listed: true })
     }
   }
 
   panels
 }
 
+const nobody: Roster = Map()
+
+internal fn Panels.roster(self, job: Name, skill: Name) -> read Roster {
+  @rosters.get((job, skill)) else nobody
+}
+
 fn Panels.tenure(self, seat: Seat) -> read Tenure? {
-  @tenures.get(seat.interviewer)?.get(seat.skill)?.get(seat.job)
+  @rosters.get((seat.job, seat.skill))?.get(seat.interviewer)
 }
 
 internal fn Panels.is_held(self, seat: Seat) -> Bool {
@@ -67,26 +83,29 @@ internal fn Panels.was_held(self, seat: Seat, day: Date) -> Bool {
   @tenure(seat) is some(tenure) and tenure.includes(day)
 }
 
-const nobody: Set<Name> = Set()
-
-// Returns everybody who is or has been on a panel, in the order that they last joined it.
-internal fn Panels.roster(self, job: Name, skill: Name) -> read Set<Name> {
-  @rosters.get((job, skill)) else nobody
-}
-
 // Whether any job had the interviewer on its panel for the skill on that day.
 internal fn Panels.was_panelist(self, interviewer: Name, skill: Name, day: Date) -> Bool {
-  @tenures.get(interviewer)?.get(skill) is some(by_job)
-    and by_job.any((_, tenure) => tenure.includes(day))
+  @jobs_of.get(interviewer)?.get(skill) is some(ids)
+    and ids.any(job => @was_held(Seat { job, skill, interviewer }, day))
 }
 
 internal fn Panels.was_ever_panelist(self, interviewer: Name, skill: Name) -> Bool {
-  @tenures.get(interviewer) is some(by_skill) and by_skill.has(skill)
+  @jobs_of.get(interviewer) is some(by_skill) and by_skill.has(skill)
 }
 
 internal fn Panels.is_on_any(self, interviewer: Name) -> Bool {
-  @tenures.get(interviewer) is some(by_skill)
-    and by_skill.any((_, by_job) => by_job.any((_, tenure) => tenure.is_running()))
+  @jobs_of.get(interviewer) is some(by_skill)
+    and by_skill.any((skill, ids) => ids.any(job => @is_held(Seat { job, skill, interviewer })))
+}
+
+fn Panels.seats_of(self, interviewer: Name) -> List<Seat> {
+  by_skill = @jobs_of.get(interviewer) else return []
+  var seats = List<Seat>()
+  for skill, ids in by_skill {
+    for job in ids { seats.push(Seat { job, skill, interviewer }) }
+  }
+
+  seats
 }
 
 // Only the latest absence is kept, so this can't look back to a day before that began.
@@ -105,34 +124,38 @@ internal fn Panels.away(self, today: Date) -> List<Away> {
   away
 }
 
-fn Panels.add(edit self, seat: Seat, move: Move) {
-  @rosters.get_or_insert((seat.job, seat.skill), Set()).add(seat.interviewer)
-  edit by_skill = @tenures.get_or_insert(seat.interviewer, Map())
-  edit by_job = by_skill.get_or_insert(seat.skill, Map())
-  by_job.get_or_insert(seat.job, Tenure {}).moves.push(move)
+fn Panels.put(edit self, seat: Seat, take tenure: Tenure) {
+  @rosters.get_or_insert((seat.job, seat.skill), Map())[seat.interviewer] = tenure
+  @jobs_of.get_or_insert(seat.interviewer, Map()).get_or_insert(seat.skill, Set()).add(seat.job)
 }
 
 // Puts the interviewer last on the panel, even if they've been on it before.
 internal fn Panels.join(edit self, seat: Seat, today: Date) {
   if @is_held(seat) { fail Refusal.already_on_panel(seat.interviewer, seat.skill) }
-  if edit @rosters.get((seat.job, seat.skill)) is some(roster) and roster.has(seat.interviewer) {
-    roster.retain(name => name != seat.interviewer)
+  var tenure = Tenure {}
+  if edit @rosters.get((seat.job, seat.skill)) is some(roster)
+      and roster.get(seat.interviewer) is some(earlier) {
+    tenure = earlier
+    roster.retain((name, _) => name != seat.interviewer)
   }
 
-  @add(seat, :joined(today))
+  tenure.moves.push(:joined(today))
+  @put(seat, tenure)
+}
+
+fn Panels.vacate(edit self, seat: Seat, today: Date) {
+  @rosters[(seat.job, seat.skill)][seat.interviewer].moves.push(:left(today))
 }
 
 internal fn Panels.leave(edit self, seat: Seat, today: Date) {
   if not @is_held(seat) { fail Refusal.not_on_panel(seat.interviewer, seat.skill) }
-  @add(seat, :left(today))
+  @vacate(seat, today)
 }
 
 internal fn Panels.depart(edit self, interviewer: Name, today: Date) {
   if not @is_on_any(interviewer) { fail Refusal.not_on_any_panel(interviewer) }
-  for _, edit by_job in @tenures[interviewer] {
-    for _, edit tenure in by_job {
-      if tenure.is_running() { tenure.moves.push(:left(today)) }
-    }
+  for seat in @seats_of(interviewer) {
+    if @is_held(seat) { @vacate(seat, today) }
   }
 
   _ = @back_on.swap_remove(interviewer)
