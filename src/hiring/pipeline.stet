@@ -456,7 +456,11 @@ fn Pipeline.file(edit self, filing: Filing) {
   if not opening.job.requires(card.skill) { fail Refusal.unknown_skill(card.skill) }
   if card.date > filing.date { fail Refusal.filed_before_interview }
   if @scorecard_ids.has(card.id) { fail Refusal.already_filed(card.id) }
-  if not @panels.was_panelist(card.interviewer, card.skill, card.date) {
+
+  // Its own job is tried first, since the interviewer may have left a great many others.
+  own_seat = Seat { job: card.job, skill: card.skill, interviewer: card.interviewer }
+  if not @panels.was_held(own_seat, card.date)
+      and not @panels.was_panelist(card.interviewer, card.skill, card.date) {
     if @panels.was_ever_panelist(card.interviewer, card.skill) {
       fail Refusal.off_panel(card.interviewer, card.skill, card.date)
     }
