@@ -72,9 +72,30 @@ pub spec fn Dossier.has_evidence(
 
 // What the spec asks of every offer.
 pub spec fn Dossier.covers(self, job: Job, panels: Panels, today: Date) -> Bool {
+  opaque
   every stage in job.stages {
     every skill in stage.skills { @has_evidence(job, skill, panels, today) }
   }
+}
+
+// No evidence is lost by adding scorecards, or by a change to the panels that's later than the day.
+internal proof fn still_covers(
+  before: Dossier,
+  after: Dossier,
+  job: Job,
+  was: Panels,
+  now: Panels,
+  day: Date,
+) {
+  require before.covers(job, was, day), after.candidate == before.candidate
+  require every card in before.scorecards { after.scorecards.has(card) }
+  require every seat: Seat {
+    every earlier: Date {
+      if earlier <= day and was.was_held(seat, earlier) { now.was_held(seat, earlier) }
+    }
+  }
+
+  claim after.covers(job, now, day)
 }
 
 // It goes by the panel of the job that's judging the scorecard, on the day of the interview.
@@ -246,6 +267,13 @@ pub spec fn Assessment.hears(self, card: Scorecard) -> Bool {
   }
 }
 
+pub spec fn Assessment.asks_only_available(self, job: Name, panels: Panels, today: Date) -> Bool {
+  opaque
+  every interviewer in @unheard {
+    panels.is_available(Seat { job, skill: @skill, interviewer }, today)
+  }
+}
+
 internal fn Dossier.assess(
   self,
   job: Job,
@@ -257,6 +285,7 @@ internal fn Dossier.assess(
   claim result.counted == @counted(job, skill, panels, today)
   claim result.finding == finding(skill, @counted(job, skill, panels, today))
   claim every each in result.set_aside { @scorecards.has(each.scorecard) }
+  claim result.asks_only_available(job.id, panels, today)
   claim every name in result.unheard { @can_ask(name, job, skill, panels, today) }
   claim every name: Name {
     if @can_ask(name, job, skill, panels, today) { result.unheard.has(name) }
@@ -352,6 +381,7 @@ internal fn Dossier.assess_job(self, job: Job, panels: Panels, today: Date) -> L
   }
 
   claim every card in @scorecards { is_heard(card, result, @candidate, job, panels, today) }
+  claim every each in result { each.asks_only_available(job.id, panels, today) }
 
   var assessments = List<Assessment>()
   for done, stage in job.stages {

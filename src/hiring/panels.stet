@@ -53,11 +53,50 @@ pub type Panels {
   jobs_of: Map<Name, Map<Name, Set<Name>>> = Map(),
   back_on: Map<Name, Date> = Map(),  // When each person's latest absence ends.
 }
+  claim every seat: Seat {
+    if @tenure(seat) is not none { @is_indexed(seat) }
+  }
+
+spec fn Panels.is_indexed(self, seat: Seat) -> Bool {
+  @jobs_of.get(seat.interviewer) is some(by_skill)
+    and by_skill.get(seat.skill) is some(ids)
+    and ids.has(seat.job)
+}
 
 internal fn Panels.new(all_jobs: [Job]) -> Panels {
+  claim every seat: Seat { result.is_held(seat) == seat.is_listed(all_jobs) }
+  claim every seat: Seat {
+    every day: Date { result.was_held(seat, day) == seat.is_listed(all_jobs) }
+  }
+
+  claim every person: Name {
+    every day: Date { not result.is_away(person, day) }
+  }
+
   var panels = Panels {}
-  for job in all_jobs {
-    for (interviewer, skill) in job.panelists() {
+  for at, job in all_jobs {
+    invariant panels.back_on.is_empty()
+    invariant every seat: Seat {
+      (panels.tenure(seat) is not none) == seat.is_listed(all_jobs[..at])
+    }
+
+    invariant every seat: Seat {
+      if panels.tenure(seat) is some(tenure) { tenure.is_listed and tenure.moves.is_empty() }
+    }
+
+    pairs = job.panelists()
+    for done, (interviewer, skill) in pairs {
+      invariant panels.back_on.is_empty()
+      invariant every seat: Seat {
+        (panels.tenure(seat) is not none)
+          == (seat.is_listed(all_jobs[..at])
+            or (seat.job == job.id and pairs[..done].has((seat.interviewer, seat.skill))))
+      }
+
+      invariant every seat: Seat {
+        if panels.tenure(seat) is some(tenure) { tenure.is_listed and tenure.moves.is_empty() }
+      }
+
       panels.put(Seat { job: job.id, skill, interviewer }, Tenure { is_listed: true })
     }
   }
@@ -85,6 +124,8 @@ internal fn Panels.was_held(self, seat: Seat, day: Date) -> Bool {
 
 // Whether any job had the interviewer on its panel for the skill on that day.
 internal fn Panels.was_panelist(self, interviewer: Name, skill: Name, day: Date) -> Bool {
+  claim result == any job: Name { @was_held(Seat { job, skill, interviewer }, day) }
+
   @jobs_of.get(interviewer)?.get(skill) is some(ids)
     and ids.any(job => @was_held(Seat { job, skill, interviewer }, day))
 }
@@ -94,15 +135,28 @@ internal fn Panels.was_ever_panelist(self, interviewer: Name, skill: Name) -> Bo
 }
 
 internal fn Panels.is_on_any(self, interviewer: Name) -> Bool {
+  claim result == any seat: Seat { seat.interviewer == interviewer and @is_held(seat) }
+
   @jobs_of.get(interviewer) is some(by_skill)
     and by_skill.any((skill, ids) => ids.any(job => @is_held(Seat { job, skill, interviewer })))
 }
 
 fn Panels.seats_of(self, interviewer: Name) -> List<Seat> {
+  claim every seat in result { seat.interviewer == interviewer }
+  claim every seat: Seat {
+    if seat.interviewer == interviewer and @is_indexed(seat) { result.has(seat) }
+  }
+
   by_skill = @jobs_of.get(interviewer) else return []
   var seats = List<Seat>()
   for skill, ids in by_skill {
-    for job in ids { seats.push(Seat { job, skill, interviewer }) }
+    invariant every done, earlier in by_skill {
+      if not _rest.has(done) {
+        every job in earlier { seats.has(Seat { job, skill: done, interviewer }) }
+      }
+    }
+
+    seats.append(ids.keys().map(job => Seat { job, skill, interviewer }))
   }
 
   seats
@@ -113,10 +167,30 @@ internal fn Panels.is_away(self, interviewer: Name, today: Date) -> Bool {
   @back_on.get(interviewer) is some(back) and today < back
 }
 
+pub spec fn Panels.is_available(self, seat: Seat, today: Date) -> Bool {
+  @is_held(seat) and not @is_away(seat.interviewer, today)
+}
+
 // Returns those who are away, in order of name.
 internal fn Panels.away(self, today: Date) -> List<Away> {
+  claim every each in result {
+    today < each.back and every day: Date { @is_away(each.interviewer, day) == (day < each.back) }
+  }
+
+  claim every person: Name {
+    if @is_away(person, today) {
+      any each in result { each.interviewer == person }
+    }
+  }
+
   var away = List<Away>()
   for interviewer, back in @back_on {
+    invariant every person, ends in @back_on {
+      if today < ends and not _rest.has(person) {
+        any each in away { each.interviewer == person }
+      }
+    }
+
     if today < back { away.push(Away { interviewer, back }) }
   }
 
@@ -125,12 +199,31 @@ internal fn Panels.away(self, today: Date) -> List<Away> {
 }
 
 fn Panels.put(edit self, seat: Seat, take tenure: Tenure) {
+  claim identical(@back_on, old @back_on)
+  claim @tenure(seat) == old tenure
+  claim every other: Seat { other == seat or @tenure(other) == (old self).tenure(other) }
+
   @rosters.get_or_insert((seat.job, seat.skill), Map())[seat.interviewer] = tenure
   @jobs_of.get_or_insert(seat.interviewer, Map()).get_or_insert(seat.skill, Set()).add(seat.job)
 }
 
+// Every seat but this one is as it was, and so is every absence.
+spec fn Panels.differs_only_in(self, before: Panels, seat: Seat) -> Bool {
+  identical(@back_on, before.back_on)
+    and every other: Seat { other == seat or @tenure(other) == before.tenure(other) }
+}
+
 // Puts the interviewer last on the panel, even if they've been on it before.
 internal fn Panels.join(edit self, seat: Seat, today: Date) {
+  claim fails == (old self).is_held(seat)
+  claim if fails { identical(self, old self) }
+  claim @differs_only_in(old self, seat)
+  claim if succeeds {
+    @is_held(seat) and every day: Date {
+      @was_held(seat, day) == ((old self).was_held(seat, day) or day >= today)
+    }
+  }
+
   if @is_held(seat) { fail Refusal.already_on_panel(seat.interviewer, seat.skill) }
   var tenure = Tenure {}
   if edit @rosters.get((seat.job, seat.skill)) is some(roster)
@@ -144,6 +237,14 @@ internal fn Panels.join(edit self, seat: Seat, today: Date) {
 }
 
 fn Panels.vacate(edit self, seat: Seat, today: Date) {
+  proved require @is_held(seat)
+
+  claim @differs_only_in(old self, seat)
+  claim not @is_held(seat)
+  claim every day: Date {
+    @was_held(seat, day) == ((old self).was_held(seat, day) and day <= today)
+  }
+
   @rosters[(seat.job, seat.skill)][seat.interviewer].moves.push(:left(today))
 }
 
@@ -153,8 +254,48 @@ internal fn Panels.leave(edit self, seat: Seat, today: Date) {
 }
 
 internal fn Panels.depart(edit self, interviewer: Name, today: Date) {
+  claim succeeds == (old self).is_on_any(interviewer)
+  claim if fails { identical(self, old self) }
+  claim if succeeds {
+    every seat: Seat {
+      @is_held(seat) == ((old self).is_held(seat) and seat.interviewer != interviewer)
+    }
+  }
+
+  claim if succeeds {
+    every seat: Seat {
+      every day: Date {
+        @was_held(seat, day)
+          == ((old self).was_held(seat, day)
+            and (day <= today or @is_held(seat) == (old self).is_held(seat)))
+      }
+    }
+  }
+
+  claim if succeeds {
+    every person: Name {
+      every day: Date {
+        @is_away(person, day) == ((old self).is_away(person, day) and person != interviewer)
+      }
+    }
+  }
+
   if not @is_on_any(interviewer) { fail Refusal.not_on_any_panel(interviewer) }
-  for seat in @seats_of(interviewer) {
+  seats = @seats_of(interviewer)
+  for done, seat in seats {
+    invariant identical(@back_on, old @back_on)
+    invariant every each: Seat {
+      @is_held(each) == ((old self).is_held(each) and not seats[..done].has(each))
+    }
+
+    invariant every each: Seat {
+      every day: Date {
+        @was_held(each, day)
+          == ((old self).was_held(each, day)
+            and (day <= today or @is_held(each) == (old self).is_held(each)))
+      }
+    }
+
     if @is_held(seat) { @vacate(seat, today) }
   }
 

@@ -42,6 +42,31 @@ pub type Pipeline {
     }
   }
 
+  // No interview or offer is dated after the log, so no later leaving can reach back to it.
+  claim every _, candidate in @candidates {
+    every card in candidate.dossier.scorecards { @has_reached(card.date) }
+  }
+
+  claim every _, candidate in @candidates {
+    every application in candidate.applications {
+      if application.status == :offered { @has_reached(application.since) }
+    }
+  }
+
+  // Those who are on a panel now, and no others, are eligible for an interview that's yet to come.
+  claim every seat: Seat {
+    every day: Date {
+      if not @has_reached(day) { @panels.was_held(seat, day) == @panels.is_held(seat) }
+    }
+  }
+
+  // Every scorecard is from somebody who was on some job's panel for its skill that day.
+  claim every _, candidate in @candidates {
+    every card in candidate.dossier.scorecards {
+      @panels.was_panelist(card.interviewer, card.skill, card.date)
+    }
+  }
+
   // Every scorecard's id is taken, so that it can't be filed again with a new date.
   claim every _, candidate in @candidates {
     every card in candidate.dossier.scorecards { @scorecard_ids.has(card.id) }
@@ -51,6 +76,10 @@ pub type Pipeline {
   claim every _, candidate in @candidates {
     candidate.dossier.scorecards.all_distinct(card => card.id)
   }
+
+pub spec fn Pipeline.has_reached(self, day: Date) -> Bool {
+  @latest is some(latest) and day <= latest
+}
 
 pub data DuplicateJob { id: Name }
 
@@ -90,6 +119,11 @@ pub fn Pipeline.new(all_jobs: [Job]) -> Pipeline fails DuplicateJob {
 
   // Each panel starts as its job lists it.
   claim if succeeds { are_as_listed(result.panels, all_jobs) }
+  claim if succeeds {
+    every person: Name {
+      every day: Date { not result.panels.is_away(person, day) }
+    }
+  }
 
   var openings = Map<Name, Opening>()
   for at, job in all_jobs {
@@ -343,7 +377,8 @@ spec fn Pipeline.is_outcome(self, before: Pipeline, entry: Entry, was_recorded: 
   opaque
   was_recorded == before.allows(entry)
     and if was_recorded {
-      @applications_follow(before, entry)
+      @latest == before.latest
+        and @applications_follow(before, entry)
         and @scorecards_follow(before, entry)
         and @debriefs_follow(before, entry)
         and @jobs_follow(before, entry)
@@ -389,12 +424,31 @@ pub fn Pipeline.record(edit self, entry: Entry) fails Refusal {
       and candidate.is_ready(change.job, old @panels, change.date)
   }
 
-  if @latest is some(latest) and entry.date() < latest { fail Refusal.out_of_order(latest) }
-  @play(entry)
+  // Only a join changes who was eligible for a scorecard that's been filed, and it only adds to
+  // them. So leaving, departing or going away never stops one from counting.
+  claim every person: Name {
+    every card in (old self).scorecards_of(person) {
+      every seat: Seat {
+        @panels.was_held(seat, card.date) == (old @panels).was_held(seat, card.date)
+          or (entry is :join(_) and card.date == entry.date() and @panels.was_held(seat, card.date))
+      }
+    }
+  }
+
+  previous = @latest
+  if previous is some(latest) and entry.date() < latest { fail Refusal.out_of_order(latest) }
+
+  // The date moves first, since nothing in a pipeline may be dated after it.
   @latest = entry.date()
+  @play(entry) catch refusal {
+    @latest = previous
+    fail refusal
+  }
 }
 
 fn Pipeline.play(edit self, entry: Entry) {
+  proved require @latest == entry.date()
+
   claim @is_outcome(old self, entry, succeeds)
 
   match entry {
@@ -449,6 +503,8 @@ fn Pipeline.apply(edit self, change: Change) {
 
 // A scorecard is accepted after its job has closed, since other jobs can reuse it.
 fn Pipeline.file(edit self, filing: Filing) {
+  proved require @latest == filing.date
+
   claim @is_outcome(old self, :scorecard(filing), succeeds)
 
   card = filing.scorecard()
@@ -471,6 +527,20 @@ fn Pipeline.file(edit self, filing: Filing) {
   edit candidate = @candidates.get(filing.candidate) else fail Refusal.never_applied
   candidate.file(card)
   @scorecard_ids.add(filing.id)
+
+  prove every name, now in @candidates {
+    every application in now.applications {
+      if application.status == :offered {
+        now.dossier.covers(application.job, @panels, application.since)
+      }
+    }
+  } by {
+    if (old @candidates).get(name) is some(was) {
+      evidence.still_covers(
+        was.dossier, now.dossier, application.job, @panels, @panels, application.since,
+      )
+    }
+  }
 }
 
 fn Pipeline.debrief(edit self, debrief: Debrief) {
@@ -481,6 +551,8 @@ fn Pipeline.debrief(edit self, debrief: Debrief) {
 }
 
 fn Pipeline.offer(edit self, change: Change) {
+  proved require @latest == change.date
+
   claim @is_outcome(old self, :offer(change), succeeds)
 
   @applicant(change.job, change.candidate).offer(change.job, @panels, change.date)
@@ -538,6 +610,16 @@ fn Pipeline.close(edit self, closing: Closing) {
     }
   }
 
+  prove every name, candidate in @candidates {
+    every at, application in candidate.applications {
+      if application.status == :offered {
+        (old @candidates).get(name) is some(was)
+          and identical(application, was.applications[at])
+          and identical(candidate.dossier, was.dossier)
+      }
+    }
+  }
+
   prove every _, candidate in @candidates {
     every application in candidate.applications {
       (old @openings).get(application.job.id) is some(was) and identical(application.job, was.job)
@@ -548,8 +630,14 @@ fn Pipeline.close(edit self, closing: Closing) {
     @openings.get(id) is some(now) and identical(now.job, was.job)
   }
 
+  prove every person: Name {
+    every at, now in @applications_of(person) {
+      (old self).applications_of(person).get(at) is some(was)
+        and identical(now.debriefed, was.debriefed)
+    }
+  }
+
   prove @applications_follow(old self, :close(closing))
-  prove @debriefs_follow(old self, :close(closing))
   prove @waits_follow(old self, :close(closing))
 }
 
@@ -559,6 +647,8 @@ fn Pipeline.check_panel(self, job: Name, skill: Name) {
 }
 
 fn Pipeline.join(edit self, seating: Seating) {
+  proved require @latest == seating.date
+
   claim @is_outcome(old self, :join(seating), succeeds)
 
   @check_panel(seating.job, seating.skill)
@@ -566,6 +656,8 @@ fn Pipeline.join(edit self, seating: Seating) {
 }
 
 fn Pipeline.leave(edit self, seating: Seating) {
+  proved require @latest == seating.date
+
   claim @is_outcome(old self, :leave(seating), succeeds)
 
   @check_panel(seating.job, seating.skill)
@@ -573,6 +665,8 @@ fn Pipeline.leave(edit self, seating: Seating) {
 }
 
 fn Pipeline.depart(edit self, departure: Departure) {
+  proved require @latest == departure.date
+
   claim @is_outcome(old self, :depart(departure), succeeds)
 
   @panels.depart(departure.interviewer, departure.date)

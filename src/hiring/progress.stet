@@ -7,7 +7,7 @@ import time { Date }
 import ./evidence { Dossier, Scorecard }
 import ./jobs { Job, Skill, Stage }
 import ./names { Name }
-import ./panels { Panels }
+import ./panels { Panels, Seat }
 
 // Those that hold a name are about that skill.
 pub type Action =
@@ -167,6 +167,11 @@ internal fn next_step(
   // Whatever it takes to pass, nobody is sent on to an offer without evidence of every skill.
   claim if result.action == :make_offer { dossier.covers(job, panels, today) }
 
+  // Nobody is asked for an interview while they're away or off that panel.
+  claim if result.action is :interview(skill) | :break_tie(skill) {
+    panels.is_available(Seat { job: job.id, skill, interviewer: result.holder }, today)
+  }
+
   // The offer is the recruiter's. Any other step is in the first stage that isn't passed.
   claim if result.action == :make_offer {
     result.stage is none and result.holder == job.recruiter
@@ -180,7 +185,11 @@ internal fn next_step(
     }
   }
 
-  for stage in job.stages {
+  for at, stage in job.stages {
+    invariant every earlier in job.stages[..at] {
+      is_stage_passed(job, earlier, dossier, debriefed, panels, today)
+    }
+
     if next_interview(job, stage, dossier, panels, today) is some(step) { return step }
     if stage.skills.any(
       skill => needs_debrief(stage, dossier.counted(job, skill, panels, today), debriefed)

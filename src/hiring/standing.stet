@@ -90,6 +90,14 @@ pub spec fn Standing.is_impartial(self) -> Bool {
   if @next is some(step) { step.holder != @candidate or step.action == :answer_offer } else { true }
 }
 
+// Whoever the row asks for an interview is on that panel now, and isn't away.
+pub spec fn Standing.asks_only_available(self, panels: Panels, today: Date) -> Bool {
+  every skill in @skills { skill.asks_only_available(@job, panels, today) }
+    and if @next is some(step) and step.action is :interview(skill) | :break_tie(skill) {
+      panels.is_available(Seat { job: @job, skill, interviewer: step.holder }, today)
+    }
+}
+
 fn standing_of(
   candidate: Candidate,
   application: Application,
@@ -102,6 +110,7 @@ fn standing_of(
   claim (result.next is not none) == result.status.is_open
   claim result.hears(candidate.dossier.scorecards, application.job, panels, today)
   claim if not application.job.is_run_by(candidate.dossier.candidate) { result.is_impartial() }
+  claim result.asks_only_available(panels, today)
 
   prove if candidate.dossier.scorecards.all_distinct(card => card.id) {
     every card in candidate.dossier.scorecards {
@@ -205,6 +214,28 @@ pub fn report(hiring: Pipeline, today: Date) -> Report fails Refusal {
   // Nobody is named to hold their own debrief, find their own interviewer or make their own offer.
   claim if succeeds {
     every row in result.standings { row.is_impartial() }
+  }
+
+  // Nobody is asked for an interview while they're away or off that panel.
+  claim if succeeds {
+    every row in result.standings { row.asks_only_available(hiring.panels, today) }
+  }
+
+  // Just those who are away are listed, each with the first day on which they aren't.
+  claim if succeeds {
+    every each in result.away {
+      today < each.back and every day: Date {
+        hiring.panels.is_away(each.interviewer, day) == (day < each.back)
+      }
+    }
+  }
+
+  claim if succeeds {
+    every person: Name {
+      if hiring.panels.is_away(person, today) {
+        any each in result.away { each.interviewer == person }
+      }
+    }
   }
 
   if hiring.latest is some(latest) and today < latest { fail Refusal.out_of_order(latest) }
@@ -313,6 +344,7 @@ pub spec fn are_as_logged(
   refused: [Refused],
   today: Date,
 ) -> Bool {
+  opaque
   every seat: Seat {
     every day: Date {
       if day <= today {
@@ -324,6 +356,70 @@ pub spec fn are_as_logged(
       }
     }
   }
+}
+
+// The same, for every day, of the lines that have been played.
+spec fn are_as_played(panels: Panels, all_jobs: [Job], played: [Line], refused: [Refused]) -> Bool {
+  opaque
+  every seat: Seat {
+    every day: Date {
+      if panels.was_held(seat, day) {
+        may_have_held(seat, day, all_jobs, played, refused)
+      } else {
+        not must_have_held(seat, day, all_jobs, played, refused)
+      }
+    }
+  }
+}
+
+proof fn panels_start(panels: Panels, all_jobs: [Job]) {
+  require pipeline.are_as_listed(panels, all_jobs)
+  claim are_as_played(panels, all_jobs, [], [])
+}
+
+proof fn panels_after_record(
+  before: Pipeline,
+  after: Pipeline,
+  all_jobs: [Job],
+  played: [Line],
+  refused: [Refused],
+  line: Line,
+) {
+  require are_as_played(before.panels, all_jobs, played, refused)
+  require after.panels_follow(before, line.entry)
+  require every each in played {
+    is_refused(refused, each) or each.entry.date() <= line.entry.date()
+  }
+
+  claim are_as_played(after.panels, all_jobs, played + [line], refused)
+}
+
+proof fn panels_after_refusal(
+  panels: Panels,
+  all_jobs: [Job],
+  played: [Line],
+  refused: [Refused],
+  added: Refused,
+) {
+  require are_as_played(panels, all_jobs, played, refused)
+  claim are_as_played(panels, all_jobs, played + [added.line], refused + [added])
+}
+
+proof fn panels_at_end(
+  panels: Panels,
+  all_jobs: [Job],
+  lines: [Line],
+  due: [Line],
+  refused: [Refused],
+  today: Date,
+) {
+  require are_as_played(panels, all_jobs, due, refused)
+  require every line in due { lines.has(line) }
+  require every line in lines {
+    if line.entry.date() <= today { due.has(line) }
+  }
+
+  claim are_as_logged(panels, all_jobs, lines, refused, today)
 }
 
 // For each of the job's skills, the log has a scorecard from an eligible interviewer that was
@@ -344,6 +440,64 @@ proof fn log_covers(lines: [Line], dossier: Dossier, job: Job, panels: Panels, d
   require dossier.covers(job, panels, day)
   require every card in dossier.scorecards { is_logged(lines, dossier.candidate, card) }
   claim is_covered(lines, dossier.candidate, job, panels, day)
+}
+
+// The row hears each of its candidate's scorecards in the log that's due and isn't refused.
+pub spec fn Standing.hears_log(
+  self,
+  lines: [Line],
+  refused: [Refused],
+  job: Job,
+  panels: Panels,
+  today: Date,
+) -> Bool {
+  opaque
+  every line in lines {
+    if line.entry is :scorecard(filing)
+        and filing.date <= today
+        and filing.candidate == @candidate {
+      is_refused(refused, line)
+        or evidence.is_heard(filing.scorecard(), @skills, @candidate, job, panels, today)
+    }
+  }
+}
+
+// Some job may have had the interviewer on its panel for the skill on the day of the interview.
+pub spec fn may_be_eligible(
+  card: Scorecard,
+  all_jobs: [Job],
+  lines: [Line],
+  refused: [Refused],
+) -> Bool {
+  opaque
+  any job in all_jobs {
+    may_have_held(
+      Seat { job: job.id, skill: card.skill, interviewer: card.interviewer },
+      card.date,
+      all_jobs,
+      lines,
+      refused,
+    )
+  }
+}
+
+proof fn log_seats(
+  card: Scorecard,
+  panels: Panels,
+  all_jobs: [Job],
+  lines: [Line],
+  refused: [Refused],
+  today: Date,
+) {
+  require are_as_logged(panels, all_jobs, lines, refused, today), card.date <= today
+  require panels.was_panelist(card.interviewer, card.skill, card.date)
+  require every seat: Seat {
+    if panels.was_held(seat, card.date) {
+      any job in all_jobs { job.id == seat.job }
+    }
+  }
+
+  claim may_be_eligible(card, all_jobs, lines, refused)
 }
 
 // The waiting period that this rejection starts is over.
@@ -421,21 +575,7 @@ pub fn replay(all_jobs: [Job], lines: [Line], today: Date) -> Replay fails Dupli
         and every row in result.report.standings {
           if row.status == :in_progress {
             any job in all_jobs {
-              job.id == row.job and every line in lines {
-                if line.entry is :scorecard(filing)
-                    and filing.date <= today
-                    and filing.candidate == row.candidate {
-                  any each in result.refused { each.line == line }
-                    or evidence.is_heard(
-                      filing.scorecard(),
-                      row.skills,
-                      row.candidate,
-                      job,
-                      panels,
-                      today,
-                    )
-                }
-              }
+              job.id == row.job and row.hears_log(lines, result.refused, job, panels, today)
             }
           }
         }
@@ -446,15 +586,8 @@ pub fn replay(all_jobs: [Job], lines: [Line], today: Date) -> Replay fails Dupli
   claim if succeeds {
     every line in lines {
       if line.entry is :scorecard(filing) and filing.date <= today {
-        any each in result.refused { each.line == line } or any job in all_jobs {
-          may_have_held(
-            Seat { job: job.id, skill: filing.skill, interviewer: filing.interviewer },
-            filing.scorecard().date,
-            all_jobs,
-            lines,
-            result.refused,
-          )
-        }
+        is_refused(result.refused, line)
+          or may_be_eligible(filing.scorecard(), all_jobs, lines, result.refused)
       }
     }
   }
@@ -473,6 +606,7 @@ pub fn replay(all_jobs: [Job], lines: [Line], today: Date) -> Replay fails Dupli
     if line.entry.date() <= today { due.has(line) }
   }
 
+  proof panels_start(hiring.panels, all_jobs)
   for at, line in due {
     invariant every played in due[..at] {
       if played.entry is :apply(change) {
@@ -498,11 +632,15 @@ pub fn replay(all_jobs: [Job], lines: [Line], today: Date) -> Replay fails Dupli
       }
     }
 
-    invariant every played in due[..at] {
-      if played.entry is :scorecard(filing) {
-        any each in refused { each.line == played }
-          or hiring.panels.was_panelist(filing.interviewer, filing.skill, filing.scorecard().date)
+    invariant every seat: Seat {
+      every day: Date {
+        if hiring.panels.was_held(seat, day) { hiring.job(seat.job) is not none }
       }
+    }
+
+    invariant are_as_played(hiring.panels, all_jobs, due[..at], refused)
+    invariant every played in due[..at] {
+      is_refused(refused, played) or hiring.has_reached(played.entry.date())
     }
 
     invariant every id: Name {
@@ -519,8 +657,22 @@ pub fn replay(all_jobs: [Job], lines: [Line], today: Date) -> Replay fails Dupli
       if hiring.is_waiting(person, today) { is_recently_rejected(all_jobs, lines, person, today) }
     }
 
-    hiring.record(line.entry) catch refusal { refused.push(Refused { line, refusal }) }
+    spec before = hiring
+    prove identical(due[..at + 1], due[..at] + [line])
+    hiring.record(line.entry) catch refusal {
+      proof panels_after_refusal(hiring.panels, all_jobs, due[..at], refused, Refused {
+        line,
+        refusal,
+      })
+
+      refused.push(Refused { line, refusal })
+      continue
+    }
+
+    proof panels_after_record(before, hiring, all_jobs, due[..at], refused, line)
   }
+
+  proof panels_at_end(hiring.panels, all_jobs, lines, due, refused, today)
 
   current = report(hiring, today) catch _ { panic("no later entry was recorded") }
   prove every row in current.standings {
@@ -535,6 +687,12 @@ pub fn replay(all_jobs: [Job], lines: [Line], today: Date) -> Replay fails Dupli
     }
   }
 
+  prove every row in current.standings {
+    if row.status == :in_progress {
+      hiring.job(row.job) is some(job) and row.hears_log(lines, refused, job, hiring.panels, today)
+    }
+  }
+
   prove every person: Name {
     every application in hiring.applications_of(person) {
       any row in current.standings {
@@ -543,6 +701,12 @@ pub fn replay(all_jobs: [Job], lines: [Line], today: Date) -> Replay fails Dupli
           and row.applied == application.applied
       }
     }
+  }
+
+  prove every person: Name {
+    every card in hiring.scorecards_of(person) { may_be_eligible(card, all_jobs, lines, refused) }
+  } by {
+    log_seats(card, hiring.panels, all_jobs, lines, refused, today)
   }
 
   Replay { report: current, refused, later: lines.size - due.size }
