@@ -75,7 +75,6 @@ internal fn Panels.new(all_jobs: [Job]) -> Panels {
 
   var panels = Panels {}
   for at, job in all_jobs {
-    invariant panels.back_on.is_empty()
     invariant every seat: Seat {
       (panels.tenure(seat) is not none) == seat.is_listed(all_jobs[..at])
     }
@@ -86,15 +85,10 @@ internal fn Panels.new(all_jobs: [Job]) -> Panels {
 
     pairs = job.panelists()
     for done, (interviewer, skill) in pairs {
-      invariant panels.back_on.is_empty()
       invariant every seat: Seat {
         (panels.tenure(seat) is not none)
           == (seat.is_listed(all_jobs[..at])
             or (seat.job == job.id and pairs[..done].has((seat.interviewer, seat.skill))))
-      }
-
-      invariant every seat: Seat {
-        if panels.tenure(seat) is some(tenure) { tenure.is_listed and tenure.moves.is_empty() }
       }
 
       panels.put(Seat { job: job.id, skill, interviewer }, Tenure { is_listed: true })
