@@ -630,6 +630,22 @@ fn Pipeline.close(edit self, closing: Closing) {
     @openings.get(id) is some(now) and identical(now.job, was.job)
   }
 
+  prove every name, candidate in @candidates {
+    every application in candidate.applications {
+      @openings.get(application.job.id) is some(now)
+        and identical(application.job, now.job)
+        and now.applicants.has(name)
+    }
+  }
+
+  prove every _, candidate in @candidates {
+    every application in candidate.applications {
+      if application.status.is_open {
+        (old self).is_hiring(application.job.id) and application.job.id != closing.job
+      }
+    }
+  }
+
   prove every person: Name {
     every at, now in @applications_of(person) {
       (old self).applications_of(person).get(at) is some(was)
