@@ -40,6 +40,10 @@ None.
   order, unless they join again.
 - Of the entries that change a panel, only `depart` ends an absence. Somebody who is away may join a
   panel, and is still listed as away after a `leave` from their last one.
+- Being away only affects who is asked for an interview. A manager or recruiter who is away, or has
+  departed, still holds their job's other steps.
+- If nobody is left to ask, and that isn't because they're away, `--scorecards` says "everyone who
+  is eligible has been heard", even when the whole panel has left.
 - Closing a job ends its unanswered offers.
 - A rejection logged before its job closes starts a waiting period, even on the same day.
 - A scorecard with a new `id` is a new interview, on the date that it gives.

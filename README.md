@@ -40,13 +40,14 @@ A JSON list, as in [example/jobs.json](example/jobs.json).
 | | `stages` | One or more, in order. |
 | stage | `name`, `skills` | One or more skills. A job lists each skill once. |
 | | `debrief` | Whether it ends in a debrief even if everybody says yes. The default is false. |
-| skill | `name`, `panel` | The interviewers who are eligible, in the order to ask them. |
+| skill | `name`, `panel` | The interviewers that it starts with, in the order to ask them. |
 | | `scorecards` | How many of them have to be heard. The default is 1. |
 
 ## The log
-One JSON object on each line, as in [example/log.jsonl](example/log.jsonl). Each has a `date`, an
-`event` and a `job`, and all but `close` have a `candidate`. Entries are played in order of date,
-and within a day in the order of their lines.
+One JSON object on each line, as in [example/log.jsonl](example/log.jsonl). Each has a `date` and an
+`event`. Entries are played in order of date, and within a day in the order of their lines.
+
+These have a `job`, and all but `close` have a `candidate`:
 
 | Event | Other fields | Meaning |
 |-|-|-|
@@ -62,18 +63,45 @@ and within a day in the order of their lines.
 An application is refused if it's from that job's own manager or recruiter, under the name that the
 job gives them. They may apply for other jobs, and a panel member may apply for the job.
 
-A scorecard is refused if no job in the list, open or closed, has its interviewer on the panel for
-its skill. That catches a misspelled name. Like any refused entry it doesn't hold up an offer, so
-correct it first. Its `id` stays free for that. A scorecard from somebody who is only on another
-job's panel for the skill is kept for that job to reuse, so a typo that spells such a person's name
-can't be detected.
+A scorecard is refused if, by the entries played so far, no job in the list, open or closed, had its
+interviewer on the panel for its skill on the day of the interview. That catches a misspelled name.
+Like any refused entry it doesn't hold up an offer, so correct it first. Its `id` stays free for
+that. A scorecard from somebody who is only on another job's panel for the skill is kept for that
+job to reuse, so a typo that spells such a person's name can't be detected.
+
+## Changing a panel
+Log one of these entries, and don't edit the panel in its job, which would judge the whole past
+again. Each has an `interviewer`, and no `candidate`.
+
+| Event | Other fields | Meaning |
+|-|-|-|
+| `join` | `job`, `skill` | Puts them last on that panel. |
+| `leave` | `job`, `skill` | Takes them off it, even if too few remain. They may join again. |
+| `depart` | | Takes them off every panel, even a closed job's, and ends any absence. |
+| `away` | `back`, a date | Nobody asks them for an interview, for any job, from this entry through the day before `back`. It replaces any earlier absence, so a `back` equal to its `date` ends one early. |
+
+For example:
+
+    {"date": "2027-01-05", "event": "join", "job": "mobile", "skill": "coding", "interviewer": "ann"}
+    {"date": "2027-01-05", "event": "away", "interviewer": "dee", "back": "2027-01-07"}
+
+An interviewer is eligible for a scorecard if they were on the judging job's panel for that skill on
+the day of the interview, and aren't the candidate. The days of joining and leaving are both
+included. So a leaver's scorecards, yes or no, count until they expire, even if they're filed later,
+and joining doesn't make an earlier day's interview count. Being away has no effect on scorecards.
+The report lists those who are away under "Away".
+
+`join` and `leave` need an open job that has the skill, and are refused for somebody who is already
+on that panel, or isn't on it. `depart` and `away` are refused for somebody who is on no panel,
+counting closed jobs', and `away` is if `back` is before its `date`.
 
 ## How a stage is passed
-For each skill, each eligible interviewer's latest current scorecard counts, whichever job it was
-written for. The first of these that applies is the next step:
+For each skill, each interviewer's latest scorecard that's both current and eligible counts,
+whichever job it was written for. The first of these that applies is the next step:
 
-1. A skill has too few scorecards, or as many yeses as noes. It's held up by the first panel member
-   who hasn't been heard, or by the manager if there's nobody left to ask.
+1. A skill has too few scorecards, or as many yeses as noes. It's held up by the first person who is
+   on the panel now, isn't away, isn't the candidate and hasn't been heard, or by the manager if
+   there's nobody to ask.
 2. A scorecard says no, or the stage has `debrief`, and no debrief has seen that scorecard. It's
    held up by the manager.
 
@@ -88,7 +116,8 @@ offer, an application falls back to an earlier stage if a scorecard that it need
 - **Expect an edit to a job to change how its past is judged.** The whole log is judged by the jobs
   as they're listed now. Taking an interviewer off a panel, raising `wait_days`, or making somebody
   who applied for the job its manager or recruiter can turn a past scorecard, application, offer or
-  hire into a refusal.
+  hire into a refusal. To change a panel, log a `join`, `leave` or `depart` instead.
+- **Log a `join` above the scorecards that rely on it,** even on the same day.
 
 ## The library
 It's in src/hiring/, and uses no files and no clock. `standing.replay(jobs, lines, today)` does
@@ -114,8 +143,8 @@ printed. They cover every input, for calls that return.
 - Each scorecard in the log, up to the report's day, is either refused or heard: wherever it's
   current and its interviewer is eligible, that person's applications in progress count it, or one
   that's no older from the same interviewer for the same skill.
-- Each scorecard in the log, up to the report's day, is listed as refused if no job has its
-  interviewer on the panel for its skill.
+- Each scorecard in the log, up to the report's day, is listed as refused if no job had its
+  interviewer on the panel for its skill on the day of the interview.
 - Nobody is listed as waiting unless the log has a rejection of them that's recent enough. So nobody
   waits because a job closed.
 - Each rejection in the log, up to the report's day, is either refused or has its candidate listed
@@ -126,7 +155,10 @@ printed. They cover every input, for calls that return.
   their own debrief, find their own interviewer or make their own offer. That a refusal's reason
   doesn't either is only tested.
 
-That it plays each entry that's due, in order, and lists the right ones as refused, is only tested.
+These take who was on a panel from the jobs, and from the dates of the log's `join`, `leave` and
+`depart` entries. They leave open the effect of such an entry that's refused, and of joining and
+leaving one panel on the same day. The proofs of `Pipeline.record` cover both. That `replay` plays
+each entry that's due, in order, and lists the right ones as refused, is only tested.
 
 **Proved of `Pipeline.record`:**
 - An entry is recorded exactly when it's valid and in order of date. One that's refused changes
@@ -139,8 +171,13 @@ That it plays each entry that's due, in order, and lists the right ones as refus
   nobody is hired without an offer, and a closed job has no open application.
 - A rejection bars that person for its job's `wait_days`. No other entry changes a waiting period.
 - A scorecard is added once, as it was filed, and never changes. One with a used `id` is refused,
-  and so is one from somebody on no job's panel for its skill. Any job's panel will do, even a
-  closed job's.
+  and so is one from somebody who was on no job's panel for its skill on the day of the interview.
+  Any job's panel will do, even a closed job's.
+- Panels start as the jobs list them, with nobody away. `join`, `leave`, `depart` and `away` are
+  valid just when "Changing a panel" says, and change who is on a panel on each day, and who is
+  away, as it says. No other entry changes either.
+- Leaving, departing or going away never changes whether the interviewer of a filed scorecard is
+  eligible, for any job. Joining can only make them so, for an interview on that same day.
 - A debrief sees just the scorecards that count for its stage that day, and only for its own
   application.
 
@@ -150,22 +187,27 @@ That it plays each entry that's due, in order, and lists the right ones as refus
 - For each skill, one scorecard counts from each eligible interviewer who has a current one, and
   none of theirs that's current is later.
 - Every open application has a next step. Before the offer, that's in the first stage that isn't
-  passed, and is held by an eligible interviewer who hasn't been heard, or else by the manager for a
-  debrief or when there's nobody left to ask. The offer is the recruiter's, and the answer is the
-  candidate's. No other step is ever the candidate's own.
+  passed, and is held by an interviewer who hasn't been heard, or else by the manager for a debrief
+  or when there's nobody to ask. The offer is the recruiter's, and the answer is the candidate's. No
+  other step is ever the candidate's own.
+- Nobody holds an interview or a tie-break, or is listed as one to ask, while they're away or off
+  that panel. That a refusal's reason doesn't name them either is only tested.
+- It lists just the people who are away, each with the day that they're back.
 - It lists just the people who are in a waiting period, each with one that ends when they're free.
 
 **Only tested,** besides those named above:
 - Reading the files, matching names, and all of the printing, including the date on which a waiting
   period ends.
-- The order of the report, and which skill and interviewer come first in a stage.
+- The order of the report, and which skill and interviewer come first in a stage, including that
+  somebody who joins comes last.
 - Which of an interviewer's two scorecards for one day counts, and listing those that don't count,
   with the reason.
 
 The tests compare the library, and all that the command prints, with a plain model
-(src/hiring/model.tests). They use random histories of 100 entries, for up to four random jobs of up
-to seven skills. The built command is also run on a log of 241,000 entries, which takes about a
-second.
+(src/hiring/model.tests). They use random histories of 100 to 140 entries, for up to four random
+jobs of up to seven skills. The built command is also run on a log of 241,000 entries, which takes
+about a second, and on one of 188,000 in which 120,000 seats are vacated and half of them filled
+again, which takes about two.
 
 **Checked at run time:** the limits on a job's fields, such as that it lists a skill once, as the
 job is read or built. That the program never panics isn't proved.
