@@ -1,7 +1,10 @@
 # Notes
 
 ## Open questions
-None.
+- Should a job be handed over to somebody whose own application for it is in progress? The handover
+  ticket gives no such refusal, but they'd then hold their own debrief or make their own offer,
+  which rule 9 forbids. So that handover is refused, as "ada has an application in progress for this
+  job". It's accepted once they have an offer, or their application has ended.
 
 ## Rules that must always hold
 1. Nobody gets an offer until every required skill has a current scorecard from an eligible
@@ -20,8 +23,10 @@ None.
 10. Leaving, departing or going away never stops a scorecard from counting, so it never clears a no
     or a tie.
 11. Nobody is asked for an interview while they're away or off that panel.
-12. A log with no `join`, `leave`, `depart` or `away` gives the same report as it did before there
-    were such entries.
+12. A log with no `join`, `leave`, `depart`, `away` or `handover` gives the same report as it did
+    before there were such entries.
+13. A handover never undoes a debrief, an offer or a hire.
+14. A handover changes no other job, and never changes which scorecards count.
 
 ## Other rules
 - A waiting period bars new applications for every job, for the rejecting job's `wait_days`. Open
@@ -41,13 +46,18 @@ None.
 - Of the entries that change a panel, only `depart` ends an absence. Somebody who is away may join a
   panel, and is still listed as away after a `leave` from their last one.
 - Being away only affects who is asked for an interview. A manager or recruiter who is away, or has
-  departed, still holds their job's other steps.
-- If nobody is left to ask, and that isn't because they're away, `--scorecards` says "everyone who
-  is eligible has been heard", even when the whole panel has left.
+  departed, still holds their job's other steps until a `handover`, and may be handed a job.
+- If nobody is left to ask, `--scorecards` says "nobody is on the panel" when that job's panel for
+  the skill is empty now. Otherwise, unless it's because they're away, it says "everyone who is
+  eligible has been heard", even when the panel's only member is the candidate.
+- A handover takes effect at its place in the log, so an entry above it on the same day is judged
+  with the predecessor in the role, and that entry's refusal goes on naming them.
+- Somebody who is handed a job while they have its offer may still accept or decline it.
 - Closing a job ends its unanswered offers.
 - A rejection logged before its job closes starts a waiting period, even on the same day.
 - A scorecard with a new `id` is a new interview, on the date that it gives.
-- The whole log is judged by the jobs as they're listed now, which give each panel as it starts.
+- The whole log is judged by the jobs as they're listed now, which give each panel, manager and
+  recruiter as they start.
 - Names ignore case, invisible characters, surrounding spaces, and the kind and number of spaces
   between words. They're shown in lower case, without what's ignored. Any other difference makes
   another name, such as a curly apostrophe or a Turkish İ for i. Two people need two names, so an
