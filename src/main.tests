@@ -195,6 +195,7 @@ fn expected_skill(skill: Assessment, row: Standing) -> List<Text> {
 
   who = skill.unheard.map(name => "{name}").join(" or ")
   advice = match (skill.unheard.size, skill.away.size) {
+    (0, 0) if skill.is_panel_empty => "nobody is on the panel"
     (0, 0) => "everyone who is eligible has been heard"
     (0, _) => "everyone who is left to ask is away"
     else => "ask {who}"
@@ -664,4 +665,30 @@ test "each entry about an interviewer is refused with its reason" with scenarios
       line 9: dee isn't on any panel
     """
   expect_report(entries, 1, printed)
+}
+
+test "a tie whose whole panel has left says that nobody is on it" with scenarios {
+  entries = tied_panel() + [departure_line("dee"), seating_line("leave", "cy", "mobile", "coding")]
+  printed = """
+    JOB     CANDIDATE  STAGE  HELD UP BY  NEXT STEP                            MISSING
+    mobile  ada        panel  max         find another interviewer for coding  coding (split)
+
+    ada for mobile
+      coding: yes from cy on 2027-01-04 (s1)
+      coding: no from dee on 2027-01-04 (s2)
+      coding: needs a tie-breaker; nobody is on the panel
+      design: yes from dee on 2027-01-04 (s3)
+    """
+  expect_report(entries, 0, printed, "--scorecards")
+}
+
+test "a panel isn't empty while the candidate is on it" with scenarios {
+  printed = """
+    JOB      CANDIDATE  STAGE  HELD UP BY  NEXT STEP                              MISSING
+    support  bob        chat   sam         find another interviewer for teamwork  teamwork (1)
+
+    bob for support
+      teamwork: needs 1 more scorecard; everyone who is eligible has been heard
+    """
+  expect_report([change_line("apply", "bob", "support")], 0, printed, "--scorecards")
 }

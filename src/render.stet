@@ -82,6 +82,8 @@ fn skill_lines(assessment: Assessment, row: Standing) -> List<Text> {
 
   who = if not assessment.unheard.is_empty() {
     "ask {assessment.unheard.map(name => "{name}").join(" or ")}"
+  } else if assessment.is_panel_empty {
+    "nobody is on the panel"
   } else if assessment.away.is_empty() {
     "everyone who is eligible has been heard"
   } else {

@@ -38,8 +38,9 @@ pub data Assessment {
   finding: Finding,
   counted: List<Scorecard>,
   set_aside: List<SetAside>,
-  unheard: List<Name>,  // Those who can be asked for a scorecard, in panel order.
-  away: List<Name>,     // Those who could be asked if they weren't away, in panel order.
+  unheard: List<Name>,   // Those who can be asked for a scorecard, in panel order.
+  away: List<Name>,      // Those who could be asked if they weren't away, in panel order.
+  is_panel_empty: Bool,  // Nobody is on the panel now, not even the candidate or somebody away.
 }
 
 // A current scorecard for this skill from an eligible interviewer, in the words of the spec.
@@ -296,6 +297,10 @@ internal fn Dossier.assess(
       == (@has_yet_to_hear(name, job, skill, panels, today) and panels.is_away(name, today))
   }
 
+  claim result.is_panel_empty == every interviewer: Name {
+    not panels.is_held(Seat { job: job.id, skill: skill.name, interviewer })
+  }
+
   claim every card in @scorecards {
     if is_evidence(card, @candidate, job, skill, panels, today) { result.hears(card) }
   }
@@ -318,7 +323,8 @@ internal fn Dossier.assess(
   }
 
   var unheard = List<Name>(), away = List<Name>()
-  for interviewer, tenure in panels.roster(job.id, skill.name) {
+  roster = panels.roster(job.id, skill.name)
+  for interviewer, tenure in roster {
     if not tenure.is_running() or interviewer == @candidate or heard.has(interviewer) { continue }
     if panels.is_away(interviewer, today) {
       away.push(interviewer)
@@ -334,6 +340,7 @@ internal fn Dossier.assess(
     set_aside,
     unheard,
     away,
+    is_panel_empty: not roster.any((_, tenure) => tenure.is_running()),
   }
 }
 

@@ -241,11 +241,11 @@ test "nobody is told to take a step in their own hiring, but to answer an offer"
   }
 }
 
-// All that a report makes of the scorecards, which leaves out who is asked.
+// All that a report makes of the scorecards, which leaves out who is there to ask.
 fn judgments(report: Report) -> List<Assessment> {
   report.standings
     .flat_map(row => row.skills)
-    .map(skill => Assessment { ..skill, unheard: [], away: [] })
+    .map(skill => Assessment { ..skill, unheard: [], away: [], is_panel_empty: false })
 }
 
 // Like the last test, the next two ask nothing of the model.
@@ -362,6 +362,7 @@ fn sights(turn: Turn) -> List<Text> {
     for skill in row.skills {
       seen.push("counts {skill.counted.size}")
       if skill.unheard.is_empty() and skill.away.size > 1 { seen.push("all who are left are away") }
+      if skill.is_panel_empty and skill.finding != :settled { seen.push("the panel is empty") }
       if skill.counted.any(card => card.job != row.job) { seen.push("reuses") }
       seen.extend(skill.set_aside.map(each => "{each.flaw}"))
     }
@@ -413,6 +414,7 @@ test "random histories reach every status, step and refusal, even with long jobs
     "ann isn't on any panel",
     "the absence ends before it begins",
     "all who are left are away",
+    "the panel is empty",
     "no job has ann on its panel for coding on 2027-01-",
   ]
   expect wanted.filter(words => not reached.any(sight => sight.contains(words))) == []

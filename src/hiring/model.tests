@@ -148,6 +148,9 @@ fn Model.assess(self, row: Row, skill: Skill, today: Date) -> Assessment {
     set_aside,
     unheard: unheard.filter(who => not absent.has(who)),
     away: unheard.filter(who => absent.has(who)),
+    is_panel_empty: @spells.all(
+      each => each.job != row.job or each.skill != skill.name or each.last is not none
+    ),
   }
 }
 
