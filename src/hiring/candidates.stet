@@ -4,7 +4,7 @@ pub module
 
 import time { Date }
 import ./evidence { Dossier, Scorecard }
-import ./jobs { Job }
+import ./jobs { Job, Staff }
 import ./names { Name }
 import ./panels { Panels }
 import ./progress { Step }
@@ -45,9 +45,6 @@ pub type Candidate {
   pub readonly dossier: Dossier,
   pub readonly applications: List<Application> = [],
 }
-  // Nobody is a candidate for a job whose debriefs or offers are theirs.
-  claim every application in @applications { not application.job.is_run_by(@dossier.candidate) }
-
   // Nobody has two open applications for one job.
   claim every at, application in @applications {
     every earlier in 0..at {
@@ -183,8 +180,6 @@ fn Candidate.find_open(self, job: Name) -> Int? {
 }
 
 internal fn Candidate.apply(edit self, take job: Frozen<Job>, today: Date) {
-  proved require not job.is_run_by(@dossier.candidate)
-
   // Nobody can apply during a waiting period, and nobody is kept waiting after it.
   claim fails == ((old self).is_waiting(today) or (old self).find_open((old job).id) is not none)
   claim if succeeds {
@@ -217,12 +212,14 @@ internal fn Candidate.file(edit self, take card: Scorecard) {
 internal fn Candidate.next_step(
   self,
   application: Application,
+  staff: Staff,
   panels: Panels,
   today: Date,
 ) -> Step? {
   claim (result is not none) == application.status.is_open
   claim if application.status == :in_progress {
-    result == progress.next_step(application.job, @dossier, application.debriefed, panels, today)
+    result
+      == progress.next_step(application.job, staff, @dossier, application.debriefed, panels, today)
   }
 
   claim if application.status == :offered {
@@ -231,7 +228,7 @@ internal fn Candidate.next_step(
 
   match application.status {
     :in_progress =>
-      progress.next_step(application.job, @dossier, application.debriefed, panels, today)
+      progress.next_step(application.job, staff, @dossier, application.debriefed, panels, today)
     :offered => Step { stage: none, action: :answer_offer, holder: @dossier.candidate }
     :hired | :hired_elsewhere | :withdrawn | :rejected | :job_closed => none
   }
@@ -260,7 +257,14 @@ pub spec fn Candidate.can_debrief(
 }
 
 // Records that the manager has seen a stage's scorecards, and wants to go on.
-internal fn Candidate.debrief(edit self, job: Name, stage_name: Name, panels: Panels, today: Date) {
+internal fn Candidate.debrief(
+  edit self,
+  job: Name,
+  stage_name: Name,
+  staff: Staff,
+  panels: Panels,
+  today: Date,
+) {
   // A debrief is held exactly when its stage's interviews are done.
   claim succeeds == (old self).can_debrief(job, stage_name, panels, today)
 
@@ -288,7 +292,7 @@ internal fn Candidate.debrief(edit self, job: Name, stage_name: Name, panels: Pa
   opening = @applications[at].job
   stage = opening.stages.first_where(stage => stage.name == stage_name)
     else fail Refusal.unknown_stage(stage_name)
-  if progress.next_interview(opening, stage, @dossier, panels, today) is some(step) {
+  if progress.next_interview(opening, staff, stage, @dossier, panels, today) is some(step) {
     fail Refusal.too_early(step)
   }
 
@@ -311,7 +315,7 @@ pub spec fn Candidate.is_ready(self, job: Name, panels: Panels, today: Date) -> 
   }
 }
 
-internal fn Candidate.offer(edit self, job: Name, panels: Panels, today: Date) {
+internal fn Candidate.offer(edit self, job: Name, staff: Staff, panels: Panels, today: Date) {
   // An open application gets its offer exactly when every skill of every stage is passed.
   claim succeeds == (old self).is_ready(job, panels, today)
   claim if succeeds { @has_moved(old self, job, :offered, today) }
@@ -323,7 +327,7 @@ internal fn Candidate.offer(edit self, job: Name, panels: Panels, today: Date) {
 
   at = @find_in_progress(job)
   application = @applications[at]
-  step = progress.next_step(application.job, @dossier, application.debriefed, panels, today)
+  step = progress.next_step(application.job, staff, @dossier, application.debriefed, panels, today)
   if step.action != :make_offer { fail Refusal.too_early(step) }
   @applications[at].change_status(:offered, today)
 }

@@ -8,6 +8,9 @@ fn applicant() -> Candidate {
   ada
 }
 
+// These tests don't look at which manager or recruiter is named, so both jobs use backend's.
+fn staff() -> Staff { backend().first_staff() }
+
 fn Candidate.statuses(self) -> List<Status> { @applications.map(application => application.status) }
 
 test "a person has one open application for a job, and may apply again after withdrawing" {
@@ -81,22 +84,23 @@ fn interviewed() -> Candidate {
 
 test "an offer waits for every interview and debrief, and is made once" {
   var fresh = applicant(), ada = interviewed()
-  expect fresh.offer(name("backend"), starting_panels(), day(5)) fails :too_early(Step {
+  expect fresh.offer(name("backend"), staff(), starting_panels(), day(5)) fails :too_early(Step {
     action: :interview(_),
     ..,
   })
 
-  expect ada.offer(name("backend"), starting_panels(), day(5)) fails :too_early(Step {
+  expect ada.offer(name("backend"), staff(), starting_panels(), day(5)) fails :too_early(Step {
     action: :debrief,
     ..,
   })
 
-  ada.debrief(name("backend"), name("onsite"), starting_panels(), day(5))
-  ada.offer(name("backend"), starting_panels(), day(5))
-  expect ada.offer(name("backend"), starting_panels(), day(5)) fails :already_offered
+  ada.debrief(name("backend"), name("onsite"), staff(), starting_panels(), day(5))
+  ada.offer(name("backend"), staff(), starting_panels(), day(5))
+  expect ada.offer(name("backend"), staff(), starting_panels(), day(5)) fails :already_offered
   expect ada.debrief(
     name("backend"),
     name("onsite"),
+    staff(),
     starting_panels(),
     day(5),
   ) fails :already_offered
@@ -104,10 +108,17 @@ test "an offer waits for every interview and debrief, and is made once" {
 
 test "a debrief needs a stage whose interviews are done" {
   var ada = applicant()
-  expect ada.debrief(name("backend"), name("onsite"), starting_panels(), day(5)) fails :too_early(_)
+  expect ada.debrief(
+    name("backend"),
+    name("onsite"),
+    staff(),
+    starting_panels(),
+    day(5),
+  ) fails :too_early(_)
   expect ada.debrief(
     name("backend"),
     name("lunch"),
+    staff(),
     starting_panels(),
     day(5),
   ) fails :unknown_stage(_)
@@ -115,22 +126,22 @@ test "a debrief needs a stage whose interviews are done" {
 
 test "a reused scorecard supports an offer until it expires, and the offer outlasts it" {
   var ada = interviewed()
-  expect ada.offer(name("mobile"), starting_panels(), day(14)) fails :too_early(Step {
+  expect ada.offer(name("mobile"), staff(), starting_panels(), day(14)) fails :too_early(Step {
     action: :interview(_),
     ..,
   })
 
-  ada.offer(name("mobile"), starting_panels(), day(13))
-  expect ada.next_step(ada.applications[1], starting_panels(), day(99))
+  ada.offer(name("mobile"), staff(), starting_panels(), day(13))
+  expect ada.next_step(ada.applications[1], staff(), starting_panels(), day(99))
     == Step { stage: none, action: :answer_offer, holder: name("ada") }
 }
 
 test "a new application reuses the scorecards, but not the debrief" {
   var ada = interviewed()
-  ada.debrief(name("backend"), name("onsite"), starting_panels(), day(5))
+  ada.debrief(name("backend"), name("onsite"), staff(), starting_panels(), day(5))
   ada.withdraw(name("backend"), day(6))
   ada.apply(Frozen.of(backend()), day(7))
-  expect ada.next_step(ada.applications[2], starting_panels(), day(7))?.action == :debrief
+  expect ada.next_step(ada.applications[2], staff(), starting_panels(), day(7))?.action == :debrief
 }
 
 test "a scorecard needs an application for its job, even one that has ended" {
@@ -138,14 +149,14 @@ test "a scorecard needs an application for its job, even one that has ended" {
   expect stranger.file(card("coding", "bob", 2)) fails :never_applied
   ada.withdraw(name("backend"), day(3))
   ada.file(card("coding", "bob", 2))
-  expect ada.next_step(ada.applications[1], starting_panels(), day(3))?.action
+  expect ada.next_step(ada.applications[1], staff(), starting_panels(), day(3))?.action
     == :interview(name("design"))
 }
 
 test "accepting an offer ends the other applications, with no waiting period" {
   var ada = interviewed()
   expect ada.accept(name("mobile"), day(5)) fails :no_offer
-  ada.offer(name("mobile"), starting_panels(), day(5))
+  ada.offer(name("mobile"), staff(), starting_panels(), day(5))
   ada.accept(name("mobile"), day(6))
   expect ada.statuses() == [:hired_elsewhere, :hired] and ada.wait(day(6)) is none
 }

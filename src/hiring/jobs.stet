@@ -22,7 +22,7 @@ pub data Stage {
 
 pub data Job {
   id: Name,
-  recruiter: Name,
+  recruiter: Name,  // These two are who it starts with. A pipeline's Staff says who they are now.
   manager: Name,
   fresh_days: Days,  // A scorecard counts until it's more than this many days old.
   wait_days: Days,   // Somebody who is rejected may apply again this many days later.
@@ -40,7 +40,18 @@ pub fn Job.requires(self, skill_name: Name) -> Bool {
   @stages.any(stage => stage.skills.any(skill => skill.name == skill_name))
 }
 
-pub spec fn Job.is_run_by(self, person: Name) -> Bool { person == @manager or person == @recruiter }
+// Those who run a job. One person may be both.
+pub data Staff { manager: Name, recruiter: Name }
+
+pub spec fn Staff.includes(self, person: Name) -> Bool {
+  person == @manager or person == @recruiter
+}
+
+pub fn Job.first_staff(self) -> Staff {
+  claim result.manager == @manager and result.recruiter == @recruiter
+
+  Staff { manager: @manager, recruiter: @recruiter }
+}
 
 pub spec fn Job.has_on_panel(self, interviewer: Name, skill_name: Name) -> Bool {
   any stage in @stages {

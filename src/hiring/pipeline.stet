@@ -5,13 +5,13 @@ pub module
 import time { Date }
 import ./candidates { Application, Candidate, Status }
 import ./evidence { Scorecard }
-import ./jobs { Job }
+import ./jobs { Job, Staff }
 import ./log { Absence, Change, Closing, Debrief, Departure, Entry, Filing, Seating }
 import ./names { Name }
 import ./panels { Panels, Seat }
 import ./refusals { Refusal }
 
-type Opening { job: Frozen<Job>, closed: Date? = none, applicants: Set<Name> = Set() }
+type Opening { job: Frozen<Job>, staff: Staff, closed: Date? = none, applicants: Set<Name> = Set() }
 
 pub type Pipeline {
   openings: Map<Name, Opening>,
@@ -30,6 +30,13 @@ pub type Pipeline {
         and identical(application.job, opening.job)
         and opening.applicants.has(name)
         and (opening.closed is none or not application.status.is_open)
+    }
+  }
+
+  // Nobody is a candidate for a job whose debriefs or offers are theirs.
+  claim every name, candidate in @candidates {
+    every application in candidate.applications {
+      @staff(application.job.id) is some(staff) and not staff.includes(name)
     }
   }
 
@@ -117,6 +124,11 @@ pub fn Pipeline.new(all_jobs: [Job]) -> Pipeline fails DuplicateJob {
     }
   }
 
+  // Each job starts with the manager and recruiter that it names.
+  claim if succeeds {
+    every job in all_jobs { result.staff(job.id) == job.first_staff() }
+  }
+
   // Each panel starts as its job lists it.
   claim if succeeds { are_as_listed(result.panels, all_jobs) }
   claim if succeeds {
@@ -132,7 +144,7 @@ pub fn Pipeline.new(all_jobs: [Job]) -> Pipeline fails DuplicateJob {
     }
 
     if openings.has(job.id) { fail DuplicateJob { id: job.id } }
-    openings[job.id] = Opening { job: Frozen.of(job) }
+    openings[job.id] = Opening { job: Frozen.of(job), staff: job.first_staff() }
   }
 
   Pipeline { openings, panels: Panels.new(all_jobs) }
@@ -145,6 +157,12 @@ pub spec fn Pipeline.is_waiting(self, person: Name, day: Date) -> Bool {
 pub spec fn Pipeline.job(self, id: Name) -> Frozen<Job>? {
   opening = @openings.get(id) else return none
   opening.job
+}
+
+// Returns a job's manager and recruiter, as of the latest entry.
+pub fn Pipeline.staff(self, job: Name) -> read Staff? {
+  opening = try @openings.get(job)
+  opening.staff
 }
 
 pub spec fn Pipeline.applications_of(self, person: Name) -> [Application] {
@@ -193,8 +211,8 @@ spec fn Pipeline.is_interviewer(self, person: Name) -> Bool {
 pub spec fn Pipeline.allows(self, entry: Entry) -> Bool {
   match entry {
     :apply(change) => @is_hiring(change.job)
-      and @job(change.job) is some(job)
-      and not job.is_run_by(change.candidate)
+      and @staff(change.job) is some(staff)
+      and not staff.includes(change.candidate)
       and not @is_waiting(change.candidate, change.date)
       and @open_status(change.candidate, change.job) is none
     :scorecard(filing) => @can_file(filing)
@@ -322,6 +340,11 @@ pub spec fn Pipeline.jobs_follow(self, before: Pipeline, entry: Entry) -> Bool {
   }
 }
 
+// No entry changes who runs a job.
+pub spec fn Pipeline.staff_follow(self, before: Pipeline, _entry: Entry) -> Bool {
+  every id: Name { @staff(id) == before.staff(id) }
+}
+
 // Somebody is on a panel from the day that they join it through the day that they leave.
 pub spec fn Pipeline.panels_follow(self, before: Pipeline, entry: Entry) -> Bool {
   every seat: Seat {
@@ -382,6 +405,7 @@ spec fn Pipeline.is_outcome(self, before: Pipeline, entry: Entry, was_recorded: 
         and @scorecards_follow(before, entry)
         and @debriefs_follow(before, entry)
         and @jobs_follow(before, entry)
+        and @staff_follow(before, entry)
         and @panels_follow(before, entry)
         and @absences_follow(before, entry)
         and @waits_follow(before, entry)
@@ -402,6 +426,7 @@ pub fn Pipeline.record(edit self, entry: Entry) fails Refusal {
   claim if succeeds { @scorecards_follow(old self, entry) }
   claim if succeeds { @debriefs_follow(old self, entry) }
   claim if succeeds { @jobs_follow(old self, entry) }
+  claim if succeeds { @staff_follow(old self, entry) }
   claim if succeeds { @panels_follow(old self, entry) }
   claim if succeeds { @absences_follow(old self, entry) }
   claim if succeeds { @waits_follow(old self, entry) }
@@ -483,8 +508,8 @@ fn Pipeline.apply(edit self, change: Change) {
 
   @check_open(change.job)
   edit opening = @openings[change.job]
-  if change.candidate == opening.job.manager { fail Refusal.is_manager }
-  if change.candidate == opening.job.recruiter { fail Refusal.is_recruiter }
+  if change.candidate == opening.staff.manager { fail Refusal.is_manager }
+  if change.candidate == opening.staff.recruiter { fail Refusal.is_recruiter }
   @candidates.get_or_insert(change.candidate, Candidate.new(change.candidate))
     .apply(opening.job, change.date)
   opening.applicants.add(change.candidate)
@@ -547,7 +572,7 @@ fn Pipeline.debrief(edit self, debrief: Debrief) {
   claim @is_outcome(old self, :debrief(debrief), succeeds)
 
   @applicant(debrief.job, debrief.candidate)
-    .debrief(debrief.job, debrief.stage, @panels, debrief.date)
+    .debrief(debrief.job, debrief.stage, @openings[debrief.job].staff, @panels, debrief.date)
 }
 
 fn Pipeline.offer(edit self, change: Change) {
@@ -555,7 +580,8 @@ fn Pipeline.offer(edit self, change: Change) {
 
   claim @is_outcome(old self, :offer(change), succeeds)
 
-  @applicant(change.job, change.candidate).offer(change.job, @panels, change.date)
+  @applicant(change.job, change.candidate)
+    .offer(change.job, @openings[change.job].staff, @panels, change.date)
 }
 
 fn Pipeline.accept(edit self, change: Change) {

@@ -5,7 +5,7 @@ pub module
 
 import time { Date }
 import ./evidence { Dossier, Scorecard }
-import ./jobs { Job, Skill, Stage }
+import ./jobs { Job, Skill, Staff, Stage }
 import ./names { Name }
 import ./panels { Panels, Seat }
 
@@ -57,6 +57,7 @@ pub spec fn is_passed(
 spec fn is_interview_for(
   step: Step,
   job: Job,
+  staff: Staff,
   skill: Skill,
   dossier: Dossier,
   panels: Panels,
@@ -69,7 +70,7 @@ spec fn is_interview_for(
     :break_tie(name) => name == skill.name and finding == :split and can_ask
     :find_interviewer(name) => name == skill.name
       and finding != :settled
-      and step.holder == job.manager
+      and step.holder == staff.manager
       and every other: Name { not dossier.can_ask(other, job, skill, panels, today) }
     :debrief | :make_offer | :answer_offer => false
   }
@@ -78,6 +79,7 @@ spec fn is_interview_for(
 // Returns the step toward the first interview that a stage still needs.
 internal fn next_interview(
   job: Job,
+  staff: Staff,
   stage: Stage,
   dossier: Dossier,
   panels: Panels,
@@ -89,8 +91,9 @@ internal fn next_interview(
 
   claim if result is some(step) { step.action != :make_offer }
   claim if result is some(step) {
-    step.stage == stage.name
-      and any skill in stage.skills { is_interview_for(step, job, skill, dossier, panels, today) }
+    step.stage == stage.name and any skill in stage.skills {
+      is_interview_for(step, job, staff, skill, dossier, panels, today)
+    }
   }
 
   for skill in stage.skills {
@@ -104,7 +107,7 @@ internal fn next_interview(
     interviewer = assessment.unheard.first() else return Step {
       stage: stage.name,
       action: :find_interviewer(skill.name),
-      holder: job.manager,
+      holder: staff.manager,
     }
 
     return Step { stage: stage.name, action, holder: interviewer }
@@ -134,6 +137,7 @@ spec fn is_stage_passed(
 spec fn is_step_in(
   step: Step,
   job: Job,
+  staff: Staff,
   stage: Stage,
   dossier: Dossier,
   panels: Panels,
@@ -141,17 +145,20 @@ spec fn is_step_in(
 ) -> Bool {
   step.stage == stage.name
     and if step.action == :debrief {
-      step.holder == job.manager and every skill in stage.skills {
+      step.holder == staff.manager and every skill in stage.skills {
         evidence.finding(skill, dossier.counted(job, skill, panels, today)) == :settled
       }
     } else {
-      any skill in stage.skills { is_interview_for(step, job, skill, dossier, panels, today) }
+      any skill in stage.skills {
+        is_interview_for(step, job, staff, skill, dossier, panels, today)
+      }
     }
 }
 
 // Returns the next step of an application that has no offer yet.
 internal fn next_step(
   job: Job,
+  staff: Staff,
   dossier: Dossier,
   debriefed: Set<Name>,
   panels: Panels,
@@ -174,10 +181,10 @@ internal fn next_step(
 
   // The offer is the recruiter's. Any other step is in the first stage that isn't passed.
   claim if result.action == :make_offer {
-    result.stage is none and result.holder == job.recruiter
+    result.stage is none and result.holder == staff.recruiter
   } else {
     any at, stage in job.stages {
-      is_step_in(result, job, stage, dossier, panels, today)
+      is_step_in(result, job, staff, stage, dossier, panels, today)
         and not is_stage_passed(job, stage, dossier, debriefed, panels, today)
         and every earlier in job.stages[..at] {
           is_stage_passed(job, earlier, dossier, debriefed, panels, today)
@@ -190,13 +197,13 @@ internal fn next_step(
       is_stage_passed(job, earlier, dossier, debriefed, panels, today)
     }
 
-    if next_interview(job, stage, dossier, panels, today) is some(step) { return step }
+    if next_interview(job, staff, stage, dossier, panels, today) is some(step) { return step }
     if stage.skills.any(
       skill => needs_debrief(stage, dossier.counted(job, skill, panels, today), debriefed)
     ) {
-      return Step { stage: stage.name, action: :debrief, holder: job.manager }
+      return Step { stage: stage.name, action: :debrief, holder: staff.manager }
     }
   }
 
-  Step { stage: none, action: :make_offer, holder: job.recruiter }
+  Step { stage: none, action: :make_offer, holder: staff.recruiter }
 }

@@ -3,8 +3,14 @@ import ./samples { backend, card, day, name, starting_panels }
 // Describes Ada's next step for backend, where debriefs have seen the scorecards in `seen`.
 fn next(cards: [Scorecard], on: Int, seen: [Scorecard] = []) -> Text {
   dossier = Dossier { candidate: name("ada"), scorecards: copy cards }
-  step =
-    next_step(backend(), dossier, Set.of(seen.map(each => each.id)), starting_panels(), day(on))
+  step = next_step(
+    backend(),
+    backend().first_staff(),
+    dossier,
+    Set.of(seen.map(each => each.id)),
+    starting_panels(),
+    day(on),
+  )
   "{step.stage else name("offer")}: {step.holder} to {step.action}"
 }
 

@@ -5,7 +5,7 @@ pub module
 import time { Date }
 import ./candidates { Application, Candidate, Status }
 import ./evidence { Assessment, Dossier, Scorecard }
-import ./jobs { Job }
+import ./jobs { Job, Staff }
 import ./log { Change, Line }
 import ./names { Name }
 import ./panels { Away, Panels, Seat }
@@ -37,6 +37,7 @@ pub spec fn Standing.shows(
   self,
   candidate: Candidate,
   application: Application,
+  staff: Staff,
   panels: Panels,
   today: Date,
 ) -> Bool {
@@ -45,7 +46,7 @@ pub spec fn Standing.shows(
     and @applied == application.applied
     and @status == application.status
     and @since == application.since
-    and @next == candidate.next_step(application, panels, today)
+    and @next == candidate.next_step(application, staff, panels, today)
     and if @status == :in_progress {
       identical(@skills, candidate.dossier.assess_job(application.job, panels, today))
     } else {
@@ -101,15 +102,16 @@ pub spec fn Standing.asks_only_available(self, panels: Panels, today: Date) -> B
 fn standing_of(
   candidate: Candidate,
   application: Application,
+  staff: Staff,
   panels: Panels,
   today: Date,
 ) -> Standing {
-  claim result.shows(candidate, application, panels, today)
+  claim result.shows(candidate, application, staff, panels, today)
   claim result.shows_only(candidate.dossier.scorecards)
   claim if candidate.dossier.scorecards.all_distinct(card => card.id) { result.counts_each_once() }
   claim (result.next is not none) == result.status.is_open
   claim result.hears(candidate.dossier.scorecards, application.job, panels, today)
-  claim if not application.job.is_run_by(candidate.dossier.candidate) { result.is_impartial() }
+  claim if not staff.includes(candidate.dossier.candidate) { result.is_impartial() }
   claim result.asks_only_available(panels, today)
 
   prove if candidate.dossier.scorecards.all_distinct(card => card.id) {
@@ -131,7 +133,7 @@ fn standing_of(
     applied: application.applied,
     status: application.status,
     since: application.since,
-    next: candidate.next_step(application, panels, today),
+    next: candidate.next_step(application, staff, panels, today),
     skills,
   }
 }
@@ -144,7 +146,9 @@ pub fn report(hiring: Pipeline, today: Date) -> Report fails Refusal {
   claim if succeeds {
     every _, candidate in hiring.candidates {
       every application in candidate.applications {
-        any row in result.standings { row.shows(candidate, application, hiring.panels, today) }
+        hiring.staff(application.job.id) is some(staff) and any row in result.standings {
+          row.shows(candidate, application, staff, hiring.panels, today)
+        }
       }
     }
   }
@@ -153,7 +157,8 @@ pub fn report(hiring: Pipeline, today: Date) -> Report fails Refusal {
     every row in result.standings {
       any _, candidate in hiring.candidates {
         any application in candidate.applications {
-          row.shows(candidate, application, hiring.panels, today)
+          hiring.staff(application.job.id) is some(staff)
+            and row.shows(candidate, application, staff, hiring.panels, today)
         }
       }
     }
@@ -242,7 +247,8 @@ pub fn report(hiring: Pipeline, today: Date) -> Report fails Refusal {
   var standings = List<Standing>(), waiting = List<Waiting>()
   for name, candidate in hiring.candidates {
     for application in candidate.applications {
-      standings.push(standing_of(candidate, application, hiring.panels, today))
+      staff = hiring.staff(application.job.id) else panic("an application's job exists")
+      standings.push(standing_of(candidate, application, staff, hiring.panels, today))
     }
 
     if candidate.wait(today) is some(wait) { waiting.push(Waiting { candidate: name, wait }) }
