@@ -179,6 +179,12 @@ fn Candidate.find_open(self, job: Name) -> Int? {
   @applications.find_where(application => application.is_open_for(job))
 }
 
+internal fn Candidate.is_in_progress(self, job: Name) -> Bool {
+  claim result == (@open_status(job) == :in_progress)
+
+  @applications.any(each => each.job.id == job and each.status == :in_progress)
+}
+
 internal fn Candidate.apply(edit self, take job: Frozen<Job>, today: Date) {
   // Nobody can apply during a waiting period, and nobody is kept waiting after it.
   claim fails == ((old self).is_waiting(today) or (old self).find_open((old job).id) is not none)

@@ -40,11 +40,20 @@ pub fn Job.requires(self, skill_name: Name) -> Bool {
   @stages.any(stage => stage.skills.any(skill => skill.name == skill_name))
 }
 
+pub type Role = manager | recruiter
+
 // Those who run a job. One person may be both.
 pub data Staff { manager: Name, recruiter: Name }
 
 pub spec fn Staff.includes(self, person: Name) -> Bool {
   person == @manager or person == @recruiter
+}
+
+pub fn Staff.holder(self, role: Role) -> read Name {
+  match role {
+    :manager => @manager
+    :recruiter => @recruiter
+  }
 }
 
 pub fn Job.first_staff(self) -> Staff {

@@ -5,6 +5,7 @@ pub module
 import json { Json }
 import time { Date }
 import ./evidence { Scorecard, Verdict }
+import ./jobs { Role }
 import ./names { Name }
 import ./panels { Seat }
 
@@ -21,6 +22,7 @@ pub type Entry =
   | leave(Seating)
   | depart(Departure)
   | away(Absence)
+  | handover(Handover)
 
 pub Entry is Json { tag = :member("event") }
 
@@ -30,6 +32,7 @@ pub data Closing { date: Date, job: Name }
 pub data Seating { date: Date, job: Name, skill: Name, interviewer: Name }
 pub data Departure { date: Date, interviewer: Name }
 pub data Absence { date: Date, interviewer: Name, back: Date }
+pub data Handover { date: Date, job: Name, role: Role, to: Name }
 
 pub fn Seating.seat(self) -> Seat { Seat { job: @job, skill: @skill, interviewer: @interviewer } }
 
@@ -80,6 +83,7 @@ pub fn Entry.date(self) -> Date {
     :join(seating) | :leave(seating) => seating.date
     :depart(departure) => departure.date
     :away(absence) => absence.date
+    :handover(handover) => handover.date
   }
 }
 

@@ -71,3 +71,21 @@ test "an entry about an interviewer has just its own fields" {
   expect parse(line)[0].entry == :depart(Departure { date: day(5), interviewer: name("cy") })
   expect parse(line.replace(`"depart"`, fields)) fails BadLine { number: 1, .. }
 }
+
+test "a handover has a job, one of the two roles and a name, and nothing else" {
+  line =
+    `{"date": "2027-01-05", "event": "handover", "job": "mobile", "role": "manager", "to": "mia"}`
+  expect parse(line)[0].entry
+    == :handover(Handover { date: day(5), job: name("mobile"), role: :manager, to: name("mia") })
+
+  (good, bad) = each(
+    (`"manager"`, `"Manager"`),
+    (`"manager"`, `" manager"`),
+    (`"manager"`, `0`),
+    (`"manager"`, `{"manager": null}`),
+    (`"role": "manager", `, ""),
+    (`"mia"`, `" "`),
+    (`"mia"`, `"mia", "candidate": "ada"`),
+  )
+  expect parse(line.replace(good, bad)) fails BadLine { number: 1, .. }
+}

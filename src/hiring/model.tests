@@ -4,7 +4,9 @@ import time { Date }
 import ./candidates { Status }
 import ./evidence { Assessment, Finding, Flaw, Scorecard, SetAside }
 import ./jobs { Job, Skill, Stage }
-import ./log { Absence, Change, Closing, Debrief, Departure, Entry, Filing, Line, Seating }
+import ./log {
+  Absence, Change, Closing, Debrief, Departure, Entry, Filing, Handover, Line, Seating,
+}
 import ./names { Name }
 import ./panels { Away }
 import ./progress { Action, Step }
@@ -348,6 +350,22 @@ fn Model.go_away(edit self, absence: Absence) {
   @absences.push(absence)
 }
 
+// From here on, the model's copy of the job names the successor.
+fn Model.hand_over(edit self, handover: Handover) {
+  Handover { job, role, to, .. } = handover
+  @check_job(job)
+  holder = if role == :manager { @job(job)?.manager } else { @job(job)?.recruiter }
+  if holder == to { fail Refusal.already_in_role(to, role) }
+  if @rows.any(row => row.person == to and row.job == job and row.status == :in_progress) {
+    fail Refusal.is_candidate(to)
+  }
+
+  for edit each in @all_jobs {
+    if each.id == job and role == :manager { each.manager = to }
+    if each.id == job and role == :recruiter { each.recruiter = to }
+  }
+}
+
 fn date_of(entry: Entry) -> Date {
   match entry {
     :apply(Change { date, .. }) | :offer(Change { date, .. }) | :accept(Change { date, .. }) => date
@@ -357,6 +375,7 @@ fn date_of(entry: Entry) -> Date {
       | :close(Closing { date, .. }) => date
     :join(Seating { date, .. }) | :leave(Seating { date, .. }) => date
     :depart(Departure { date, .. }) | :away(Absence { date, .. }) => date
+    :handover(Handover { date, .. }) => date
   }
 }
 
@@ -378,6 +397,7 @@ pub fn Model.play(edit self, entry: Entry) -> Refusal? {
       :leave(seating) => @leave(seating)
       :depart(departure) => @depart(departure)
       :away(absence) => @go_away(absence)
+      :handover(handover) => @hand_over(handover)
     }
   } catch refusal {
     return refusal

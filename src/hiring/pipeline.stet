@@ -6,7 +6,7 @@ import time { Date }
 import ./candidates { Application, Candidate, Status }
 import ./evidence { Scorecard }
 import ./jobs { Job, Staff }
-import ./log { Absence, Change, Closing, Debrief, Departure, Entry, Filing, Seating }
+import ./log { Absence, Change, Closing, Debrief, Departure, Entry, Filing, Handover, Seating }
 import ./names { Name }
 import ./panels { Panels, Seat }
 import ./refusals { Refusal }
@@ -33,10 +33,12 @@ pub type Pipeline {
     }
   }
 
-  // Nobody is a candidate for a job whose debriefs or offers are theirs.
+  // Nobody has an application in progress for a job whose debriefs or offers are theirs.
   claim every name, candidate in @candidates {
     every application in candidate.applications {
-      @staff(application.job.id) is some(staff) and not staff.includes(name)
+      if application.status == :in_progress {
+        @staff(application.job.id) is some(staff) and not staff.includes(name)
+      }
     }
   }
 
@@ -233,6 +235,10 @@ pub spec fn Pipeline.allows(self, entry: Entry) -> Bool {
       @has_open_panel(seating.job, seating.skill) and @panels.is_held(seating.seat())
     :depart(departure) => @is_interviewer(departure.interviewer)
     :away(absence) => @is_interviewer(absence.interviewer) and absence.back >= absence.date
+    :handover(handover) => @is_hiring(handover.job)
+      and @staff(handover.job) is some(staff)
+      and staff.holder(handover.role) != handover.to
+      and @open_status(handover.to, handover.job) != :in_progress
   }
 }
 
@@ -340,9 +346,19 @@ pub spec fn Pipeline.jobs_follow(self, before: Pipeline, entry: Entry) -> Bool {
   }
 }
 
-// No entry changes who runs a job.
-pub spec fn Pipeline.staff_follow(self, before: Pipeline, _entry: Entry) -> Bool {
-  every id: Name { @staff(id) == before.staff(id) }
+// A handover gives one role in one job to somebody else. No other entry changes who runs a job.
+pub spec fn Pipeline.staff_follow(self, before: Pipeline, entry: Entry) -> Bool {
+  every id: Name {
+    if entry is :handover(handover) and handover.job == id {
+      before.staff(id) is some(was)
+        and @staff(id) == match handover.role {
+          :manager => Staff { ..was, manager: handover.to }
+          :recruiter => Staff { ..was, recruiter: handover.to }
+        }
+    } else {
+      @staff(id) == before.staff(id)
+    }
+  }
 }
 
 // Somebody is on a panel from the day that they join it through the day that they leave.
@@ -489,6 +505,7 @@ fn Pipeline.play(edit self, entry: Entry) {
     :leave(seating) => @leave(seating)
     :depart(departure) => @depart(departure)
     :away(absence) => @go_away(absence)
+    :handover(handover) => @hand_over(handover)
   }
 }
 
@@ -718,4 +735,24 @@ fn Pipeline.go_away(edit self, absence: Absence) {
   claim @is_outcome(old self, :away(absence), succeeds)
 
   @panels.go_away(absence.interviewer, absence.back, absence.date)
+}
+
+fn Pipeline.hand_over(edit self, handover: Handover) {
+  claim @is_outcome(old self, :handover(handover), succeeds)
+
+  Handover { job, role, to, .. } = handover
+  @check_open(job)
+  edit staff = @openings[job].staff
+  if staff.holder(role) == to { fail Refusal.already_in_role(to, role) }
+
+  // They'd hold their own debrief or make their own offer. Once it's made, neither step comes
+  // again.
+  if @candidates.get(to) is some(candidate) and candidate.is_in_progress(job) {
+    fail Refusal.is_candidate(to)
+  }
+
+  match role {
+    :manager => staff.manager = to
+    :recruiter => staff.recruiter = to
+  }
 }

@@ -3,7 +3,7 @@
 pub module
 
 import time { Date }
-import ./jobs { Days }
+import ./jobs { Days, Role }
 import ./names { Name }
 import ./progress { Step }
 
@@ -43,6 +43,8 @@ pub type Refusal =
   | not_on_panel(Name, Name)
   | not_on_any_panel(Name)
   | back_before_away
+  | already_in_role(Name, Role)
+  | is_candidate(Name)  // The job can't be handed to them while it's judging them.
 
 pub Refusal is Shown {
   fn text(self) -> Text {
@@ -71,6 +73,8 @@ pub Refusal is Shown {
       :not_on_panel(interviewer, skill) => "{interviewer} isn't on this job's panel for {skill}"
       :not_on_any_panel(interviewer) => "{interviewer} isn't on any panel"
       :back_before_away => "the absence ends before it begins"
+      :already_in_role(person, role) => "{person} is already this job's {role}"
+      :is_candidate(person) => "{person} has an application in progress for this job"
     }
   }
 }

@@ -111,7 +111,10 @@ fn standing_of(
   claim if candidate.dossier.scorecards.all_distinct(card => card.id) { result.counts_each_once() }
   claim (result.next is not none) == result.status.is_open
   claim result.hears(candidate.dossier.scorecards, application.job, panels, today)
-  claim if not staff.includes(candidate.dossier.candidate) { result.is_impartial() }
+  claim if application.status != :in_progress or not staff.includes(candidate.dossier.candidate) {
+    result.is_impartial()
+  }
+
   claim result.asks_only_available(panels, today)
 
   prove if candidate.dossier.scorecards.all_distinct(card => card.id) {
