@@ -3,8 +3,10 @@ import random { Rng }
 import time { Date }
 import ./candidates { Status }
 import ./evidence { Assessment, Flaw }
-import ./jobs { Job, Quorum, Skill, Stage }
-import ./log { Absence, Change, Closing, Debrief, Departure, Entry, Filing, Line, Seating }
+import ./jobs { Job, Quorum, Role, Skill, Stage }
+import ./log {
+  Absence, Change, Closing, Debrief, Departure, Entry, Filing, Handover, Line, Seating,
+}
 import ./model { Model }
 import ./names { Name }
 import ./panels { Seat }
@@ -12,7 +14,7 @@ import ./pipeline { Pipeline }
 import ./progress { Step }
 import ./refusals { Refusal }
 import ./samples { day, name }
-import ./standing { Report }
+import ./standing { Report, Standing }
 
 fn pick<T: Copy>(edit rng: Rng, choices: [T]) -> T { choices[rng.below(choices.size)] }
 
@@ -178,6 +180,20 @@ fn random_panel_entry(edit rng: Rng, plain: Model, today: Int) -> Entry {
   }
 }
 
+// Hands a job to a candidate, a newcomer, or somebody who runs it now or did at first.
+fn random_handover(edit rng: Rng, plain: Model, today: Int) -> Entry {
+  job = pick(edit rng, plain.all_jobs)
+  staff = [job.manager, job.recruiter, name("{job.id} manager"), name("{job.id} recruiter")]
+  :handover(Handover {
+    date: day(if rng.below(30) == 0 { today - 1 } else { today }),
+    job: if rng.below(20) == 0 { name("unknown") } else { job.id },
+    role: pick(edit rng, Role.all),
+    to: pick(edit rng, names("{people} mia") + staff),
+  })
+}
+
+type Topic = hiring | panels | staff
+
 // An entry, and what the model made of it.
 data Turn { entry: Entry, refusal: Refusal?, report: Report }
 data History { all_jobs: List<Job>, turns: List<Turn> }
@@ -189,17 +205,21 @@ fn random_history(seed: u64) -> History {
   var plain = Model.new(all_jobs), report = plain.report(day(today))
 
   // Entries about interviewers come on top of 100 others, and a third of the histories have none.
-  panel_entries = pick(edit rng, [0, 10, 40])
-  var is_about_panels = List.filled_by(100 + panel_entries, at => at < panel_entries)
-  rng.shuffle(edit is_about_panels)
-  for is_panel_turn in is_about_panels {
+  // The same goes for handovers.
+  var topics = List.filled(100, Topic.hiring)
+  topics.grow_by(pick(edit rng, [0, 10, 40]), :panels)
+  topics.grow_by(pick(edit rng, [0, 5, 20]), :staff)
+  rng.shuffle(edit topics)
+  for topic in topics {
     if rng.below(6) == 0 { today += pick(edit rng, [1, 1, 1, 4]) }
     report.date = day(today)
-    entry = if is_panel_turn {
-      random_panel_entry(edit rng, plain, today)
-    } else {
-      helpful = if rng.below(2) == 0 { helpful_entry(edit rng, report) } else { none }
-      helpful else random_entry(edit rng, plain, today)
+    entry = match topic {
+      :panels => random_panel_entry(edit rng, plain, today)
+      :staff => random_handover(edit rng, plain, today)
+      :hiring => {
+        helpful = if rng.below(2) == 0 { helpful_entry(edit rng, report) } else { none }
+        helpful else random_entry(edit rng, plain, today)
+      }
     }
 
     refusal = plain.play(entry)
@@ -308,6 +328,36 @@ test "neither a report nor a refusal asks for somebody who is away or has left" 
   }
 }
 
+// Returns the row with any step of this role left to the successor.
+fn handed_over(row: Standing, handover: Handover) -> Standing {
+  step = row.next else return row
+  role: Role = match step.action {
+    :debrief | :find_interviewer(_) => :manager
+    :make_offer => :recruiter
+    :interview(_) | :break_tie(_) | :answer_offer => return row
+  }
+
+  if row.job != handover.job or role != handover.role { return row }
+  Standing { ..row, next: Step { ..step, holder: handover.to } }
+}
+
+// This too asks nothing of the model. It covers debriefs, offers, hires, scorecards and other jobs.
+test "a handover changes nothing in a report but who holds that role's steps" (seed: u64) {
+  history = random_history(seed)
+  var hiring = Pipeline.new(history.all_jobs)
+  for turn in history.turns {
+    before = copy hiring
+    if hiring.refusal(turn.entry) is not none { continue }
+    :handover(handover) = turn.entry else continue
+    for days in [0, 1, 12] {
+      on = turn.report.date.plus_days(days) else panic("a test's days are on the calendar")
+      was = standing.report(before, on)
+      expect standing.report(hiring, on)
+        == Report { ..was, standings: was.standings.map(row => handed_over(row, handover)) }
+    }
+  }
+}
+
 // What the command is given.
 pub data Input { all_jobs: List<Job>, lines: List<Line>, today: Date }
 
@@ -332,12 +382,14 @@ test "a replay agrees with the model, whatever the order of the dates" (seed: u6
 test "a replay agrees with the model when the dates are years apart" (seed: u64) {
   var rng = random.new(seed), lines = List<Line>()
   plain = Model.new([random_job(edit rng, name("backend"))])
-  for number in 1..=60 {
+  for number in 1..=65 {
     on = rng.below(40_000) - 25_000
     entry = if number <= 50 {
       random_entry(edit rng, plain, on)
-    } else {
+    } else if number <= 60 {
       random_panel_entry(edit rng, plain, on)
+    } else {
+      random_handover(edit rng, plain, on)
     }
 
     lines.push(Line { number, entry })
@@ -355,6 +407,13 @@ fn sights(turn: Turn) -> List<Text> {
     seen.push("is {row.status}.")
     if row.next is some(step) {
       seen.push("{step.action} at {step.stage else name("the end")}")
+    }
+
+    if row.next is some(step) and step.holder == name("mia") { seen.push("mia to {step.action}") }
+    if turn.refusal is none
+        and turn.entry is :handover(handover)
+        and (handover.job, handover.to) == (row.job, row.candidate) {
+      seen.push("handed to one who is {row.status}")
     }
 
     if row.next?.action == :make_offer { seen.push("passed {row.skills.size} skills") }
@@ -415,6 +474,15 @@ test "random histories reach every status, step and refusal, even with long jobs
     "the absence ends before it begins",
     "all who are left are away",
     "the panel is empty",
+    "mia is already this job's manager",
+    "mia is already this job's recruiter",
+    "ada has an application in progress for this job",
+    "mia has yet to hold the debrief",
+    "mia to find another interviewer",
+    "mia to hold the debrief",
+    "mia to make the offer",
+    "handed to one who is offered",
+    "handed to one who is hired",
     "no job has ann on its panel for coding on 2027-01-",
   ]
   expect wanted.filter(words => not reached.any(sight => sight.contains(words))) == []
