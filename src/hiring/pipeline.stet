@@ -476,6 +476,21 @@ pub fn Pipeline.record(edit self, entry: Entry) fails Refusal {
     }
   }
 
+  // A handover undoes no debrief, offer or hire, and touches nothing that scorecards are judged by.
+  claim if entry is :handover(_) {
+    identical(@candidates, old @candidates)
+      and identical(@panels, old @panels)
+      and every id: Name { identical(@job(id), (old self).job(id)) }
+  }
+
+  // Nor does it change any other job.
+  claim if entry is :handover(handover) {
+    every id: Name {
+      @is_hiring(id) == (old self).is_hiring(id)
+        and (id == handover.job or @staff(id) == (old self).staff(id))
+    }
+  }
+
   previous = @latest
   if previous is some(latest) and entry.date() < latest { fail Refusal.out_of_order(latest) }
 
@@ -693,6 +708,15 @@ fn Pipeline.close(edit self, closing: Closing) {
     every at, now in @applications_of(person) {
       (old self).applications_of(person).get(at) is some(was)
         and identical(now.debriefed, was.debriefed)
+    }
+  }
+
+  prove every id: Name { @staff(id) == (old self).staff(id) }
+  prove every name, candidate in @candidates {
+    every application in candidate.applications {
+      if application.status == :in_progress {
+        (old self).staff(application.job.id) is some(staff) and not staff.includes(name)
+      }
     }
   }
 

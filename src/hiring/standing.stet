@@ -249,6 +249,12 @@ pub fn report(hiring: Pipeline, today: Date) -> Report fails Refusal {
   if hiring.latest is some(latest) and today < latest { fail Refusal.out_of_order(latest) }
   var standings = List<Standing>(), waiting = List<Waiting>()
   for name, candidate in hiring.candidates {
+    invariant every each in waiting {
+      hiring.candidates.get(each.candidate) is some(other)
+        and other.is_waiting(today)
+        and other.wait(today) == each.wait
+    }
+
     for application in candidate.applications {
       staff = hiring.staff(application.job.id) else panic("an application's job exists")
       standings.push(standing_of(candidate, application, staff, hiring.panels, today))
