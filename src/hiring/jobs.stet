@@ -50,6 +50,8 @@ pub spec fn Staff.includes(self, person: Name) -> Bool {
 }
 
 pub fn Staff.holder(self, role: Role) -> read Name {
+  claim result == if role == :manager { @manager } else { @recruiter }
+
   match role {
     :manager => @manager
     :recruiter => @recruiter
