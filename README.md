@@ -34,7 +34,7 @@ A JSON list, as in [example/jobs.json](example/jobs.json).
 
 | Of a | Field | Meaning |
 |-|-|-|
-| job | `id`, `recruiter`, `manager` | The recruiter makes offers, and the manager holds debriefs. |
+| job | `id`, `recruiter`, `manager` | The recruiter makes offers, and the manager holds debriefs. These are the two that it starts with. |
 | | `fresh_days` | A scorecard is current until it's more than this many days old. |
 | | `wait_days` | Somebody who is rejected may apply again, for any job, this many days later. |
 | | `stages` | One or more, in order. |
@@ -60,8 +60,9 @@ These have a `job`, and all but `close` have a `candidate`:
 | `reject` | | Ends the application, even one with an offer, and starts the waiting period. |
 | `close` | | Ends the job's open applications, with no waiting period. |
 
-An application is refused if it's from that job's own manager or recruiter, under the name that the
-job gives them. They may apply for other jobs, and a panel member may apply for the job.
+An application is refused if it's from that job's manager or recruiter at the time, under the name
+that the job or their `handover` gives them. They may apply for other jobs, and a panel member or a
+former manager or recruiter may apply for the job.
 
 A scorecard is refused if, by the entries played so far, no job in the list, open or closed, had its
 interviewer on the panel for its skill on the day of the interview. That catches a misspelled name.
@@ -95,6 +96,24 @@ The report lists those who are away under "Away".
 on that panel, or isn't on it. `depart` and `away` are refused for somebody who is on no panel,
 counting closed jobs', and `away` is if `back` is before its `date`.
 
+## Handing a job over
+Log a `handover`, and don't edit the job's `manager` or `recruiter`, which would judge the whole
+past again. It has no `candidate`:
+
+    {"date": "2027-01-05", "event": "handover", "job": "mobile", "role": "manager", "to": "mia"}
+
+`role` is `manager` or `recruiter`. From this entry on, the person in `to` has that role in that
+job, and their predecessor doesn't. They hold its steps, even for applications that are already in
+progress, and later refusals name them. Earlier entries are judged as they were, so debriefs, offers
+and hires stand, and the same scorecards count.
+
+They needn't be on a panel. One person may have both roles, and a job may be handed over again, or
+handed back. Being away or departing hands nothing over.
+
+A handover needs an open job, and is refused for somebody who has that role already. It's also
+refused for somebody whose own application for that job is in progress, since they'd hold their own
+debrief or make their own offer. Log it again once they have an offer or the application has ended.
+
 ## How a stage is passed
 For each skill, each interviewer's latest scorecard that's both current and eligible counts,
 whichever job it was written for. The first of these that applies is the next step:
@@ -116,7 +135,8 @@ offer, an application falls back to an earlier stage if a scorecard that it need
 - **Expect an edit to a job to change how its past is judged.** The whole log is judged by the jobs
   as they're listed now. Taking an interviewer off a panel, raising `wait_days`, or making somebody
   who applied for the job its manager or recruiter can turn a past scorecard, application, offer or
-  hire into a refusal. To change a panel, log a `join`, `leave` or `depart` instead.
+  hire into a refusal. To change a panel, log a `join`, `leave` or `depart` instead, and to change a
+  manager or recruiter, log a `handover`.
 - **Log a `join` above the scorecards that rely on it,** even on the same day.
 
 ## The library
@@ -125,7 +145,8 @@ what the command does, and returns the report as data. To go an entry at a time,
 `Pipeline.new(jobs)`, call its `record(entry)`, which fails with a `Refusal`, and ask
 `standing.report(pipeline, today)`. [example/reminders.stet](example/reminders.stet) does that.
 A pipeline's `candidates` can be read, but only `record` changes them, and only `report` and
-`replay` say how things stand on a day.
+`replay` say how things stand on a day. Its `staff(job)` says who a job's manager and recruiter are
+now, while a `Job` goes on naming those that it started with.
 
 To use it in another project, run `stet add DIR/src/hiring hiring/standing` there, where DIR is this
 folder. Then write `import hiring/standing`, and `import hiring/standing/jobs` and so on for its
@@ -158,13 +179,14 @@ printed. They cover every input, for calls that return.
 These take who was on a panel from the jobs, and from the dates of the log's `join`, `leave` and
 `depart` entries. They leave open the effect of such an entry that's refused, and of joining and
 leaving one panel on the same day. The proofs of `Pipeline.record` cover both. That `replay` plays
-each entry that's due, in order, and lists the right ones as refused, is only tested.
+each entry that's due, in order, and lists the right ones as refused, is only tested. So is that its
+report names the manager and recruiter from the log's latest handovers.
 
 **Proved of `Pipeline.record`:**
 - An entry is recorded exactly when it's valid and in order of date. One that's refused changes
   nothing. Which reason it's given is only tested.
-- An application is valid when its job is open, the person is neither its manager nor its recruiter,
-  they aren't in a waiting period, and they have no open application for that job.
+- An application is valid when its job is open, the person is neither its manager nor its recruiter
+  now, they aren't in a waiting period, and they have no open application for that job.
 - An offer is valid when its application is in progress, and each skill has enough scorecards, no
   tie, and a debrief of each counted no, or of every scorecard in a stage that asks for one.
 - Each entry changes statuses and their dates as the table of events says, and changes no others. So
@@ -178,18 +200,25 @@ each entry that's due, in order, and lists the right ones as refused, is only te
   away, as it says. No other entry changes either.
 - Leaving, departing or going away never changes whether the interviewer of a filed scorecard is
   eligible, for any job. Joining can only make them so, for an interview on that same day.
+- A job starts with the manager and recruiter that it names. A `handover` is valid just when
+  "Handing a job over" says, and gives that one role in that one job to the person in `to`. No other
+  entry changes who has a role. That a refusal names whoever had it then is only tested.
+- A handover changes no application, debrief, scorecard or panel, no job's rules, and no other job.
+  So it never undoes a debrief, an offer or a hire, or changes which scorecards count.
 - A debrief sees just the scorecards that count for its stage that day, and only for its own
   application.
 
 **Proved of `standing.report`:**
 - It lists every application and no others, each with its status and dates. One in progress has an
-  assessment of each of its job's skills, which says what counts and what's missing.
+  assessment of each of its job's skills, which says what counts, what's missing, and whether
+  anybody is on the panel now.
 - For each skill, one scorecard counts from each eligible interviewer who has a current one, and
   none of theirs that's current is later.
 - Every open application has a next step. Before the offer, that's in the first stage that isn't
   passed, and is held by an interviewer who hasn't been heard, or else by the manager for a debrief
   or when there's nobody to ask. The offer is the recruiter's, and the answer is the candidate's. No
-  other step is ever the candidate's own.
+  other step is ever the candidate's own. The manager and recruiter are those who have the roles
+  now.
 - Nobody holds an interview or a tie-break, or is listed as one to ask, while they're away or off
   that panel. That a refusal's reason doesn't name them either is only tested.
 - It lists just the people who are away, each with the day that they're back.
@@ -204,10 +233,11 @@ each entry that's due, in order, and lists the right ones as refused, is only te
   with the reason.
 
 The tests compare the library, and all that the command prints, with a plain model
-(src/hiring/model.tests). They use random histories of 100 to 140 entries, for up to four random
+(src/hiring/model.tests). They use random histories of 100 to 160 entries, for up to four random
 jobs of up to seven skills. The built command is also run on a log of 241,000 entries, which takes
 about a second, and on one of 188,000 in which 120,000 seats are vacated and half of them filled
-again, which takes about two.
+again, which takes about two. A third, with 100,000 handovers of a job that 40,000 people apply for,
+takes under a second.
 
 **Checked at run time:** the limits on a job's fields, such as that it lists a skill once, as the
 job is read or built. That the program never panics isn't proved.
