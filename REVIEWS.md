@@ -1,0 +1,75 @@
+# Reviews
+
+## 2027-01-07, of 06e2a38
+Two small bugs, both in names. None was found in the hiring rules, panels or handovers.
+
+The cases below use example/jobs.json and `--on 2027-01-06`.
+
+### Bugs
+**1. Weiß and Weiss are taken for one person.**
+
+    {"date": "2027-01-04", "event": "apply", "job": "support", "candidate": "jan weiß"}
+    {"date": "2027-01-04", "event": "scorecard", "job": "support", "candidate": "jan weiß", "id": "s1", "skill": "teamwork", "interviewer": "bob", "verdict": "yes"}
+    {"date": "2027-01-04", "event": "withdraw", "job": "support", "candidate": "jan weiß"}
+    {"date": "2027-01-05", "event": "apply", "job": "support", "candidate": "jan weiss"}
+    {"date": "2027-01-05", "event": "offer", "job": "support", "candidate": "jan weiss"}
+
+- Right answer: line 5 is refused, as "bob has yet to interview for teamwork", with exit 1. Both
+  names are in lower case, and NOTES.md says that any difference but case, invisible characters and
+  spaces makes another name. So jan weiss has no scorecard.
+- What it did: both rows say "jan weiss", the second is "offered 2027-01-05", and it exits with 0.
+  Likewise, a rejection of jan weiß bars jan weiss from applying.
+- The owner may want this match, since both are WEISS in capitals. Then NOTES.md has to say so.
+
+**2. Some names are misspelled in the report.**
+
+    {"date": "2027-01-04", "event": "apply", "job": "support", "candidate": "Νίκος Παππάς"}
+    {"date": "2027-01-04", "event": "apply", "job": "support", "candidate": "Strauß"}
+
+- Right answer: "νίκος παππάς" and "strauß", since NOTES.md says that names are shown in lower case.
+- What it did: it printed "νίκοσ παππάσ" and "strauss". No Greek word ends in σ, and most Greek
+  men's names end in ς.
+
+### For the owner to decide
+README.md or NOTES.md gives each of these as the rule. Each was tried, and could hurt somebody.
+
+- **A no from another job's panel passes in silence.** For support, bob says yes and ann, who is
+  only on backend's panel, says no. The offer goes through with exit 0, and from then on not even
+  `--scorecards` shows her no.
+- **A refused no doesn't hold up an offer.** With bob's yes and then a no from "bobb", the row says
+  "offered". The no is listed as refused, with exit 1.
+- **A no that's filed after the offer is shown nowhere,** even if its interview was before the offer
+  and would have tied the panel. The exit code is 0.
+- **A no can go without a debrief.** For mobile's coding, cy says no on 2026-12-06 and dee says yes
+  a day later. An offer is refused on 2027-01-05, and allowed on the 6th, when just the no has
+  expired. Bob's no for support also goes if he then files a yes for backend, even on the same day.
+- **A copy makes an expired scorecard current,** if it has a new `id` and no `interviewed`.
+- **A curly apostrophe gets around a waiting period.** o’neil may apply a day after o'neil's
+  rejection.
+- **A rejection on the day that its job closes starts a waiting period,** if it's logged first.
+- **Raising `wait_days` can undo a hire.** Going from 30 to 90 turned a later application, its offer
+  and its acceptance into refusals. Unlike a panel or a manager, it can't be changed by an entry.
+- **A departed manager goes on holding debriefs** until a `handover`, with no hint that they've gone.
+- **A job can't be handed to somebody whose application for it is in progress.** The ticket has no
+  such refusal. It's the open question in NOTES.md.
+
+Neither file mentions these two:
+- **One person can be hired twice for one job.** A day after accepting, ada applies again, gets an
+  offer on her old scorecard and accepts it. There are two "hired" rows, and the exit code is 0.
+- **Very large panels take a lot of memory.** With five skills and 10,000 applications in progress,
+  panels of 50 took 0.2 GB, and panels of 500 took 1.6 GB. Doubling both of those took 6.3 GB.
+
+### What was tried
+- 6,000 random logs with every kind of entry, and their days shuffled, through the built command,
+  against a new model of the rules in README.md and NOTES.md. The rows, counted scorecards, waiting
+  periods, absences, refused lines and exit codes all agreed.
+- Odd input: repeated and unknown fields, two entries on a line, a line cut short, CR LF, byte-order
+  marks, Latin-1, bad dates, the years 0 and 9999, limits of 0 and 2^63 - 1 days, names in several
+  scripts, pipes and time zones. Apart from the bugs above, each was read rightly or refused.
+- A caller in another project: an entry at a time against `replay`, jobs and entries written as JSON
+  and read back, a refused entry dated far ahead, a copied pipeline, and a job edited past its limits.
+- Logs of up to 160,000 entries, with panels of 1,000 or more, 50,000 rejoinings, or one person
+  applying 20,000 times. The slowest took 7 s.
+- Three slips, in a scratch copy: an `away` dated by its `back`, a waiting period that names the
+  wrong job, and a `replay` that drops the list of those away and the count of later entries. All
+  186 claims were still proved, but the tests caught each slip.
