@@ -161,9 +161,9 @@ printed. They cover every input, for calls that return.
   log from an eligible interviewer for every skill of that job.
 - Every scorecard that's shown is one that the log files for that person, with the same date and
   verdict. None counts twice for an application.
-- Each scorecard in the log, up to the report's day, is either refused or heard: wherever it's
-  current and its interviewer is eligible, that person's applications in progress count it, or one
-  that's no older from the same interviewer for the same skill.
+- No scorecard in the log, up to the report's day, is overlooked. Unless it's refused, each of that
+  person's applications in progress counts it, if it's current and its interviewer is eligible
+  there. Only one that's no older, from the same interviewer for the same skill, can take its place.
 - Each scorecard in the log, up to the report's day, is listed as refused if no job had its
   interviewer on the panel for its skill on the day of the interview.
 - Nobody is listed as waiting unless the log has a rejection of them that's recent enough. So nobody
@@ -173,22 +173,24 @@ printed. They cover every input, for calls that return.
 - Each application in the log, up to the report's day, is either refused or has a row with its job,
   candidate and date.
 - No row is held up by its own candidate, except to answer an offer. So none names somebody to hold
-  their own debrief, find their own interviewer or make their own offer. That a refusal's reason
-  doesn't either is only tested.
+  their own debrief, find their own interviewer or make their own offer.
 
-These take who was on a panel from the jobs, and from the dates of the log's `join`, `leave` and
-`depart` entries. They leave open the effect of such an entry that's refused, and of joining and
-leaving one panel on the same day. The proofs of `Pipeline.record` cover both. That `replay` plays
-each entry that's due, in order, and lists the right ones as refused, is only tested. So is that its
-report names the manager and recruiter from the log's latest handovers.
+These rules don't settle who is eligible after a refused `join`, `leave` or `depart`, or after
+somebody joins and leaves a panel on the same day. The next list does.
+
+The next two lists are proved of the library's two steps: recording an entry, and making a report.
+The command uses `replay` to put them together. It's only tested that `replay` records each entry
+that's due, in order, lists the right ones as refused, and returns the report unchanged. So for the
+command, it's only tested that a row has the right status and next step, that it names the latest
+manager or recruiter, and that nobody who is away is asked.
 
 **Proved of `Pipeline.record`:**
 - An entry is recorded exactly when it's valid and in order of date. One that's refused changes
-  nothing. Which reason it's given is only tested.
+  nothing. The reason that it's given, and who is named in that reason, are only tested.
 - An application is valid when its job is open, the person is neither its manager nor its recruiter
   now, they aren't in a waiting period, and they have no open application for that job.
-- An offer is valid when its application is in progress, and each skill has enough scorecards, no
-  tie, and a debrief of each counted no, or of every scorecard in a stage that asks for one.
+- An offer is valid when its application is in progress, and each skill has enough scorecards and no
+  tie. A debrief must also have seen each no that counts, and in a stage with `debrief`, each yes.
 - Each entry changes statuses and their dates as the table of events says, and changes no others. So
   nobody is hired without an offer, and a closed job has no open application.
 - A rejection bars that person for its job's `wait_days`. No other entry changes a waiting period.
@@ -202,7 +204,7 @@ report names the manager and recruiter from the log's latest handovers.
   eligible, for any job. Joining can only make them so, for an interview on that same day.
 - A job starts with the manager and recruiter that it names. A `handover` is valid just when
   "Handing a job over" says, and gives that one role in that one job to the person in `to`. No other
-  entry changes who has a role. That a refusal names whoever had it then is only tested.
+  entry changes who has a role.
 - A handover changes no application, debrief, scorecard or panel, no job's rules, and no other job.
   So it never undoes a debrief, an offer or a hire, or changes which scorecards count.
 - A debrief sees just the scorecards that count for its stage that day, and only for its own
@@ -220,13 +222,15 @@ report names the manager and recruiter from the log's latest handovers.
   other step is ever the candidate's own. The manager and recruiter are those who have the roles
   now.
 - Nobody holds an interview or a tie-break, or is listed as one to ask, while they're away or off
-  that panel. That a refusal's reason doesn't name them either is only tested.
+  that panel.
 - It lists just the people who are away, each with the day that they're back.
 - It lists just the people who are in a waiting period, each with one that ends when they're free.
 
 **Only tested,** besides those named above:
 - Reading the files, matching names, and all of the printing, including the date on which a waiting
-  period ends.
+  period ends. Names have two known bugs, which are in [REVIEWS.md](REVIEWS.md).
+- That an `away` is played on its `date`, and not on its `back`.
+- Which job and rejection a waiting period is shown with, and the count of later entries.
 - The order of the report, and which skill and interviewer come first in a stage, including that
   somebody who joins comes last.
 - Which of an interviewer's two scorecards for one day counts, and listing those that don't count,
