@@ -294,12 +294,22 @@ fn scorecard_line(candidate: Str, job: Str, card: Str, on: Int = 5) -> Text {
   )
 }
 
-// Runs a log against the example's jobs, and compares all that's printed below the title.
-fn expect_report(entries: [Text], exit_code: Int, printed: Str, flags: Str = "", on: Int = 6) {
+// Runs a log, against the example's jobs by default, and compares all that's printed. `later` is
+// how the title ends, and `printed` is all that's below it.
+fn expect_report(
+  entries: [Text],
+  exit_code: Int,
+  printed: Str,
+  flags: Str = "",
+  on: Int = 6,
+  later: Str = "",
+  all_jobs: [u8] = example_jobs,
+) {
   with_example(() => {
+    write_file("jobs", all_jobs)
     write_file("log", entries.join("\n"))
     run = run_command("jobs log --on {day(on)} {flags}")
-    expect run.stdout == "Standing on {day(on)}\n\n{printed}\n"
+    expect run.stdout == "Standing on {day(on)}{later}\n\n{printed}\n"
     expect run.exit_code == exit_code and run.stderr == ""
   })
 }
@@ -552,8 +562,7 @@ test "departing doesn't clear a tie" with scenarios {
 }
 
 test "a scorecard counts if it's for the day of departing, and is refused after" with scenarios {
-  late = scorecard_line("ada", "support", "s1 teamwork bob yes", on: 4)
-    .replace(`"id"`, `"interviewed": "2027-01-03", "id"`)
+  late = interviewed_on(3, scorecard_line("ada", "support", "s1 teamwork bob yes", on: 4))
   entries = [
     change_line("apply", "ada", "support", on: 2),
     departure_line("bob", on: 3),
@@ -845,4 +854,175 @@ test "a handover of an unknown role can't be read" with scenarios {
     expect run_command("jobs log --on 2027-01-06")
       == bad_input("log: line 1: \"role\": must be manager or recruiter")
   })
+}
+
+// The example's jobs, and a new one that lists bob.
+fn with_sales() -> List<u8> {
+  sales = `{"id": "sales", "recruiter": "raj", "manager": "max", "fresh_days": 30, "wait_days": 30,`
+    + `"stages": [{"name": "chat", "skills": [{"name": "teamwork", "panel": ["ann", "bob"]}]}]}`
+  concat([example_jobs.cut_last(']').0, ", {sales}]"])
+}
+
+// Bob departed on 2026-03-01 and came back on 2026-09-01, so he isn't on the panel for sales.
+fn no_from_returner() -> List<Text> {
+  [
+    departure_line("bob", on: -305),
+    seating_line("join", "bob", "support", "teamwork", on: -121),
+    change_line("apply", "ada", "sales", on: 4),
+    scorecard_line("ada", "sales", "s1 teamwork ann yes", on: 4),
+    scorecard_line("ada", "sales", "s2 teamwork bob no", on: 4),
+    change_line("offer", "ada", "sales"),
+  ]
+}
+
+test "an ineligible no is listed once the application is ready for offer" with scenarios {
+  printed = """
+    JOB    CANDIDATE  STAGE            HELD UP BY  NEXT STEP       MISSING
+    sales  ada        ready for offer  raj         make the offer
+
+    Noes that no debrief has seen
+      ada for sales, teamwork: no from bob on 2027-01-04 (s2)
+    """
+  later = ", without 1 later entry"
+  expect_report(no_from_returner(), 0, printed, on: 4, later: later, all_jobs: with_sales())
+}
+
+test "an ineligible no doesn't stop an offer, and is listed beside it" with scenarios {
+  printed = """
+    JOB    CANDIDATE  STAGE               HELD UP BY  NEXT STEP         MISSING
+    sales  ada        offered 2027-01-05  ada         answer the offer
+
+    Noes that no debrief has seen
+      ada for sales, teamwork: no from bob on 2027-01-04 (s2)
+    """
+  expect_report(no_from_returner(), 0, printed, all_jobs: with_sales())
+}
+
+test "a no counts, and isn't listed, if somebody who came back has joined the panel"
+    with scenarios {
+  entries = no_from_returner() + [seating_line("join", "bob", "sales", "teamwork", on: 3)]
+  printed = """
+    JOB    CANDIDATE  STAGE  HELD UP BY  NEXT STEP                              MISSING
+    sales  ada        chat   max         find another interviewer for teamwork  teamwork (split)
+
+    Refused
+      line 6: max has yet to find another interviewer for teamwork
+    """
+  expect_report(entries, 1, printed, all_jobs: with_sales())
+}
+
+fn interviewed_on(number: Int, scorecard: Str) -> Text {
+  scorecard.replace(`"id"`, "\"interviewed\": \"{day(number)}\", \"id\"")
+}
+
+fn no_after_offer() -> List<Text> {
+  [
+    change_line("apply", "ada", "mobile", on: 4),
+    scorecard_line("ada", "mobile", "s1 coding cy yes", on: 4),
+    scorecard_line("ada", "mobile", "s2 design dee yes", on: 4),
+    change_line("offer", "ada", "mobile"),
+    interviewed_on(4, scorecard_line("ada", "mobile", "s3 coding dee no")),
+  ]
+}
+
+test "a no that's filed after the offer is listed, with or without --scorecards" with scenarios {
+  printed = """
+    JOB     CANDIDATE  STAGE               HELD UP BY  NEXT STEP         MISSING
+    mobile  ada        offered 2027-01-05  ada         answer the offer
+
+    Noes that no debrief has seen
+      ada for mobile, coding: no from dee on 2027-01-04 (s3)
+    """
+  expect_report(no_after_offer(), 0, printed, each("", "--scorecards"))
+}
+
+test "a no isn't listed once the offer is accepted" with scenarios {
+  printed = """
+    JOB     CANDIDATE  STAGE             HELD UP BY  NEXT STEP  MISSING
+    mobile  ada        hired 2027-01-06
+    """
+  expect_report(no_after_offer() + [change_line("accept", "ada", "mobile", on: 6)], 0, printed)
+}
+
+fn debrief_line(candidate: Str, job: Str, stage: Str, on: Int = 5) -> Text {
+  entry_line("debrief", [("job", job), ("candidate", candidate), ("stage", stage)], on)
+}
+
+fn debriefed_no() -> List<Text> {
+  [
+    change_line("apply", "ada", "support", on: 4),
+    scorecard_line("ada", "support", "s1 teamwork bob no", on: 4),
+    debrief_line("ada", "support", "chat"),
+    change_line("offer", "ada", "support"),
+  ]
+}
+
+test "a no that a debrief has seen isn't listed, even after it expires" with scenarios {
+  printed = """
+    JOB      CANDIDATE  STAGE               HELD UP BY  NEXT STEP         MISSING
+    support  ada        offered 2027-01-05  ada         answer the offer
+    """
+  expect_report(debriefed_no(), 0, printed, on: each(6, 60))
+}
+
+test "a no isn't listed while its debrief is still due" with scenarios {
+  printed = """
+    JOB      CANDIDATE  STAGE  HELD UP BY  NEXT STEP         MISSING
+    support  ada        chat   sam         hold the debrief
+    """
+  expect_report(debriefed_no(), 0, printed, on: 4, later: ", without 2 later entries")
+}
+
+test "noes are listed by row and then as they were played, but not if refused" with scenarios {
+  entries = [
+    change_line("apply", "ben", "support", on: 4),
+    scorecard_line("ben", "support", "s1 teamwork ann no", on: 4),
+    scorecard_line("ben", "support", "s2 teamwork bob yes", on: 4),
+    change_line("apply", "ada", "support", on: 4),
+    scorecard_line("ada", "support", "s3 teamwork bob yes", on: 4),
+    scorecard_line("ada", "support", "s4 teamwork ann no", on: 4),
+    interviewed_on(4 - 365, scorecard_line("ada", "support", "s5 teamwork bob no", on: 4)),
+    scorecard_line("ada", "support", "s6 teamwork bobb no", on: 4),
+    change_line("apply", "eve", "support", on: 4),
+    scorecard_line("eve", "support", "s7 teamwork ann no", on: 4),
+  ]
+  printed = """
+    JOB      CANDIDATE  STAGE            HELD UP BY  NEXT STEP               MISSING
+    support  ada        ready for offer  raj         make the offer
+    support  ben        ready for offer  raj         make the offer
+    support  eve        chat             bob         interview for teamwork  teamwork (1)
+
+    Noes that no debrief has seen
+      ada for support, teamwork: no from ann on 2027-01-04 (s4)
+      ada for support, teamwork: no from bob on 2026-01-04 (s5)
+      ben for support, teamwork: no from ann on 2027-01-04 (s1)
+
+    Refused
+      line 8: no job has bobb on its panel for teamwork
+    """
+  expect_report(entries, 1, printed)
+}
+
+test "an earlier application's no is listed despite its debrief, but not another job's"
+    with scenarios {
+  entries = [
+    change_line("apply", "ada", "support", on: -59),
+    scorecard_line("ada", "support", "s1 teamwork bob no", on: -59),
+    debrief_line("ada", "support", "chat", on: -59),
+    change_line("withdraw", "ada", "support", on: -59),
+    change_line("apply", "ada", "backend", on: 4),
+    scorecard_line("ada", "backend", "s2 teamwork ann no", on: 4),
+    change_line("apply", "ada", "support", on: 4),
+    scorecard_line("ada", "support", "s3 teamwork bob yes", on: 4),
+  ]
+  printed = """
+    JOB      CANDIDATE  STAGE                HELD UP BY  NEXT STEP                              MISSING
+    backend  ada        screen               mona        find another interviewer for teamwork  teamwork (split), coding (2)
+    support  ada        withdrew 2026-11-02
+    support  ada        ready for offer      raj         make the offer
+
+    Noes that no debrief has seen
+      ada for support, teamwork: no from bob on 2026-11-02 (s1)
+    """
+  expect_report(entries, 0, printed)
 }
