@@ -224,6 +224,10 @@ fn expected_lines(played: Replay) -> List<Text> {
     rows.map(expected_row),
   )
   if rows.is_empty() { lines.push("No applications.") }
+  lines += under("Noes that no debrief has seen", rows.flat_map(row => row.unseen_noes.map(card => {
+    "{row.candidate} for {row.job}, {card.skill}: no from {card.interviewer} on {card.date} ({card.id})"
+  })))
+
   lines += under("Waiting periods", played.report.waiting.map(each => {
     ends = Date.from_day_number(each.wait.rejected.day_number() + each.wait.days)
     "{each.candidate} was rejected for {each.wait.job} on {each.wait.rejected}, and has to wait until {ends}"

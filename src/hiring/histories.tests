@@ -358,6 +358,45 @@ test "a handover changes nothing in a report but who holds that role's steps" (s
   }
 }
 
+// The ids of the scorecards that the report puts before the manager at this debrief.
+fn shown_at(debrief: Debrief, report: Report, all_jobs: [Job]) -> List<Name> {
+  skills = all_jobs
+    .filter(job => job.id == debrief.job)
+    .flat_map(job => job.stages.filter(stage => stage.name == debrief.stage))
+    .flat_map(stage => stage.skills.map(skill => skill.name))
+  report.standings
+    .filter(row => row.job == debrief.job and row.candidate == debrief.candidate)
+    .flat_map(row => row.skills.filter(each => skills.has(each.skill)))
+    .flat_map(each => each.counted.map(card => card.id))
+}
+
+// Nor does this ask the model. It follows each no from its entry, whatever becomes of it.
+test "no offer is due or standing over a no that nobody has been shown" (seed: u64) {
+  history = random_history(seed)
+  var hiring = Pipeline.new(history.all_jobs), noes = List<Filing>()
+  var debriefed = Map<(Name, Name), List<Name>>()
+  for turn in history.turns {
+    if hiring.refusal(turn.entry) is none {
+      match turn.entry {
+        :scorecard(filing) if filing.verdict == :no => noes.push(filing)
+        :apply(change) => debriefed[(change.candidate, change.job)] = []
+        :debrief(debrief) => debriefed[(debrief.candidate, debrief.job)].append(
+          shown_at(debrief, standing.report(hiring, debrief.date), history.all_jobs)
+        )
+        else => {}
+      }
+    }
+
+    for row in standing.report(hiring, turn.report.date).standings {
+      if row.status != :offered and row.next?.action != :make_offer { continue }
+      shown = row.unseen_noes.map(card => card.id) + debriefed[(row.candidate, row.job)]
+      for no in noes {
+        if no.candidate == row.candidate and no.job == row.job { expect shown.has(no.id) }
+      }
+    }
+  }
+}
+
 // What the command is given.
 pub data Input { all_jobs: List<Job>, lines: List<Line>, today: Date }
 
@@ -417,6 +456,14 @@ fn sights(turn: Turn) -> List<Text> {
     }
 
     if row.next?.action == :make_offer { seen.push("passed {row.skills.size} skills") }
+    if row.unseen_noes.size > 1 { seen.push("lists several noes while {row.status}") }
+    for card in row.unseen_noes {
+      if card.date > row.since and row.status == :offered { seen.push("lists a later no") }
+      for each in row.skills.flat_map(skill => skill.set_aside) {
+        if each.scorecard == card { seen.push("lists a no that's {each.flaw}") }
+      }
+    }
+
     seen.push("has {row.skills.count(skill => skill.finding != :settled)} gaps")
     for skill in row.skills {
       seen.push("counts {skill.counted.size}")
@@ -439,51 +486,56 @@ test "random histories reach every status, step and refusal, even with long jobs
     for turn in history.turns { reached.extend(sights(turn)) }
   }
 
-  wanted = Status.all.map(status => "is {status}.") + Flaw.all.map(flaw => "{flaw}") + [
-    "interview for",
-    "break the tie",
-    "find another",
-    "hold the debrief at round 3",
-    "make the offer",
-    "answer the offer",
-    "passed 7 skills",
-    "has 7 gaps",
-    "counts 5",
-    "reuses",
-    "the log has already reached 2027-01-02",
-    "there's no job called unknown",
-    "the job closed on 2027-01-02",
-    "the job has no skill called coding",
-    "the scorecard was filed before its interview",
-    "has been filed already",
-    "no job has ann on its panel for coding",
-    "no job has de on its panel for",
-    "the candidate is this job's manager",
-    "the candidate is this job's recruiter",
-    "the candidate already has an open application for this job",
-    "the candidate was rejected for",
-    "the candidate never applied for this job",
-    "the candidate has no open application for this job",
-    "the job has no stage called lunch",
-    "has yet to",
-    "the candidate already has an offer for this job",
-    "the candidate has no offer for this job",
-    "flo is already on this job's panel for",
-    "ann isn't on this job's panel for",
-    "ann isn't on any panel",
-    "the absence ends before it begins",
-    "all who are left are away",
-    "the panel is empty",
-    "mia is already this job's manager",
-    "mia is already this job's recruiter",
-    "ada has an application in progress for this job",
-    "mia has yet to hold the debrief",
-    "mia to find another interviewer",
-    "mia to hold the debrief",
-    "mia to make the offer",
-    "handed to one who is offered",
-    "handed to one who is hired",
-    "no job has ann on its panel for coding on 2027-01-",
-  ]
+  wanted = Status.all.map(status => "is {status}.")
+    + Flaw.all.flat_map(flaw => ["{flaw}", "lists a no that's {flaw}"])
+    + [
+      "interview for",
+      "break the tie",
+      "find another",
+      "hold the debrief at round 3",
+      "make the offer",
+      "answer the offer",
+      "passed 7 skills",
+      "has 7 gaps",
+      "counts 5",
+      "reuses",
+      "lists several noes while in_progress",
+      "lists several noes while offered",
+      "lists a later no",
+      "the log has already reached 2027-01-02",
+      "there's no job called unknown",
+      "the job closed on 2027-01-02",
+      "the job has no skill called coding",
+      "the scorecard was filed before its interview",
+      "has been filed already",
+      "no job has ann on its panel for coding",
+      "no job has de on its panel for",
+      "the candidate is this job's manager",
+      "the candidate is this job's recruiter",
+      "the candidate already has an open application for this job",
+      "the candidate was rejected for",
+      "the candidate never applied for this job",
+      "the candidate has no open application for this job",
+      "the job has no stage called lunch",
+      "has yet to",
+      "the candidate already has an offer for this job",
+      "the candidate has no offer for this job",
+      "flo is already on this job's panel for",
+      "ann isn't on this job's panel for",
+      "ann isn't on any panel",
+      "the absence ends before it begins",
+      "all who are left are away",
+      "the panel is empty",
+      "mia is already this job's manager",
+      "mia is already this job's recruiter",
+      "ada has an application in progress for this job",
+      "mia has yet to hold the debrief",
+      "mia to find another interviewer",
+      "mia to hold the debrief",
+      "mia to make the offer",
+      "handed to one who is offered",
+      "handed to one who is hired",
+      "no job has ann on its panel for coding on 2027-01-",
+    ]
   expect wanted.filter(words => not reached.any(sight => sight.contains(words))) == []
 }

@@ -74,18 +74,16 @@ fn Model.wait(self, person: Name, today: Date) -> Wait? {
   waits.first_where(wait => waits.all(other => end_of(other) <= end_of(wait)))
 }
 
-// A person's scorecards for a skill, in the order that they were filed.
-fn Model.cards(self, person: Name, skill: Skill) -> List<Scorecard> {
-  @filings
-    .filter(each => each.candidate == person and each.skill == skill.name)
-    .map(each => Scorecard {
-      id: each.id,
-      job: each.job,
-      skill: each.skill,
-      interviewer: each.interviewer,
-      date: each.interviewed else each.date,
-      verdict: each.verdict,
-    })
+// A person's scorecards, in the order that they were filed.
+fn Model.cards(self, person: Name) -> List<Scorecard> {
+  @filings.filter(each => each.candidate == person).map(each => Scorecard {
+    id: each.id,
+    job: each.job,
+    skill: each.skill,
+    interviewer: each.interviewer,
+    date: each.interviewed else each.date,
+    verdict: each.verdict,
+  })
 }
 
 fn Model.away(self, today: Date) -> List<Away> {
@@ -99,7 +97,7 @@ fn Model.assess(self, row: Row, skill: Skill, today: Date) -> Assessment {
   spells = @spells.filter(
     each => each.job == row.job and each.skill == skill.name and each.who != row.person
   )
-  cards = @cards(row.person, skill)
+  cards = @cards(row.person).filter(card => card.skill == skill.name)
   eligible = cards.filter(
     card => spells.any(each => each.who == card.interviewer and each.includes(card.date))
   )
@@ -193,6 +191,13 @@ fn Model.next(self, row: Row, today: Date) -> Step? {
   Step { stage: none, action: :make_offer, holder: job.recruiter }
 }
 
+fn Model.unseen_noes(self, row: Row, today: Date) -> List<Scorecard> {
+  if row.status != :offered and @next(row, today)?.action != :make_offer { return [] }
+  @cards(row.person)
+    .filter(card => card.job == row.job and card.verdict == :no)
+    .filter(card => not row.seen.has(card))
+}
+
 pub fn Model.report(self, today: Date) -> Report {
   standings = @rows.sorted_by(row => ("{row.job}", "{row.person}")).map(row => Standing {
     job: row.job,
@@ -204,6 +209,7 @@ pub fn Model.report(self, today: Date) -> Report {
     skills: @job_of(row).stages
       .filter(_ => row.status == :in_progress)
       .flat_map(stage => stage.skills.map(skill => @assess(row, skill, today))),
+    unseen_noes: @unseen_noes(row, today),
   })
 
   people = Set.of(@rows.map(row => row.person)).keys().sorted_by(person => "{person}")

@@ -21,6 +21,10 @@ pub data Standing {
   since: Date,
   next: Step?,               // This is none once the application has ended.
   skills: List<Assessment>,  // One for each of the job's skills, while it's in progress.
+
+  // While it's ready for offer or offered, the noes that were filed under its job and that none of
+  // its debriefs has seen, in the order that they were recorded. They needn't count.
+  unseen_noes: List<Scorecard>,
 }
 
 pub data Waiting { candidate: Name, wait: Wait }
@@ -32,7 +36,8 @@ pub data Report {
   away: List<Away>,           // In order of interviewer.
 }
 
-// A row that gives an application's job, candidate, status and dates, and the step that's due.
+// A row that gives an application's job, candidate, status and dates, the step that's due, and the
+// noes that its recruiter has to see.
 pub spec fn Standing.shows(
   self,
   candidate: Candidate,
@@ -47,6 +52,7 @@ pub spec fn Standing.shows(
     and @status == application.status
     and @since == application.since
     and @next == candidate.next_step(application, staff, panels, today)
+    and @lists_unseen_noes(candidate.dossier.scorecards, application.debriefed)
     and if @status == :in_progress {
       identical(@skills, candidate.dossier.assess_job(application.job, panels, today))
     } else {
@@ -54,7 +60,28 @@ pub spec fn Standing.shows(
     }
 }
 
-// Every scorecard that the row shows is one of these, with nothing changed.
+// While the row's offer can be made or taken back, it lists just the noes that were filed under its
+// job and that no debrief has seen. At any other time it lists none.
+pub spec fn Standing.lists_unseen_noes(
+  self,
+  scorecards: [Scorecard],
+  debriefed: Set<Name>,
+) -> Bool {
+  opaque
+  if @status == :offered or @next?.action == :make_offer {
+    every card: Scorecard {
+      @unseen_noes.has(card)
+        == (scorecards.has(card)
+          and card.job == @job
+          and card.verdict == :no
+          and not debriefed.has(card.id))
+    }
+  } else {
+    @unseen_noes.is_empty()
+  }
+}
+
+// Every scorecard that the row's skills show is one of these, with nothing changed.
 pub spec fn Standing.shows_only(self, scorecards: [Scorecard]) -> Bool {
   every skill in @skills {
     every card in skill.counted { scorecards.has(card) }
@@ -138,6 +165,7 @@ fn standing_of(
     since: application.since,
     next: candidate.next_step(application, staff, panels, today),
     skills,
+    unseen_noes: [],
   }
 }
 
