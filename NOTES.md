@@ -24,9 +24,12 @@
     or a tie.
 11. Nobody is asked for an interview while they're away or off that panel.
 12. A log with no `join`, `leave`, `depart`, `away` or `handover` gives the same report as it did
-    before there were such entries.
+    before there were such entries, apart from what rule 15 changes.
 13. A handover never undoes a debrief, an offer or a hire.
 14. A handover changes no other job, and never changes which scorecards count.
+15. While an application is ready for offer or offered, each no recorded for that candidate under
+    that job is listed, unless a debrief of that application has seen it.
+16. Listing a no changes no row, refusal or exit code.
 
 ## Other rules
 - A waiting period bars new applications for every job, for the rejecting job's `wait_days`. Open

@@ -127,6 +127,23 @@ whichever job it was written for. The first of these that applies is the next st
 After the last stage it's held up by the recruiter, and after the offer by the candidate. Until the
 offer, an application falls back to an earlier stage if a scorecard that it needs expires.
 
+## Noes that no debrief has seen
+A no that doesn't count can't hold up an offer, and nor can one that's filed after it. So while an
+application is ready for offer, or its offer is unanswered, the report lists each no that was filed
+for that candidate under that job, and that no debrief of this application has seen:
+
+    Noes that no debrief has seen
+      ada for sales, teamwork: no from bob on 2027-01-04 (s2)
+
+That includes one that's ineligible, expired, replaced or from an earlier application, but not one
+that was refused. A debrief only sees the scorecards that count, so holding another doesn't take
+such a no off the list.
+
+The section comes just after the table, with or without `--scorecards`, and is left out when it's
+empty. Its lines give the interview's date, and are in the table's order, and then in the order that
+the scorecards were played. Listing a no changes no row, refusal or exit code. In the library's
+report, they're each row's `unseen_noes`.
+
 ## Warnings for recruiters
 - **Close a job without rejecting those who remain.** A rejection that's logged before the job
   closes starts a waiting period, even on the same day. Closing ends their applications by itself.
@@ -137,6 +154,9 @@ offer, an application falls back to an earlier stage if a scorecard that it need
   who applied for the job its manager or recruiter can turn a past scorecard, application, offer or
   hire into a refusal. To change a panel, log a `join`, `leave` or `depart` instead, and to change a
   manager or recruiter, log a `handover`.
+- **Log a `join` for somebody who came back, even if a new job lists them.** The input can't say
+  when a job was added, so an old `depart` also applies to a job that's added later. Until they join
+  its panel, their scorecards don't count for it.
 - **Log a `join` above the scorecards that rely on it,** even on the same day.
 
 ## The library
@@ -182,7 +202,7 @@ The next two lists are proved of the library's two steps: recording an entry, an
 The command uses `replay` to put them together. It's only tested that `replay` records each entry
 that's due, in order, lists the right ones as refused, and returns the report unchanged. So for the
 command, it's only tested that a row has the right status and next step, that it names the latest
-manager or recruiter, and that nobody who is away is asked.
+manager or recruiter, that nobody who is away is asked, and that the right noes are listed.
 
 **Proved of `Pipeline.record`:**
 - An entry is recorded exactly when it's valid and in order of date. One that's refused changes
@@ -223,6 +243,8 @@ manager or recruiter, and that nobody who is away is asked.
   now.
 - Nobody holds an interview or a tie-break, or is listed as one to ask, while they're away or off
   that panel.
+- A row that's ready for offer or offered lists just the noes recorded for its candidate under its
+  job that none of that application's debriefs has seen. No other row lists any.
 - It lists just the people who are away, each with the day that they're back.
 - It lists just the people who are in a waiting period, each with one that ends when they're free.
 
@@ -233,6 +255,7 @@ manager or recruiter, and that nobody who is away is asked.
 - Which job and rejection a waiting period is shown with, and the count of later entries.
 - The order of the report, and which skill and interviewer come first in a stage, including that
   somebody who joins comes last.
+- The order of a row's unseen noes, and that each is listed only once.
 - Which of an interviewer's two scorecards for one day counts, and listing those that don't count,
   with the reason.
 

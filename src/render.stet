@@ -43,6 +43,10 @@ fn section(title: Str, lines: [Text]) -> Text {
   if lines.is_empty() { "" } else { "\n{title}\n  {lines.join("\n  ")}\n" }
 }
 
+fn unseen_noes(row: Standing) -> List<Text> {
+  row.unseen_noes.map(card => "{row.candidate} for {row.job}, {describe(card, row)}")
+}
+
 pub fn overview(played: Replay) -> Text {
   report = played.report
   var text = "Standing on {report.date}"
@@ -51,6 +55,7 @@ pub fn overview(played: Replay) -> Text {
   }
 
   text += "\n\n{applications(report.standings)}"
+  text += section("Noes that no debrief has seen", report.standings.flat_map(unseen_noes))
   text += section("Waiting periods", report.waiting.map(each => "{each.candidate} {each.wait}"))
   text += section("Away", report.away.map(each => "{each.interviewer} is back on {each.back}"))
   text += section("Refused", played.refused.map(each => "line {each.line.number}: {each.refusal}"))

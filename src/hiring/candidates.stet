@@ -240,6 +240,16 @@ internal fn Candidate.next_step(
   }
 }
 
+// Returns the noes filed under an application's job that its debriefs haven't seen, whether or not
+// they count.
+internal fn Candidate.unseen_noes(self, application: Application) -> List<Scorecard> {
+  @dossier.scorecards.filter(card => {
+    card.verdict == :no
+      and card.job == application.job.id
+      and not application.debriefed.has(card.id)
+  })
+}
+
 fn Candidate.find_in_progress(self, job: Name) -> Int {
   at = @find_open(job) else fail Refusal.no_open_application
   if @applications[at].status == :offered { fail Refusal.already_offered }

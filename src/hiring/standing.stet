@@ -157,15 +157,22 @@ fn standing_of(
     []
   }
 
+  next = candidate.next_step(application, staff, panels, today)
+  unseen_noes: List<Scorecard> = if next?.action is some(:make_offer | :answer_offer) {
+    candidate.unseen_noes(application)
+  } else {
+    []
+  }
+
   Standing {
     job: job.id,
     candidate: candidate.dossier.candidate,
     applied: application.applied,
     status: application.status,
     since: application.since,
-    next: candidate.next_step(application, staff, panels, today),
+    next,
     skills,
-    unseen_noes: [],
+    unseen_noes,
   }
 }
 
