@@ -1030,3 +1030,29 @@ test "an earlier application's no is listed despite its debrief, but not another
     """
   expect_report(entries, 0, printed)
 }
+
+test "somebody who was hired can't apply for that job again, but can for another" with scenarios {
+  entries = [
+    change_line("apply", "ada", "mobile", on: 4),
+    change_line("apply", "ada", "support", on: 4),
+    scorecard_line("ada", "support", "s1 teamwork bob yes", on: 4),
+    change_line("offer", "ada", "support", on: 4),
+    change_line("accept", "ada", "support", on: 4),
+    change_line("apply", "ada", "support"),
+    change_line("offer", "ada", "support"),
+    change_line("accept", "ada", "support"),
+    change_line("apply", "ada", "mobile"),
+  ]
+  printed = """
+    JOB      CANDIDATE  STAGE                        HELD UP BY  NEXT STEP             MISSING
+    mobile   ada        took another job 2027-01-04
+    mobile   ada        panel                        cy          interview for coding  coding (1), design (1)
+    support  ada        hired 2027-01-04
+
+    Refused
+      line 6: the candidate was hired for this job on 2027-01-04
+      line 7: the candidate has no open application for this job
+      line 8: the candidate has no open application for this job
+    """
+  expect_report(entries, 1, printed)
+}
