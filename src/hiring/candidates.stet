@@ -52,6 +52,15 @@ pub type Candidate {
     }
   }
 
+  // Nobody is hired twice for one job, or is still being considered for a job that hired them.
+  claim every at, application in @applications {
+    every other_at, other in @applications {
+      if application.status == :hired and other.job.id == application.job.id and other_at != at {
+        other.status != :hired and not other.status.is_open
+      }
+    }
+  }
+
   // There's no other way to an offer than `offer`, which also waits for ties and debriefs.
   claim every method except [offer] {
     every at, application in @applications {

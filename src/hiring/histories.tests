@@ -397,6 +397,19 @@ test "no offer is due or standing over a no that nobody has been shown" (seed: u
   }
 }
 
+// This counts the rows, as a recruiter who is counting seats would.
+test "no report has one person hired twice for one job" (seed: u64) {
+  history = random_history(seed)
+  var hiring = Pipeline.new(history.all_jobs)
+  for turn in history.turns {
+    _ = hiring.refusal(turn.entry)
+    hires = standing.report(hiring, turn.report.date).standings
+      .filter(row => row.status == :hired)
+      .map(row => (row.job, row.candidate))
+    expect Set.of(hires).size == hires.size
+  }
+}
+
 // What the command is given.
 pub data Input { all_jobs: List<Job>, lines: List<Line>, today: Date }
 
