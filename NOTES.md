@@ -24,12 +24,13 @@
     or a tie.
 11. Nobody is asked for an interview while they're away or off that panel.
 12. A log with no `join`, `leave`, `depart`, `away` or `handover` gives the same report as it did
-    before there were such entries, apart from what rule 15 changes.
+    before there were such entries, apart from what rules 15 and 17 change.
 13. A handover never undoes a debrief, an offer or a hire.
 14. A handover changes no other job, and never changes which scorecards count.
 15. While an application is ready for offer or offered, each no recorded for that candidate under
     that job is listed, unless a debrief of that application has seen it.
 16. Listing a no changes no row, refusal or exit code.
+17. Nobody is hired twice for one job.
 
 ## Other rules
 - A waiting period bars new applications for every job, for the rejecting job's `wait_days`. Open
@@ -79,6 +80,7 @@
 - Of a person's waiting periods, the report shows the one that ends last. If two end together, it
   shows the one whose application came first.
 - An entry that breaks several rules is refused with just one reason.
+- Somebody who was hired for a job, and applies for it during a waiting period, is refused as hired.
 - Somebody who is both a job's manager and its recruiter, and applies for it, is refused as its
   manager.
 - A refused application isn't queued. The candidate applies again when the waiting period is over.

@@ -64,6 +64,10 @@ An application is refused if it's from that job's manager or recruiter at the ti
 that the job or their `handover` gives them. They may apply for other jobs, and a panel member or a
 former manager or recruiter may apply for the job.
 
+It's also refused if it's from somebody who has been hired for that job. They may still apply for
+other jobs. The log doesn't say when an employee leaves, so this never lapses, and rehiring them
+takes a job with a new `id`.
+
 A scorecard is refused if, by the entries played so far, no job in the list, open or closed, had its
 interviewer on the panel for its skill on the day of the interview. That catches a misspelled name.
 Like any refused entry it doesn't hold up an offer, so correct it first. Its `id` stays free for
@@ -208,7 +212,9 @@ manager or recruiter, that nobody who is away is asked, and that the right noes 
 - An entry is recorded exactly when it's valid and in order of date. One that's refused changes
   nothing. The reason that it's given, and who is named in that reason, are only tested.
 - An application is valid when its job is open, the person is neither its manager nor its recruiter
-  now, they aren't in a waiting period, and they have no open application for that job.
+  now, they aren't in a waiting period, they have no open application for that job, and they haven't
+  been hired for it.
+- Nobody is hired twice for one job.
 - An offer is valid when its application is in progress, and each skill has enough scorecards and no
   tie. A debrief must also have seen each no that counts, and in a stage with `debrief`, each yes.
 - Each entry changes statuses and their dates as the table of events says, and changes no others. So

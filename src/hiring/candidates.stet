@@ -120,6 +120,10 @@ pub spec fn Candidate.has_applied(self, job: Name) -> Bool {
   any application in @applications { application.job.id == job }
 }
 
+pub spec fn Candidate.was_hired(self, job: Name) -> Bool {
+  any application in @applications { application.job.id == job and application.status == :hired }
+}
+
 // The status of the candidate's open application for a job, if they have one.
 pub spec fn Candidate.open_status(self, job: Name) -> Status? {
   at = @find_open(job) else return none
@@ -196,7 +200,10 @@ internal fn Candidate.is_in_progress(self, job: Name) -> Bool {
 
 internal fn Candidate.apply(edit self, take job: Frozen<Job>, today: Date) {
   // Nobody can apply during a waiting period, and nobody is kept waiting after it.
-  claim fails == ((old self).is_waiting(today) or (old self).find_open((old job).id) is not none)
+  claim fails
+    == ((old self).is_waiting(today)
+      or (old self).find_open((old job).id) is not none
+      or (old self).was_hired((old job).id))
   claim if succeeds {
     identical(
       @applications,
@@ -206,6 +213,13 @@ internal fn Candidate.apply(edit self, take job: Frozen<Job>, today: Date) {
   }
 
   if @find_open(job.id) is not none { fail Refusal.already_applied }
+
+  // This never lapses, so it's given before a waiting period, which names a day to apply again.
+  if @applications.first_where(each => each.job.id == job.id and each.status == :hired)
+      is some(hire) {
+    fail Refusal.already_hired(hire.since)
+  }
+
   if @wait(today) is some(wait) { fail Refusal.waiting(wait) }
   @applications.push(Application { job, applied: today, status: :in_progress, since: today })
 }

@@ -160,3 +160,16 @@ test "accepting an offer ends the other applications, with no waiting period" {
   ada.accept(name("mobile"), day(6))
   expect ada.statuses() == [:hired_elsewhere, :hired] and ada.wait(day(6)) is none
 }
+
+test "a hire bars that job for good, and is the reason given even in a waiting period" {
+  var ada = interviewed()
+  ada.offer(name("mobile"), staff(), starting_panels(), day(5))
+  ada.accept(name("mobile"), day(6))
+  ada.apply(Frozen.of(backend()), day(7))
+  ada.reject(name("backend"), day(7))
+  expect ada.apply(Frozen.of(mobile()), day(each(8, 900_000))) fails :already_hired(Date {
+    year: 2027,
+    month: 1,
+    day: 6,
+  })
+}

@@ -526,6 +526,7 @@ test "random histories reach every status, step and refusal, even with long jobs
       "the candidate is this job's manager",
       "the candidate is this job's recruiter",
       "the candidate already has an open application for this job",
+      "the candidate was hired for this job on 2027-01-",
       "the candidate was rejected for",
       "the candidate never applied for this job",
       "the candidate has no open application for this job",

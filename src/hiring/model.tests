@@ -236,6 +236,12 @@ fn Model.apply(edit self, change: Change) {
   if @job(job)?.manager == candidate { fail Refusal.is_manager }
   if @job(job)?.recruiter == candidate { fail Refusal.is_recruiter }
   if @find_open(candidate, job) is not none { fail Refusal.already_applied }
+  for row in @rows {
+    if row.person == candidate and row.job == job and row.status == :hired {
+      fail Refusal.already_hired(row.since)
+    }
+  }
+
   if @wait(candidate, date) is some(wait) { fail Refusal.waiting(wait) }
   @rows.push(Row { person: candidate, job, applied: date, status: :in_progress, since: date })
 }

@@ -156,6 +156,10 @@ pub spec fn Pipeline.is_waiting(self, person: Name, day: Date) -> Bool {
   @candidates.get(person) is some(candidate) and candidate.is_waiting(day)
 }
 
+pub spec fn Pipeline.has_hired(self, person: Name, job: Name) -> Bool {
+  @candidates.get(person) is some(candidate) and candidate.was_hired(job)
+}
+
 pub spec fn Pipeline.job(self, id: Name) -> Frozen<Job>? {
   opening = @openings.get(id) else return none
   opening.job
@@ -217,6 +221,7 @@ pub spec fn Pipeline.allows(self, entry: Entry) -> Bool {
       and not staff.includes(change.candidate)
       and not @is_waiting(change.candidate, change.date)
       and @open_status(change.candidate, change.job) is none
+      and not @has_hired(change.candidate, change.job)
     :scorecard(filing) => @can_file(filing)
     :debrief(debrief) => @is_hiring(debrief.job)
       and @candidates.get(debrief.candidate) is some(candidate)

@@ -32,6 +32,7 @@ pub type Refusal =
   | is_manager
   | is_recruiter
   | already_applied
+  | already_hired(Date)
   | waiting(Wait)
   | never_applied
   | no_open_application
@@ -61,6 +62,7 @@ pub Refusal is Shown {
       :is_manager => "the candidate is this job's manager"
       :is_recruiter => "the candidate is this job's recruiter"
       :already_applied => "the candidate already has an open application for this job"
+      :already_hired(date) => "the candidate was hired for this job on {date}"
       :waiting(wait) => "the candidate {wait}"
       :never_applied => "the candidate never applied for this job"
       :no_open_application => "the candidate has no open application for this job"
