@@ -1056,3 +1056,31 @@ test "somebody who was hired can't apply for that job again, but can for another
     """
   expect_report(entries, 1, printed)
 }
+
+test "a curly apostrophe doesn't get around a waiting period, and is shown plain" with scenarios {
+  entries = [
+    change_line("apply", "O'Neil", "support", on: 4),
+    change_line("reject", "O'Neil", "support", on: 4),
+    change_line("apply", "O\u{2019}Neil", "mobile"),
+    change_line("apply", "O\u{2018}Neil", "mobile"),
+    change_line("apply", "O\u{2bc}Neil", "mobile"),
+    change_line("apply", "ONeil", "mobile"),
+    change_line("apply", "D\u{2019}Arcy", "mobile"),
+  ]
+  wait = "was rejected for support on 2027-01-04, and has to wait until 2027-02-03"
+  printed = """
+    JOB      CANDIDATE  STAGE                HELD UP BY  NEXT STEP             MISSING
+    mobile   d'arcy     panel                cy          interview for coding  coding (1), design (1)
+    mobile   oneil      panel                cy          interview for coding  coding (1), design (1)
+    support  o'neil     rejected 2027-01-04
+
+    Waiting periods
+      o'neil {wait}
+
+    Refused
+      line 3: the candidate {wait}
+      line 4: the candidate {wait}
+      line 5: the candidate {wait}
+    """
+  expect_report(entries, 1, printed)
+}
