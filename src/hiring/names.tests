@@ -48,3 +48,25 @@ test "an e-mail address is kept whole, however long it is" {
   address = "ada.o'neil+jobs_2@" + "mail-7.".repeat(each(0, 30)) + "example.com"
   expect Name.read(address)?.text() == address
 }
+
+const apostrophes: Str = "'\u{2018}\u{2019}\u{2bc}"
+
+test "no kind of apostrophe makes a different name, wherever it is" (before: Text, after: Text) {
+  plain = Name.read("{before}'{after}'")
+  for first in apostrophes.chars {
+    for last in apostrophes.chars { expect Name.read("{before}{first}{after}{last}") == plain }
+  }
+}
+
+// An apostrophe can also come from ignoring a letter's case, as it does from ŉ (U+0149).
+test "no letter is shown with an apostrophe that isn't plain" {
+  for char in chars_with("Alphabetic") {
+    shown = Name.read("a{char}")?.text() else panic("a letter is safe to print")
+    expect shown.chars.all(each => each == '\'' or not apostrophes.contains("{each}"))
+  }
+}
+
+test "no other mark is taken for an apostrophe" {
+  mark = each("`", "\u{b4}", "\u{2bb}", "\u{2032}", "\"", "\u{201d}")
+  expect Name.read("o{mark}neil")?.text() == "o{mark}neil"
+}
