@@ -24,7 +24,8 @@
     or a tie.
 11. Nobody is asked for an interview while they're away or off that panel.
 12. A log with no `join`, `leave`, `depart`, `away` or `handover` gives the same report as it did
-    before there were such entries, apart from what rules 15 and 17 change.
+    before there were such entries, apart from what rules 15 and 17 change, and how names are matched
+    and shown.
 13. A handover never undoes a debrief, an offer or a hire.
 14. A handover changes no other job, and never changes which scorecards count.
 15. While an application is ready for offer or offered, each no recorded for that candidate under
@@ -63,10 +64,12 @@
 - The whole log is judged by the jobs as they're listed now, which give each panel, manager and
   recruiter as they start.
 - Names ignore case, invisible characters, surrounding spaces, and the kind and number of spaces
-  between words. They're shown in lower case, without what's ignored. Any other difference makes
-  another name, such as a curly apostrophe or a Turkish İ for i. Two people need two names, so an
-  e-mail address suits a candidate. A name can't be blank, or hold a control character or a mark
-  that changes the direction of text.
+  between words. They're shown in lower case, without what's ignored. Apart from the matches below,
+  any other difference makes another name, such as a missing apostrophe or a Turkish İ for i. Two
+  people need two names, so an e-mail address suits a candidate. A name can't be blank, or hold a
+  control character or a mark that changes the direction of text.
+- In any name, ’ (U+2019), ‘ (U+2018) and ʼ (U+02BC) match the plain apostrophe, and are shown as
+  it. Other marks that look like one, such as ´ or the ʻokina, don't.
 - A scorecard covers one skill, which has to be one of its job's. Its `id` is used once in the log.
 - A scorecard needs an application for its job, but is still accepted after that application has
   ended or the job has closed.

@@ -15,7 +15,7 @@ pub Name is Shown, FromText {
   // Returns none for a blank name, and for one that would garble a report.
   fn read(text: Str) -> Name? {
     if unicode.trim(text).chars.any(char => char.is_unsafe_to_print()) { return none }
-    key = unicode.name_key(as_seen(text))
+    key = with_plain_apostrophes(unicode.name_key(as_seen(text)))
     if key.is_empty() { none } else { Name { key } }
   }
 }
@@ -27,6 +27,12 @@ pub Name is Ordered
 fn as_seen(text: Str) -> Text {
   visible = unicode.split_where(text, unicode.is_default_ignorable).join("")
   unicode.words(visible).join(" ")
+}
+
+// This has to come after case is folded, which turns ŉ into ʼn.
+fn with_plain_apostrophes(take key: Text) -> Text {
+  if key.is_ascii() { return key }
+  key.replace("\u{2018}", "'").replace("\u{2019}", "'").replace("\u{2bc}", "'")
 }
 
 test "case and surrounding spaces don't make a different name" {
