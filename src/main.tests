@@ -1084,3 +1084,21 @@ test "a curly apostrophe doesn't get around a waiting period, and is shown plain
     """
   expect_report(entries, 1, printed)
 }
+
+test "a Greek name is shown with its final sigmas, and ß is shown as ss" with scenarios {
+  people = [
+    "Νίκος Παππάς", "ΝΊΚΟΣ ΠΑΠΠΆΣ", "νίκοσ παππάσ", "Σ. Κώστας-Λέκκας", "Jan Weiß", "JAN WEISS",
+  ]
+  printed = """
+    JOB      CANDIDATE         STAGE  HELD UP BY  NEXT STEP               MISSING
+    support  jan weiss         chat   bob         interview for teamwork  teamwork (1)
+    support  νίκος παππάς      chat   bob         interview for teamwork  teamwork (1)
+    support  σ. κώστας-λέκκας  chat   bob         interview for teamwork  teamwork (1)
+
+    Refused
+      line 2: the candidate already has an open application for this job
+      line 3: the candidate already has an open application for this job
+      line 6: the candidate already has an open application for this job
+    """
+  expect_report(people.map(person => change_line("apply", person, "support", on: 4)), 1, printed)
+}
