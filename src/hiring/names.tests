@@ -70,3 +70,47 @@ test "no other mark is taken for an apostrophe" {
   mark = each("`", "\u{b4}", "\u{2bb}", "\u{2032}", "\"", "\u{201d}")
   expect Name.read("o{mark}neil")?.text() == "o{mark}neil"
 }
+
+// Each neighbor comes with whether it's a letter. An accent belongs to what it's on, even where
+// Unicode has no single character for the two, and a name has no invisible characters.
+const neighbors: List<(Text, Bool)> = [
+  ("", false),
+  ("ά", true),
+  ("Α", true),
+  ("ᾱ\u{301}", true),
+  ("\u{ad}α\u{ad}", true),
+  ("z", true),
+  ("名", true),
+  (" α ", false),
+  ("-", false),
+  (".", false),
+  ("7", false),
+  ("7\u{301}", false),
+  ("'", false),
+  ("\u{2bc}", false),
+]
+
+test "a sigma is shown as ς just when it has a letter before it and none after it" {
+  for (before, is_letter_before) in neighbors {
+    for (after, is_letter_after) in neighbors {
+      sigma = if is_letter_before and not is_letter_after { "ς" } else { "σ" }
+      for accent in ["", "\u{30c}"] {
+        // No neighbor has a q or a sigma, so this is how the rest of the name is shown.
+        around = Name.read("{before}q{accent}{after}")?.text() else panic("it's a valid name")
+        for typed in ["σ", "ς", "Σ"] {
+          name = Name.read("{before}{typed}{accent}{after}")
+          expect name?.text() == around.replace("q", sigma)
+          expect name == Name.read("{before}σ{accent}{after}")
+        }
+      }
+    }
+  }
+}
+
+test "each of a name's sigmas is shown by its own neighbors" {
+  expect Name.read("ΟΔΥΣΣΕΑΣ ΣΣ Σ ΣΑΣ")?.text() == "οδυσσεας σς σ σας"
+}
+
+test "how a sigma is shown doesn't change the order of names" {
+  expect Name.read("ασα") is some(first) and Name.read("ας—α") is some(second) and first < second
+}
