@@ -70,6 +70,9 @@
   control character or a mark that changes the direction of text.
 - In any name, ’ (U+2019), ‘ (U+2018) and ʼ (U+02BC) match the plain apostrophe, and are shown as
   it. Other marks that look like one, such as ´ or the ʻokina, don't.
+- σ, ς and Σ match each other. Wherever a name is shown, a sigma with a letter just before it and
+  none just after it is ς, and any other is σ. An accent is part of the character that it's on, and
+  an apostrophe isn't a letter. Names are sorted as if every sigma were σ.
 - A scorecard covers one skill, which has to be one of its job's. Its `id` is used once in the log.
 - A scorecard needs an application for its job, but is still accepted after that application has
   ended or the job has closed.

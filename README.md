@@ -256,7 +256,7 @@ manager or recruiter, that nobody who is away is asked, and that the right noes 
 
 **Only tested,** besides those named above:
 - Reading the files, matching names, and all of the printing, including the date on which a waiting
-  period ends. Names have two known bugs, which are in [REVIEWS.md](REVIEWS.md).
+  period ends.
 - That an `away` is played on its `date`, and not on its `back`.
 - Which job and rejection a waiting period is shown with, and the count of later entries.
 - The order of the report, and which skill and interviewer come first in a stage, including that

@@ -10,7 +10,7 @@ pub type Name { key: Text }
 pub Name is Shown, FromText {
   misfit = "must be a name that isn't blank, with no control characters"
 
-  fn text(self) -> Text { @key }
+  fn text(self) -> Text { with_final_sigmas(@key) }
 
   // Returns none for a blank name, and for one that would garble a report.
   fn read(text: Str) -> Name? {
@@ -33,6 +33,28 @@ fn as_seen(text: Str) -> Text {
 fn with_plain_apostrophes(take key: Text) -> Text {
   if key.is_ascii() { return key }
   key.replace("\u{2018}", "'").replace("\u{2019}", "'").replace("\u{2bc}", "'")
+}
+
+// A key has only σ, so that the sigmas match. One that ends a word of several letters is written ς.
+fn with_final_sigmas(key: Str) -> Text {
+  if not key.contains("σ") { return key }
+  chars = key.char_list()
+  var shown = ""
+  for at, char in chars {
+    is_final = char == 'σ'
+      and is_letter(chars[..at].last_where(other => not is_accent(other)))
+      and not is_letter(chars[at + 1..].first_where(other => not is_accent(other)))
+    shown.push_char(if is_final { 'ς' } else { char })
+  }
+
+  shown
+}
+
+fn is_letter(neighbor: Char?) -> Bool { neighbor is some(char) and unicode.is_letter(char) }
+
+// It's part of the character that it follows.
+fn is_accent(char: Char) -> Bool {
+  unicode.category(char) is :nonspacing_mark | :spacing_mark | :enclosing_mark
 }
 
 test "case and surrounding spaces don't make a different name" {
