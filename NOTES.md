@@ -1,10 +1,9 @@
 # Notes
 
 ## Open questions
-- Should a job be handed over to somebody whose own application for it is in progress? The handover
-  ticket gives no such refusal, but they'd then hold their own debrief or make their own offer,
-  which rule 9 forbids. So that handover is refused, as "ada has an application in progress for this
-  job". It's accepted once they have an offer, or their application has ended.
+- Should a no that's filed under another job be listed too, if it would count for this one? The
+  ticket lists only those filed under the application's own job. So if ada has mobile's offer, and
+  cy then files a no on coding for backend, it isn't listed beside that offer.
 
 ## Rules that must always hold
 1. Nobody gets an offer until every required skill has a current scorecard from an eligible
@@ -57,6 +56,9 @@
   eligible has been heard", even when the panel's only member is the candidate.
 - A handover takes effect at its place in the log, so an entry above it on the same day is judged
   with the predecessor in the role, and that entry's refusal goes on naming them.
+- A handover to somebody whose application for that job is in progress is refused, as "ada has an
+  application in progress for this job". It's accepted once they have an offer, or their application
+  has ended.
 - Somebody who is handed a job while they have its offer may still accept or decline it.
 - Closing a job ends its unanswered offers.
 - A rejection logged before its job closes starts a waiting period, even on the same day.
@@ -68,6 +70,7 @@
   any other difference makes another name, such as a missing apostrophe or a Turkish İ for i. Two
   people need two names, so an e-mail address suits a candidate. A name can't be blank, or hold a
   control character or a mark that changes the direction of text.
+- ß matches ss and is shown as ss, since Weiß is WEISS in capitals.
 - In any name, ’ (U+2019), ‘ (U+2018) and ʼ (U+02BC) match the plain apostrophe, and are shown as
   it. Other marks that look like one, such as ´ or the ʻokina, don't.
 - σ, ς and Σ match each other. Wherever a name is shown, a sigma with a letter just before it and
