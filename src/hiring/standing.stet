@@ -81,12 +81,12 @@ pub spec fn Standing.lists_unseen_noes(
   }
 }
 
-// Every scorecard that the row's skills show is one of these, with nothing changed.
+// Every scorecard that the row shows is one of these, with nothing changed.
 pub spec fn Standing.shows_only(self, scorecards: [Scorecard]) -> Bool {
   every skill in @skills {
     every card in skill.counted { scorecards.has(card) }
       and every each in skill.set_aside { scorecards.has(each.scorecard) }
-  }
+  } and every card in @unseen_noes { scorecards.has(card) }
 }
 
 // While the application is in progress, the row passes over none of these scorecards' interviewers.
@@ -597,6 +597,12 @@ pub fn replay(all_jobs: [Job], lines: [Line], today: Date) -> Replay fails Dupli
         every card in skill.counted { is_logged(lines, row.candidate, card) }
           and every each in skill.set_aside { is_logged(lines, row.candidate, each.scorecard) }
       }
+    }
+  }
+
+  claim if succeeds {
+    every row in result.report.standings {
+      every card in row.unseen_noes { is_logged(lines, row.candidate, card) }
     }
   }
 
