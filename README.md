@@ -270,7 +270,8 @@ The tests compare the library, and all that the command prints, with a plain mod
 jobs of up to seven skills. The built command is also run on a log of 241,000 entries, which takes
 about a second, and on one of 188,000 in which 120,000 seats are vacated and half of them filled
 again, which takes about two. A third, with 100,000 handovers of a job that 40,000 people apply for,
-takes under a second.
+takes under a second. So does a fourth, of 200,000 entries, with 20,000 noes to list and 20,000
+applications from people who were hired.
 
 **Checked at run time:** the limits on a job's fields, such as that it lists a skill once, as the
 job is read or built. That the program never panics isn't proved.
