@@ -23,8 +23,8 @@
     or a tie.
 11. Nobody is asked for an interview while they're away or off that panel.
 12. A log with no `join`, `leave`, `depart`, `away` or `handover` gives the same report as it did
-    before there were such entries, apart from what rules 15 and 17 change, and how names are matched
-    and shown.
+    before there were such entries, apart from what rules 15 and 17 change, and how names are
+    matched and shown.
 13. A handover never undoes a debrief, an offer or a hire.
 14. A handover changes no other job, and never changes which scorecards count.
 15. While an application is ready for offer or offered, each no recorded for that candidate under
