@@ -1,36 +1,30 @@
 # Notes
 
-## Open questions
-- Should a no that's filed under another job be listed too, if it would count for this one? The
-  ticket lists only those filed under the application's own job. So if ada has mobile's offer, and
-  cy then files a no on coding for backend, it isn't listed beside that offer.
-
 ## Rules that must always hold
+They speak of entries in the order that they're played, which is by date.
+
 1. Nobody gets an offer until every required skill has a current scorecard from an eligible
-   interviewer.
-2. A reused scorecard keeps its original date, and counts once for an application.
-3. Only a rejection starts a waiting period. Closing a job never does.
-4. Nobody can apply during a waiting period, and nobody is kept waiting after it.
-5. Nobody gets an offer while a panel is split, or over a no that counts and that no debrief has
+   interviewer. Nor do they while a panel is split, or over a no that counts and that no debrief has
    seen.
-6. Every open application has a next step, and one person who has to take it.
+2. A reused scorecard keeps its original date, and counts once for an application.
+3. Only a rejection starts a waiting period, so closing a job never does. Nobody can apply during
+   one, and nobody is kept waiting after it.
+4. Every open application has a next step, and one person who has to take it.
+5. Nobody is ever named to hold their own debrief, find their own interviewer or make their own
+   offer.
+6. Nobody is asked for an interview while they're away or off that panel.
 7. A log entry that's refused changes nothing.
 8. A scorecard from somebody who was on no job's panel for its skill on the day of the interview is
    always refused, and never passes in silence.
-9. Nobody is ever named to hold their own debrief, find their own interviewer or make their own
-   offer.
-10. Leaving, departing or going away never stops a scorecard from counting, so it never clears a no
-    or a tie.
-11. Nobody is asked for an interview while they're away or off that panel.
-12. A log with no `join`, `leave`, `depart`, `away` or `handover` gives the same report as it did
-    before there were such entries, apart from what rules 15 and 17 change, and how names are
-    matched and shown.
-13. A handover never undoes a debrief, an offer or a hire.
-14. A handover changes no other job, and never changes which scorecards count.
-15. While an application is ready for offer or offered, each no recorded for that candidate under
-    that job is listed, unless a debrief of that application has seen it.
-16. Listing a no changes no row, refusal or exit code.
-17. Nobody is hired twice for one job.
+9. Leaving, departing or going away never stops a scorecard from counting, so it never clears a no
+   or a tie.
+10. A handover leaves what came of the entries that were played before it. It undoes none of their
+    debriefs, offers or hires, and changes neither which of their scorecards count nor any other
+    job.
+11. While an application is ready for offer or offered, each no recorded for that candidate under
+    that job is listed, unless a debrief of that application has seen it. Listing a no changes no
+    row, refusal or exit code.
+12. Nobody is hired twice for one job.
 
 ## Other rules
 - A waiting period bars new applications for every job, for the rejecting job's `wait_days`. Open

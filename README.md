@@ -70,9 +70,10 @@ takes a job with a new `id`.
 
 A scorecard is refused if, by the entries played so far, no job in the list, open or closed, had its
 interviewer on the panel for its skill on the day of the interview. That catches a misspelled name.
-Like any refused entry it doesn't hold up an offer, so correct it first. Its `id` stays free for
-that. A scorecard from somebody who is only on another job's panel for the skill is kept for that
-job to reuse, so a typo that spells such a person's name can't be detected.
+Like any refused entry it doesn't hold up an offer, so correct it first. Its `id` stays free, but a
+new one is safer, as "Limits" explains. A scorecard from somebody who is only on another job's panel
+for the skill is kept for that job to reuse, so a typo that spells such a person's name can't be
+detected.
 
 ## Changing a panel
 Log one of these entries, and don't edit the panel in its job, which would judge the whole past
@@ -162,6 +163,21 @@ report, they're each row's `unseen_noes`.
   when a job was added, so an old `depart` also applies to a job that's added later. Until they join
   its panel, their scorecards don't count for it.
 - **Log a `join` above the scorecards that rely on it,** even on the same day.
+
+## Limits
+- **A no that's filed under another job after an offer isn't listed beside that offer,** even if it
+  would have counted.
+- **A backdated entry is judged at its date, so it can undo an offer or a hire.** A no that's dated
+  before the offer can split the panel, and then the offer and its acceptance are refused. So are
+  they after a `handover` to the candidate that's dated before their application. For a late
+  scorecard, give the day of filing as its `date`, and the day of the interview as `interviewed`.
+- **Correcting a refused scorecard under the same `id` can undo a hire.** If a job that's added
+  later lists the misspelled name, the first scorecard is no longer refused, and so its correction
+  is. Giving the correction a new `id` avoids that.
+- **A scorecard's `id` ignores case.** After `s1`, a scorecard with the id `S1` is refused as filed
+  already, even if it's a no.
+- **A hire can't be withdrawn.** A `withdraw` after an `accept` is refused, and the candidate stays
+  hired.
 
 ## The library
 It's in src/hiring/, and uses no files and no clock. `standing.replay(jobs, lines, today)` does
