@@ -4,8 +4,11 @@ import ./hiring/candidates { Status }
 import ./hiring/evidence { Assessment, Flaw, Scorecard }
 import ./hiring/histories { Input }
 import ./hiring/model
-import ./hiring/samples { day }
 import ./hiring/standing { Standing }
+import ./scenes/lines {
+  absence_line, change_line, closing_line, debrief_line, departure_line, handover_line,
+  scorecard_line, seating_line,
+}
 
 const example_jobs: [u8] = embed "../example/jobs.json"
 const example_log: [u8] = embed "../example/log.jsonl"
@@ -267,37 +270,6 @@ test "the command prints all that the model finds in a random log" (seed: u64) w
   })
 }
 
-// The log's line for an entry on a day in January 2027.
-fn entry_line(event: Str, fields: [(Str, Str)], on: Int = 5) -> Text {
-  members = fields.map(((field, value)) => "\"{field}\": \"{value}\"").join(", ")
-  "\{\"date\": \"{day(on)}\", \"event\": \"{event}\", {members}}"
-}
-
-fn change_line(event: Str, candidate: Str, job: Str, on: Int = 5) -> Text {
-  entry_line(event, [("job", job), ("candidate", candidate)], on)
-}
-
-fn seating_line(event: Str, interviewer: Str, job: Str, skill: Str, on: Int = 5) -> Text {
-  entry_line(event, [("job", job), ("skill", skill), ("interviewer", interviewer)], on)
-}
-
-// `card` is its id, skill, interviewer and verdict, with spaces between them.
-fn scorecard_line(candidate: Str, job: Str, card: Str, on: Int = 5) -> Text {
-  [id, skill, interviewer, verdict] = card.words().list() else panic("a card has four words")
-  entry_line(
-    "scorecard",
-    [
-      ("job", job),
-      ("candidate", candidate),
-      ("id", id),
-      ("skill", skill),
-      ("interviewer", interviewer),
-      ("verdict", verdict),
-    ],
-    on,
-  )
-}
-
 // Runs a log, against the example's jobs by default, and compares all that's printed. `later` is
 // how the title ends, and `printed` is all that's below it.
 fn expect_report(
@@ -305,15 +277,15 @@ fn expect_report(
   exit_code: Int,
   printed: Str,
   flags: Str = "",
-  on: Int = 6,
+  on: Str = "2027-01-06",
   later: Str = "",
   all_jobs: [u8] = example_jobs,
 ) {
   with_example(() => {
     write_file("jobs", all_jobs)
     write_file("log", entries.join("\n"))
-    run = run_command("jobs log --on {day(on)} {flags}")
-    expect run.stdout == "Standing on {day(on)}{later}\n\n{printed}\n"
+    run = run_command("jobs log --on {on} {flags}")
+    expect run.stdout == "Standing on {on}{later}\n\n{printed}\n"
     expect run.exit_code == exit_code and run.stderr == ""
   })
 }
@@ -388,7 +360,7 @@ test "a scorecard from somebody on another job's panel is kept for that job" wit
 
 test "a scorecard from somebody on a closed job's panel isn't refused" with scenarios {
   entries = [
-    entry_line("close", [("job", "backend")]),
+    closing_line("backend"),
     change_line("apply", "ada", "mobile"),
     scorecard_line("ada", "mobile", "s1 coding bob yes"),
   ]
@@ -403,7 +375,7 @@ test "a manager can't apply for their own job, and so can't pass themselves" wit
   entries = [
     change_line("apply", "sam", "support"),
     scorecard_line("sam", "support", "s1 teamwork bob no"),
-    entry_line("debrief", [("job", "support"), ("candidate", "sam"), ("stage", "chat")]),
+    debrief_line("sam", "support", "chat"),
     change_line("offer", "sam", "support"),
   ]
   printed = """
@@ -455,10 +427,10 @@ test "a panel member may apply, and their own scorecard is kept but doesn't coun
 // Both members of mobile's coding panel have been heard, and they disagree.
 fn tied_panel() -> List<Text> {
   [
-    change_line("apply", "ada", "mobile", on: 4),
-    scorecard_line("ada", "mobile", "s1 coding cy yes", on: 4),
-    scorecard_line("ada", "mobile", "s2 coding dee no", on: 4),
-    scorecard_line("ada", "mobile", "s3 design dee yes", on: 4),
+    change_line("apply", "ada", "mobile", on: "2027-01-04"),
+    scorecard_line("ada", "mobile", "s1 coding cy yes", on: "2027-01-04"),
+    scorecard_line("ada", "mobile", "s2 coding dee no", on: "2027-01-04"),
+    scorecard_line("ada", "mobile", "s3 design dee yes", on: "2027-01-04"),
   ]
 }
 
@@ -474,7 +446,7 @@ test "somebody who joins a tied panel is asked to break the tie" with scenarios 
 test "somebody who has joined a tied panel can break the tie" with scenarios {
   entries = tied_panel() + [
     seating_line("join", "ann", "mobile", "coding"),
-    scorecard_line("ada", "mobile", "s4 coding ann yes", on: 6),
+    scorecard_line("ada", "mobile", "s4 coding ann yes", on: "2027-01-06"),
   ]
   printed = """
     JOB     CANDIDATE  STAGE  HELD UP BY  NEXT STEP         MISSING
@@ -483,10 +455,10 @@ test "somebody who has joined a tied panel can break the tie" with scenarios {
   expect_report(entries, 0, printed)
 }
 
-fn interview_before_joining(joined: Int) -> List<Text> {
+fn interview_before_joining(joined: Str) -> List<Text> {
   [
-    change_line("apply", "ada", "mobile", on: 4),
-    scorecard_line("ada", "mobile", "s1 coding bob yes", on: 4),
+    change_line("apply", "ada", "mobile", on: "2027-01-04"),
+    scorecard_line("ada", "mobile", "s1 coding bob yes", on: "2027-01-04"),
     seating_line("join", "bob", "mobile", "coding", on: joined),
   ]
 }
@@ -501,7 +473,7 @@ test "joining doesn't make an earlier day's interview count" with scenarios {
       coding: needs 1 more scorecard; ask cy or dee or bob
       design: needs 1 more scorecard; ask dee
     """
-  expect_report(interview_before_joining(5), 0, printed, "--scorecards")
+  expect_report(interview_before_joining("2027-01-05"), 0, printed, "--scorecards")
 }
 
 test "joining makes the same day's interview count" with scenarios {
@@ -513,15 +485,15 @@ test "joining makes the same day's interview count" with scenarios {
       coding: yes from bob on 2027-01-04 (s1)
       design: needs 1 more scorecard; ask dee
     """
-  expect_report(interview_before_joining(4), 0, printed, "--scorecards")
+  expect_report(interview_before_joining("2027-01-04"), 0, printed, "--scorecards")
 }
 
 test "a leaver's later yes doesn't replace their no for the job that they left" with scenarios {
   entries = [
-    change_line("apply", "ada", "mobile", on: 4),
-    change_line("apply", "ada", "backend", on: 4),
-    scorecard_line("ada", "mobile", "s1 coding cy no", on: 4),
-    seating_line("leave", "cy", "mobile", "coding", on: 4),
+    change_line("apply", "ada", "mobile", on: "2027-01-04"),
+    change_line("apply", "ada", "backend", on: "2027-01-04"),
+    scorecard_line("ada", "mobile", "s1 coding cy no", on: "2027-01-04"),
+    seating_line("leave", "cy", "mobile", "coding", on: "2027-01-04"),
     scorecard_line("ada", "backend", "s2 coding cy yes"),
   ]
   printed = """
@@ -543,10 +515,6 @@ test "a leaver's later yes doesn't replace their no for the job that they left" 
   expect_report(entries, 0, printed, "--scorecards")
 }
 
-fn departure_line(interviewer: Str, on: Int = 5) -> Text {
-  entry_line("depart", [("interviewer", interviewer)], on)
-}
-
 test "departing doesn't clear a tie" with scenarios {
   entries = tied_panel() + [departure_line("dee"), change_line("offer", "ada", "mobile")]
   printed = """
@@ -566,15 +534,20 @@ test "departing doesn't clear a tie" with scenarios {
 }
 
 test "a scorecard counts if it's for the day of departing, and is refused after" with scenarios {
-  late = interviewed_on(3, scorecard_line("ada", "support", "s1 teamwork bob yes", on: 4))
   entries = [
-    change_line("apply", "ada", "support", on: 2),
-    departure_line("bob", on: 3),
-    late,
-    change_line("offer", "ada", "support", on: 4),
-    change_line("accept", "ada", "support", on: 4),
-    change_line("apply", "ben", "support", on: 4),
-    scorecard_line("ben", "support", "s2 teamwork bob yes", on: 4),
+    change_line("apply", "ada", "support", on: "2027-01-02"),
+    departure_line("bob", on: "2027-01-03"),
+    scorecard_line(
+      "ada",
+      "support",
+      "s1 teamwork bob yes",
+      on: "2027-01-04",
+      interviewed: "2027-01-03",
+    ),
+    change_line("offer", "ada", "support", on: "2027-01-04"),
+    change_line("accept", "ada", "support", on: "2027-01-04"),
+    change_line("apply", "ben", "support", on: "2027-01-04"),
+    scorecard_line("ben", "support", "s2 teamwork bob yes", on: "2027-01-04"),
   ]
   printed = """
     JOB      CANDIDATE  STAGE             HELD UP BY  NEXT STEP                              MISSING
@@ -587,15 +560,11 @@ test "a scorecard counts if it's for the day of departing, and is refused after"
   expect_report(entries, 1, printed)
 }
 
-fn absence_line(interviewer: Str, back: Int, on: Int = 5) -> Text {
-  entry_line("away", [("interviewer", interviewer), ("back", "{day(back)}")], on)
-}
-
 fn whole_panel_away() -> List<Text> {
   [
-    change_line("apply", "ada", "mobile", on: 4),
-    absence_line("cy", back: 8, on: 4),
-    absence_line("dee", back: 7),
+    change_line("apply", "ada", "mobile", on: "2027-01-04"),
+    absence_line("cy", back: "2027-01-08", on: "2027-01-04"),
+    absence_line("dee", back: "2027-01-07"),
   ]
 }
 
@@ -623,7 +592,7 @@ test "somebody is asked on the day that they're back" with scenarios {
     Away
       cy is back on 2027-01-08
     """
-  expect_report(whole_panel_away(), 0, printed, on: 7)
+  expect_report(whole_panel_away(), 0, printed, on: "2027-01-07")
 }
 
 test "the list of those who are away is left out once everybody is back" with scenarios {
@@ -631,13 +600,13 @@ test "the list of those who are away is left out once everybody is back" with sc
     JOB     CANDIDATE  STAGE  HELD UP BY  NEXT STEP             MISSING
     mobile  ada        panel  cy          interview for coding  coding (1), design (1)
     """
-  expect_report(whole_panel_away(), 0, printed, on: 8)
+  expect_report(whole_panel_away(), 0, printed, on: "2027-01-08")
 }
 
 test "an absence can end early, and a scorecard from during one counts" with scenarios {
   entries = whole_panel_away() + [
-    absence_line("cy", back: 6, on: 6),
-    scorecard_line("ada", "mobile", "s1 design dee yes", on: 6),
+    absence_line("cy", back: "2027-01-06", on: "2027-01-06"),
+    scorecard_line("ada", "mobile", "s1 design dee yes", on: "2027-01-06"),
   ]
   printed = """
     JOB     CANDIDATE  STAGE  HELD UP BY  NEXT STEP             MISSING
@@ -658,9 +627,9 @@ test "each entry about an interviewer is refused with its reason" with scenarios
     seating_line("join", " CY ", "mobile", "coding"),
     seating_line("leave", "cy", "mobile", "design"),
     seating_line("join", "cy", "mobile", "teamwork"),
-    absence_line("de", back: 8),
-    absence_line("dee", back: 4),
-    entry_line("close", [("job", "support")]),
+    absence_line("de", back: "2027-01-08"),
+    absence_line("dee", back: "2027-01-04"),
+    closing_line("support"),
     seating_line("join", "ann", "support", "teamwork"),
     departure_line("dee"),
     departure_line("dee"),
@@ -706,34 +675,24 @@ test "a panel isn't empty while the candidate is on it" with scenarios {
   expect_report([change_line("apply", "bob", "support")], 0, printed, "--scorecards")
 }
 
-fn handover_line(job: Str, role: Str, to: Str, on: Int = 5) -> Text {
-  entry_line("handover", [("job", job), ("role", role), ("to", to)], on)
-}
-
 // Ada has all of mobile's scorecards, and one is a no.
 fn awaiting_debrief() -> List<Text> {
   [
-    change_line("apply", "ada", "mobile", on: 4),
-    scorecard_line("ada", "mobile", "s1 coding cy no", on: 4),
-    scorecard_line("ada", "mobile", "s2 design dee yes", on: 4),
+    change_line("apply", "ada", "mobile", on: "2027-01-04"),
+    scorecard_line("ada", "mobile", "s1 coding cy no", on: "2027-01-04"),
+    scorecard_line("ada", "mobile", "s2 design dee yes", on: "2027-01-04"),
   ]
 }
 
 test "a new manager holds a debrief that was already due, from the handover on" with scenarios {
   entries = awaiting_debrief() + [handover_line("mobile", "manager", "mia")]
-  (on, title, manager) =
-    each((6, "2027-01-06", "mia"), (4, "2027-01-04, without 1 later entry", "max"))
+  (on, later, manager) =
+    each(("2027-01-06", "", "mia"), ("2027-01-04", ", without 1 later entry", "max"))
   printed = """
-    Standing on {title}
-
     JOB     CANDIDATE  STAGE  HELD UP BY  NEXT STEP         MISSING
     mobile  ada        panel  {manager}         hold the debrief
-
     """
-  with_example(() => {
-    write_file("log", entries.join("\n"))
-    expect run_command("jobs log --on {day(on)}") == CommandResult { stdout: printed }
-  })
+  expect_report(entries, 0, printed, on: on, later: later)
 }
 
 test "a refusal names whoever was the manager at that entry" with scenarios {
@@ -752,9 +711,9 @@ test "a refusal names whoever was the manager at that entry" with scenarios {
 
 test "handing over both roles keeps a debrief, and leaves another job alone" with scenarios {
   entries = awaiting_debrief() + [
-    entry_line("debrief", [("job", "mobile"), ("candidate", "ada"), ("stage", "panel")], on: 4),
-    change_line("apply", "ada", "support", on: 4),
-    scorecard_line("ada", "support", "s3 teamwork bob yes", on: 4),
+    debrief_line("ada", "mobile", "panel", on: "2027-01-04"),
+    change_line("apply", "ada", "support", on: "2027-01-04"),
+    scorecard_line("ada", "support", "s3 teamwork bob yes", on: "2027-01-04"),
     handover_line("mobile", "manager", "mia"),
     handover_line("mobile", "recruiter", "mia"),
   ]
@@ -769,9 +728,9 @@ test "handing over both roles keeps a debrief, and leaves another job alone" wit
 // Ada has support's offer, and then this person becomes its recruiter.
 fn offer_then_handover(to: Str) -> List<Text> {
   [
-    change_line("apply", "ada", "support", on: 4),
-    scorecard_line("ada", "support", "s1 teamwork bob yes", on: 4),
-    change_line("offer", "ada", "support", on: 4),
+    change_line("apply", "ada", "support", on: "2027-01-04"),
+    scorecard_line("ada", "support", "s1 teamwork bob yes", on: "2027-01-04"),
+    change_line("offer", "ada", "support", on: "2027-01-04"),
     handover_line("support", "recruiter", to),
   ]
 }
@@ -785,8 +744,8 @@ test "an offer outlasts a handover, even one to its own candidate" with scenario
 }
 
 test "an offer can be accepted after a handover" with scenarios {
-  entries =
-    offer_then_handover(each("rita", "ada")) + [change_line("accept", "ada", "support", on: 6)]
+  entries = offer_then_handover(each("rita", "ada"))
+    + [change_line("accept", "ada", "support", on: "2027-01-06")]
   printed = """
     JOB      CANDIDATE  STAGE             HELD UP BY  NEXT STEP  MISSING
     support  ada        hired 2027-01-06
@@ -796,8 +755,8 @@ test "an offer can be accepted after a handover" with scenarios {
 
 test "a former manager may apply, and their successor finds the interviewer" with scenarios {
   entries = [
-    handover_line("support", "manager", "mia", on: 4),
-    change_line("apply", "sam", "support", on: 4),
+    handover_line("support", "manager", "mia", on: "2027-01-04"),
+    change_line("apply", "sam", "support", on: "2027-01-04"),
     departure_line("bob"),
   ]
   printed = """
@@ -815,7 +774,7 @@ test "a handover is refused with its reason, and a job may be handed back" with 
     handover_line("mobile", "manager", "MAX"),
     handover_line("mobile", "recruiter", "raj"),
     handover_line("sales", "manager", "mia"),
-    entry_line("close", [("job", "support")]),
+    closing_line("support"),
     handover_line("support", "manager", "mia"),
     handover_line("mobile", "manager", "mia"),
     handover_line("mobile", "manager", "max"),
@@ -867,14 +826,14 @@ fn with_sales() -> List<u8> {
   concat([example_jobs.cut_last(']').0, ", {sales}]"])
 }
 
-// Bob departed on 2026-03-01 and came back on 2026-09-01, so he isn't on the panel for sales.
+// Bob departed, and came back only to support, so he isn't on the panel for sales.
 fn no_from_returner() -> List<Text> {
   [
-    departure_line("bob", on: -305),
-    seating_line("join", "bob", "support", "teamwork", on: -121),
-    change_line("apply", "ada", "sales", on: 4),
-    scorecard_line("ada", "sales", "s1 teamwork ann yes", on: 4),
-    scorecard_line("ada", "sales", "s2 teamwork bob no", on: 4),
+    departure_line("bob", on: "2026-03-01"),
+    seating_line("join", "bob", "support", "teamwork", on: "2026-09-01"),
+    change_line("apply", "ada", "sales", on: "2027-01-04"),
+    scorecard_line("ada", "sales", "s1 teamwork ann yes", on: "2027-01-04"),
+    scorecard_line("ada", "sales", "s2 teamwork bob no", on: "2027-01-04"),
     change_line("offer", "ada", "sales"),
   ]
 }
@@ -888,7 +847,14 @@ test "an ineligible no is listed once the application is ready for offer" with s
       ada for sales, teamwork: no from bob on 2027-01-04 (s2)
     """
   later = ", without 1 later entry"
-  expect_report(no_from_returner(), 0, printed, on: 4, later: later, all_jobs: with_sales())
+  expect_report(
+    no_from_returner(),
+    0,
+    printed,
+    on: "2027-01-04",
+    later: later,
+    all_jobs: with_sales(),
+  )
 }
 
 test "an ineligible no doesn't stop an offer, and is listed beside it" with scenarios {
@@ -904,7 +870,8 @@ test "an ineligible no doesn't stop an offer, and is listed beside it" with scen
 
 test "a no counts, and isn't listed, if somebody who came back has joined the panel"
     with scenarios {
-  entries = no_from_returner() + [seating_line("join", "bob", "sales", "teamwork", on: 3)]
+  entries =
+    no_from_returner() + [seating_line("join", "bob", "sales", "teamwork", on: "2027-01-03")]
   printed = """
     JOB    CANDIDATE  STAGE  HELD UP BY  NEXT STEP                              MISSING
     sales  ada        chat   max         find another interviewer for teamwork  teamwork (split)
@@ -915,17 +882,13 @@ test "a no counts, and isn't listed, if somebody who came back has joined the pa
   expect_report(entries, 1, printed, all_jobs: with_sales())
 }
 
-fn interviewed_on(number: Int, scorecard: Str) -> Text {
-  scorecard.replace(`"id"`, "\"interviewed\": \"{day(number)}\", \"id\"")
-}
-
 fn no_after_offer() -> List<Text> {
   [
-    change_line("apply", "ada", "mobile", on: 4),
-    scorecard_line("ada", "mobile", "s1 coding cy yes", on: 4),
-    scorecard_line("ada", "mobile", "s2 design dee yes", on: 4),
+    change_line("apply", "ada", "mobile", on: "2027-01-04"),
+    scorecard_line("ada", "mobile", "s1 coding cy yes", on: "2027-01-04"),
+    scorecard_line("ada", "mobile", "s2 design dee yes", on: "2027-01-04"),
     change_line("offer", "ada", "mobile"),
-    interviewed_on(4, scorecard_line("ada", "mobile", "s3 coding dee no")),
+    scorecard_line("ada", "mobile", "s3 coding dee no", interviewed: "2027-01-04"),
   ]
 }
 
@@ -945,17 +908,17 @@ test "a no isn't listed once the offer is accepted" with scenarios {
     JOB     CANDIDATE  STAGE             HELD UP BY  NEXT STEP  MISSING
     mobile  ada        hired 2027-01-06
     """
-  expect_report(no_after_offer() + [change_line("accept", "ada", "mobile", on: 6)], 0, printed)
-}
-
-fn debrief_line(candidate: Str, job: Str, stage: Str, on: Int = 5) -> Text {
-  entry_line("debrief", [("job", job), ("candidate", candidate), ("stage", stage)], on)
+  expect_report(
+    no_after_offer() + [change_line("accept", "ada", "mobile", on: "2027-01-06")],
+    0,
+    printed,
+  )
 }
 
 fn debriefed_no() -> List<Text> {
   [
-    change_line("apply", "ada", "support", on: 4),
-    scorecard_line("ada", "support", "s1 teamwork bob no", on: 4),
+    change_line("apply", "ada", "support", on: "2027-01-04"),
+    scorecard_line("ada", "support", "s1 teamwork bob no", on: "2027-01-04"),
     debrief_line("ada", "support", "chat"),
     change_line("offer", "ada", "support"),
   ]
@@ -966,7 +929,7 @@ test "a no that a debrief has seen isn't listed, even after it expires" with sce
     JOB      CANDIDATE  STAGE               HELD UP BY  NEXT STEP         MISSING
     support  ada        offered 2027-01-05  ada         answer the offer
     """
-  expect_report(debriefed_no(), 0, printed, on: each(6, 60))
+  expect_report(debriefed_no(), 0, printed, on: each("2027-01-06", "2027-03-01"))
 }
 
 test "a no isn't listed while its debrief is still due" with scenarios {
@@ -974,21 +937,27 @@ test "a no isn't listed while its debrief is still due" with scenarios {
     JOB      CANDIDATE  STAGE  HELD UP BY  NEXT STEP         MISSING
     support  ada        chat   sam         hold the debrief
     """
-  expect_report(debriefed_no(), 0, printed, on: 4, later: ", without 2 later entries")
+  expect_report(debriefed_no(), 0, printed, on: "2027-01-04", later: ", without 2 later entries")
 }
 
 test "noes are listed by row and then as they were played, but not if refused" with scenarios {
   entries = [
-    change_line("apply", "ben", "support", on: 4),
-    scorecard_line("ben", "support", "s1 teamwork ann no", on: 4),
-    scorecard_line("ben", "support", "s2 teamwork bob yes", on: 4),
-    change_line("apply", "ada", "support", on: 4),
-    scorecard_line("ada", "support", "s3 teamwork bob yes", on: 4),
-    scorecard_line("ada", "support", "s4 teamwork ann no", on: 4),
-    interviewed_on(4 - 365, scorecard_line("ada", "support", "s5 teamwork bob no", on: 4)),
-    scorecard_line("ada", "support", "s6 teamwork bobb no", on: 4),
-    change_line("apply", "eve", "support", on: 4),
-    scorecard_line("eve", "support", "s7 teamwork ann no", on: 4),
+    change_line("apply", "ben", "support", on: "2027-01-04"),
+    scorecard_line("ben", "support", "s1 teamwork ann no", on: "2027-01-04"),
+    scorecard_line("ben", "support", "s2 teamwork bob yes", on: "2027-01-04"),
+    change_line("apply", "ada", "support", on: "2027-01-04"),
+    scorecard_line("ada", "support", "s3 teamwork bob yes", on: "2027-01-04"),
+    scorecard_line("ada", "support", "s4 teamwork ann no", on: "2027-01-04"),
+    scorecard_line(
+      "ada",
+      "support",
+      "s5 teamwork bob no",
+      on: "2027-01-04",
+      interviewed: "2026-01-04",
+    ),
+    scorecard_line("ada", "support", "s6 teamwork bobb no", on: "2027-01-04"),
+    change_line("apply", "eve", "support", on: "2027-01-04"),
+    scorecard_line("eve", "support", "s7 teamwork ann no", on: "2027-01-04"),
   ]
   printed = """
     JOB      CANDIDATE  STAGE            HELD UP BY  NEXT STEP               MISSING
@@ -1010,14 +979,14 @@ test "noes are listed by row and then as they were played, but not if refused" w
 test "an earlier application's no is listed despite its debrief, but not another job's"
     with scenarios {
   entries = [
-    change_line("apply", "ada", "support", on: -59),
-    scorecard_line("ada", "support", "s1 teamwork bob no", on: -59),
-    debrief_line("ada", "support", "chat", on: -59),
-    change_line("withdraw", "ada", "support", on: -59),
-    change_line("apply", "ada", "backend", on: 4),
-    scorecard_line("ada", "backend", "s2 teamwork ann no", on: 4),
-    change_line("apply", "ada", "support", on: 4),
-    scorecard_line("ada", "support", "s3 teamwork bob yes", on: 4),
+    change_line("apply", "ada", "support", on: "2026-11-02"),
+    scorecard_line("ada", "support", "s1 teamwork bob no", on: "2026-11-02"),
+    debrief_line("ada", "support", "chat", on: "2026-11-02"),
+    change_line("withdraw", "ada", "support", on: "2026-11-02"),
+    change_line("apply", "ada", "backend", on: "2027-01-04"),
+    scorecard_line("ada", "backend", "s2 teamwork ann no", on: "2027-01-04"),
+    change_line("apply", "ada", "support", on: "2027-01-04"),
+    scorecard_line("ada", "support", "s3 teamwork bob yes", on: "2027-01-04"),
   ]
   printed = """
     JOB      CANDIDATE  STAGE                HELD UP BY  NEXT STEP                              MISSING
@@ -1033,11 +1002,11 @@ test "an earlier application's no is listed despite its debrief, but not another
 
 test "somebody who was hired can't apply for that job again, but can for another" with scenarios {
   entries = [
-    change_line("apply", "ada", "mobile", on: 4),
-    change_line("apply", "ada", "support", on: 4),
-    scorecard_line("ada", "support", "s1 teamwork bob yes", on: 4),
-    change_line("offer", "ada", "support", on: 4),
-    change_line("accept", "ada", "support", on: 4),
+    change_line("apply", "ada", "mobile", on: "2027-01-04"),
+    change_line("apply", "ada", "support", on: "2027-01-04"),
+    scorecard_line("ada", "support", "s1 teamwork bob yes", on: "2027-01-04"),
+    change_line("offer", "ada", "support", on: "2027-01-04"),
+    change_line("accept", "ada", "support", on: "2027-01-04"),
     change_line("apply", "ada", "support"),
     change_line("offer", "ada", "support"),
     change_line("accept", "ada", "support"),
@@ -1059,8 +1028,8 @@ test "somebody who was hired can't apply for that job again, but can for another
 
 test "a curly apostrophe doesn't get around a waiting period, and is shown plain" with scenarios {
   entries = [
-    change_line("apply", "O'Neil", "support", on: 4),
-    change_line("reject", "O'Neil", "support", on: 4),
+    change_line("apply", "O'Neil", "support", on: "2027-01-04"),
+    change_line("reject", "O'Neil", "support", on: "2027-01-04"),
     change_line("apply", "O\u{2019}Neil", "mobile"),
     change_line("apply", "O\u{2018}Neil", "mobile"),
     change_line("apply", "O\u{2bc}Neil", "mobile"),
@@ -1100,5 +1069,9 @@ test "a Greek name is shown with its final sigmas, and ß is shown as ss" with s
       line 3: the candidate already has an open application for this job
       line 6: the candidate already has an open application for this job
     """
-  expect_report(people.map(person => change_line("apply", person, "support", on: 4)), 1, printed)
+  expect_report(
+    people.map(person => change_line("apply", person, "support", on: "2027-01-04")),
+    1,
+    printed,
+  )
 }
