@@ -1,30 +1,10 @@
 // These tests run the real main on a simulated machine.
 import server/scenarios { CommandResult, run_command, start_command, write_file }
-import ./hiring/candidates { Status }
-import ./hiring/evidence { Assessment, Flaw, Scorecard }
-import ./hiring/histories { Input }
-import ./hiring/model
-import ./hiring/standing { Standing }
 import ./scenes/lines {
   absence_line, change_line, closing_line, debrief_line, departure_line, handover_line,
   scorecard_line, seating_line,
 }
-
-const example_jobs: [u8] = embed "../example/jobs.json"
-const example_log: [u8] = embed "../example/log.jsonl"
-
-fn with_example(scene: fn()) {
-  scenarios.run(
-    main,
-    autostart: false,
-    files: [("jobs", example_jobs), ("log", example_log)],
-    scene,
-  )
-}
-
-fn bad_input(message: Str) -> CommandResult {
-  CommandResult { exit_code: 2, stderr: "standing: {message}\n" }
-}
+import ./scenes/runs { bad_input, example_jobs, example_log, expect_report, with_example }
 
 const before_offers: Str = """
   Standing on 2027-01-06, without 5 later entries
@@ -144,149 +124,6 @@ test "a reader that goes away ends the command with 141" with scenarios {
     process = start_command("jobs log")
     process.close_output()
     expect process.wait_for_exit(1m) == 141
-  })
-}
-
-table status_words(status: Status) -> Str {
-  :in_progress     => "ready for offer"
-  :offered         => "offered"
-  :hired           => "hired"
-  :hired_elsewhere => "took another job"
-  :withdrawn       => "withdrew"
-  :rejected        => "rejected"
-  :job_closed      => "job closed"
-}
-
-table flaw_words(flaw: Flaw) -> Str {
-  :ineligible  => "the interviewer isn't eligible"
-  :not_current => "it has expired"
-  :superseded  => "the interviewer has a later one"
-}
-
-fn expected_row(row: Standing) -> Text {
-  var line = "{row.job} | {row.candidate} | "
-  line += if row.next?.stage is some(stage) { "{stage}" } else { "{status_words(row.status)}" }
-  if row.status != :in_progress { line += " {row.since}" }
-  if row.next is some(step) { line += " | {step.holder} | {step.action}" }
-  for at, gap in row.skills.filter(skill => skill.finding != :settled) {
-    line += if at == 0 { " | " } else { ", " }
-    line += if gap.finding is :missing(more) {
-      "{gap.skill} ({more})"
-    } else {
-      "{gap.skill} (split)"
-    }
-  }
-
-  line
-}
-
-fn expected_card(card: Scorecard, row: Standing) -> Text {
-  source = if card.job == row.job { "{card.id}" } else { "{card.id}, from {card.job}" }
-  "{card.skill}: {card.verdict} from {card.interviewer} on {card.date} ({source})"
-}
-
-fn expected_skill(skill: Assessment, row: Standing) -> List<Text> {
-  cards = skill.counted.map(card => expected_card(card, row)) + skill.set_aside.map(
-    each => "{expected_card(each.scorecard, row)} doesn't count, as {flaw_words(each.flaw)}"
-  )
-  need = match skill.finding {
-    :settled => return cards
-    :split => "a tie-breaker"
-    :missing(1) => "1 more scorecard"
-    :missing(more) => "{more} more scorecards"
-  }
-
-  who = skill.unheard.map(name => "{name}").join(" or ")
-  advice = match (skill.unheard.size, skill.away.size) {
-    (0, 0) if skill.is_panel_empty => "nobody is on the panel"
-    (0, 0) => "everyone who is eligible has been heard"
-    (0, _) => "everyone who is left to ask is away"
-    else => "ask {who}"
-  }
-
-  cards + ["{skill.skill}: needs {need}; {advice}"]
-}
-
-fn under(title: Str, lines: [Text]) -> List<Text> {
-  if lines.is_empty() { [] } else { [copy title] + lines }
-}
-
-fn expected_title(played: Replay) -> Text {
-  "Standing on {played.report.date}" + match played.later {
-    0 => ""
-    1 => ", without 1 later entry"
-    else => ", without {played.later} later entries"
-  }
-}
-
-fn expected_lines(played: Replay) -> List<Text> {
-  rows = played.report.standings
-  var lines: List<Text> = [expected_title(played)]
-  lines += under(
-    "JOB | CANDIDATE | STAGE | HELD UP BY | NEXT STEP | MISSING",
-    rows.map(expected_row),
-  )
-  if rows.is_empty() { lines.push("No applications.") }
-  lines += under("Noes that no debrief has seen", rows.flat_map(row => row.unseen_noes.map(card => {
-    "{row.candidate} for {row.job}, {card.skill}: no from {card.interviewer} on {card.date} ({card.id})"
-  })))
-
-  lines += under("Waiting periods", played.report.waiting.map(each => {
-    ends = Date.from_day_number(each.wait.rejected.day_number() + each.wait.days)
-    "{each.candidate} was rejected for {each.wait.job} on {each.wait.rejected}, and has to wait until {ends}"
-  }))
-
-  lines += under(
-    "Away",
-    played.report.away.map(each => "{each.interviewer} is back on {each.back}"),
-  )
-  lines += under("Refused", played.refused.map(each => "line {each.line.number}: {each.refusal}"))
-  for row in rows {
-    lines += under(
-      "{row.candidate} for {row.job}",
-      row.skills.flat_map(skill => expected_skill(skill, row)),
-    )
-  }
-
-  lines
-}
-
-// Drops blank lines and padding, and puts a bar between columns.
-fn without_layout(output: Str) -> List<Text> {
-  output.lines().filter(line => not line.is_blank()).map(line => {
-    line.split_text("  ").map(cell => cell.trim()).filter(cell => not cell.is_empty()).join(" | ")
-  })
-}
-
-test "the command prints all that the model finds in a random log" (seed: u64) with scenarios {
-  Input { all_jobs, lines, today } = histories.random_input(seed)
-  expected = model.replay(all_jobs, lines, today)
-  with_example(() => {
-    write_file("jobs", json.encode(all_jobs))
-    write_file("log", lines.map(line => json.encode(line.entry)).join("\n"))
-    run = run_command("jobs log --on {today} --scorecards")
-    expect run.exit_code == if expected.refused.is_empty() { 0 } else { 1 }
-    expect without_layout(run.stdout) == expected_lines(expected)
-  })
-}
-
-// Runs a log, against the example's jobs by default, and compares all that's printed. `later` is
-// how the title ends, and `printed` is all that's below it.
-fn expect_report(
-  entries: [Text],
-  exit_code: Int,
-  printed: Str,
-  flags: Str = "",
-  on: Str = "2027-01-06",
-  later: Str = "",
-  all_jobs: [u8] = example_jobs,
-) {
-  with_example(() => {
-    write_file("jobs", all_jobs)
-    write_file("log", entries.join("\n"))
-    run = run_command("jobs log --on {on} {flags}")
-    expect run.stdout == "Standing on {on}{later}\n\n{printed}\n"
-    expect run.exit_code == exit_code and run.stderr == ""
   })
 }
 
