@@ -1,4 +1,5 @@
-// These tests run the real main on a simulated machine.
+// Tests the command's options, input and exit codes, by running the real main on a simulated
+// machine. The tests in scenes/ run it on logs that show the hiring rules, a topic to each file.
 import server/scenarios { CommandResult, run_command, start_command, write_file }
 import ./scenes/lines {
   absence_line, change_line, closing_line, debrief_line, departure_line, handover_line,
@@ -125,140 +126,6 @@ test "a reader that goes away ends the command with 141" with scenarios {
     process.close_output()
     expect process.wait_for_exit(1m) == 141
   })
-}
-
-// Dee's no is logged as "de".
-fn misspelled_no() -> List<Text> {
-  [
-    change_line("apply", "ada", "mobile"),
-    scorecard_line("ada", "mobile", "s1 coding cy yes"),
-    scorecard_line("ada", "mobile", "s2 design dee yes"),
-    scorecard_line("ada", "mobile", "s3 coding de no"),
-  ]
-}
-
-test "a no from a misspelled interviewer is refused, and changes nothing" with scenarios {
-  printed = """
-    JOB     CANDIDATE  STAGE            HELD UP BY  NEXT STEP       MISSING
-    mobile  ada        ready for offer  raj         make the offer
-
-    Refused
-      line 4: no job has de on its panel for coding
-
-    ada for mobile
-      coding: yes from cy on 2027-01-05 (s1)
-      design: yes from dee on 2027-01-05 (s2)
-    """
-  expect_report(misspelled_no(), 1, printed, "--scorecards")
-}
-
-test "a corrected scorecard can have the refused one's id, and holds up the offer" with scenarios {
-  entries = misspelled_no()
-    + [scorecard_line("ada", "mobile", "s3 coding dee no"), change_line("offer", "ada", "mobile")]
-  printed = """
-    JOB     CANDIDATE  STAGE  HELD UP BY  NEXT STEP                            MISSING
-    mobile  ada        panel  max         find another interviewer for coding  coding (split)
-
-    Refused
-      line 4: no job has de on its panel for coding
-      line 6: max has yet to find another interviewer for coding
-    """
-  expect_report(entries, 1, printed)
-}
-
-test "a scorecard is refused if its interviewer is only on other skills' panels" with scenarios {
-  entries = [
-    change_line("apply", "ada", "mobile"),
-    scorecard_line("ada", "mobile", "s1 design cy no"),
-  ]
-  printed = """
-    JOB     CANDIDATE  STAGE  HELD UP BY  NEXT STEP             MISSING
-    mobile  ada        panel  cy          interview for coding  coding (1), design (1)
-
-    Refused
-      line 2: no job has cy on its panel for design
-    """
-  expect_report(entries, 1, printed)
-}
-
-test "a scorecard from somebody on another job's panel is kept for that job" with scenarios {
-  entries = [
-    change_line("apply", "ada", "mobile"),
-    scorecard_line("ada", "mobile", "s1 coding bob yes"),
-    change_line("apply", "ada", "backend"),
-  ]
-  printed = """
-    JOB      CANDIDATE  STAGE   HELD UP BY  NEXT STEP               MISSING
-    backend  ada        screen  ann         interview for teamwork  teamwork (1), coding (1)
-    mobile   ada        panel   cy          interview for coding    coding (1), design (1)
-    """
-  expect_report(entries, 0, printed)
-}
-
-test "a scorecard from somebody on a closed job's panel isn't refused" with scenarios {
-  entries = [
-    closing_line("backend"),
-    change_line("apply", "ada", "mobile"),
-    scorecard_line("ada", "mobile", "s1 coding bob yes"),
-  ]
-  printed = """
-    JOB     CANDIDATE  STAGE  HELD UP BY  NEXT STEP             MISSING
-    mobile  ada        panel  cy          interview for coding  coding (1), design (1)
-    """
-  expect_report(entries, 0, printed)
-}
-
-test "a manager can't apply for their own job, and so can't pass themselves" with scenarios {
-  entries = [
-    change_line("apply", "sam", "support"),
-    scorecard_line("sam", "support", "s1 teamwork bob no"),
-    debrief_line("sam", "support", "chat"),
-    change_line("offer", "sam", "support"),
-  ]
-  printed = """
-    No applications.
-
-    Refused
-      line 1: the candidate is this job's manager
-      line 2: the candidate never applied for this job
-      line 3: the candidate has no open application for this job
-      line 4: the candidate has no open application for this job
-    """
-  expect_report(entries, 1, printed)
-}
-
-test "a recruiter or manager is refused for their own job, and for no other" with scenarios {
-  entries = [
-    change_line("apply", " RAJ ", "mobile"),
-    change_line("apply", "raj", "backend"),
-    change_line("apply", "max", "support"),
-  ]
-  printed = """
-    JOB      CANDIDATE  STAGE   HELD UP BY  NEXT STEP               MISSING
-    backend  raj        screen  ann         interview for teamwork  teamwork (1), coding (2)
-    support  max        chat    bob         interview for teamwork  teamwork (1)
-
-    Refused
-      line 1: the candidate is this job's recruiter
-    """
-  expect_report(entries, 1, printed)
-}
-
-test "a panel member may apply, and their own scorecard is kept but doesn't count" with scenarios {
-  entries = [
-    change_line("apply", "cy", "mobile"),
-    scorecard_line("cy", "mobile", "s1 coding cy yes"),
-  ]
-  printed = """
-    JOB     CANDIDATE  STAGE  HELD UP BY  NEXT STEP             MISSING
-    mobile  cy         panel  dee         interview for coding  coding (1), design (1)
-
-    cy for mobile
-      coding: yes from cy on 2027-01-05 (s1) doesn't count, as the interviewer isn't eligible
-      coding: needs 1 more scorecard; ask dee
-      design: needs 1 more scorecard; ask dee
-    """
-  expect_report(entries, 0, printed, "--scorecards")
 }
 
 // Both members of mobile's coding panel have been heard, and they disagree.
@@ -835,80 +702,4 @@ test "an earlier application's no is listed despite its debrief, but not another
       ada for support, teamwork: no from bob on 2026-11-02 (s1)
     """
   expect_report(entries, 0, printed)
-}
-
-test "somebody who was hired can't apply for that job again, but can for another" with scenarios {
-  entries = [
-    change_line("apply", "ada", "mobile", on: "2027-01-04"),
-    change_line("apply", "ada", "support", on: "2027-01-04"),
-    scorecard_line("ada", "support", "s1 teamwork bob yes", on: "2027-01-04"),
-    change_line("offer", "ada", "support", on: "2027-01-04"),
-    change_line("accept", "ada", "support", on: "2027-01-04"),
-    change_line("apply", "ada", "support"),
-    change_line("offer", "ada", "support"),
-    change_line("accept", "ada", "support"),
-    change_line("apply", "ada", "mobile"),
-  ]
-  printed = """
-    JOB      CANDIDATE  STAGE                        HELD UP BY  NEXT STEP             MISSING
-    mobile   ada        took another job 2027-01-04
-    mobile   ada        panel                        cy          interview for coding  coding (1), design (1)
-    support  ada        hired 2027-01-04
-
-    Refused
-      line 6: the candidate was hired for this job on 2027-01-04
-      line 7: the candidate has no open application for this job
-      line 8: the candidate has no open application for this job
-    """
-  expect_report(entries, 1, printed)
-}
-
-test "a curly apostrophe doesn't get around a waiting period, and is shown plain" with scenarios {
-  entries = [
-    change_line("apply", "O'Neil", "support", on: "2027-01-04"),
-    change_line("reject", "O'Neil", "support", on: "2027-01-04"),
-    change_line("apply", "O\u{2019}Neil", "mobile"),
-    change_line("apply", "O\u{2018}Neil", "mobile"),
-    change_line("apply", "O\u{2bc}Neil", "mobile"),
-    change_line("apply", "ONeil", "mobile"),
-    change_line("apply", "D\u{2019}Arcy", "mobile"),
-  ]
-  wait = "was rejected for support on 2027-01-04, and has to wait until 2027-02-03"
-  printed = """
-    JOB      CANDIDATE  STAGE                HELD UP BY  NEXT STEP             MISSING
-    mobile   d'arcy     panel                cy          interview for coding  coding (1), design (1)
-    mobile   oneil      panel                cy          interview for coding  coding (1), design (1)
-    support  o'neil     rejected 2027-01-04
-
-    Waiting periods
-      o'neil {wait}
-
-    Refused
-      line 3: the candidate {wait}
-      line 4: the candidate {wait}
-      line 5: the candidate {wait}
-    """
-  expect_report(entries, 1, printed)
-}
-
-test "a Greek name is shown with its final sigmas, and ß is shown as ss" with scenarios {
-  people = [
-    "Νίκος Παππάς", "ΝΊΚΟΣ ΠΑΠΠΆΣ", "νίκοσ παππάσ", "Σ. Κώστας-Λέκκας", "Jan Weiß", "JAN WEISS",
-  ]
-  printed = """
-    JOB      CANDIDATE         STAGE  HELD UP BY  NEXT STEP               MISSING
-    support  jan weiss         chat   bob         interview for teamwork  teamwork (1)
-    support  νίκος παππάς      chat   bob         interview for teamwork  teamwork (1)
-    support  σ. κώστας-λέκκας  chat   bob         interview for teamwork  teamwork (1)
-
-    Refused
-      line 2: the candidate already has an open application for this job
-      line 3: the candidate already has an open application for this job
-      line 6: the candidate already has an open application for this job
-    """
-  expect_report(
-    people.map(person => change_line("apply", person, "support", on: "2027-01-04")),
-    1,
-    printed,
-  )
 }
