@@ -4,6 +4,7 @@ import ./lines {
   change_line, closing_line, debrief_line, departure_line, handover_line, scorecard_line,
 }
 import ./runs { bad_input, expect_report, with_example }
+import ./samples { offer_from_support }
 
 // Ada has all of mobile's scorecards, and one is a no.
 fn awaiting_debrief() -> List<Text> {
@@ -16,12 +17,7 @@ fn awaiting_debrief() -> List<Text> {
 
 // Ada has support's offer, and then this person becomes its recruiter.
 fn offer_then_handover(to: Str) -> List<Text> {
-  [
-    change_line("apply", "ada", "support", on: "2027-01-04"),
-    scorecard_line("ada", "support", "s1 teamwork bob yes", on: "2027-01-04"),
-    change_line("offer", "ada", "support", on: "2027-01-04"),
-    handover_line("support", "recruiter", to),
-  ]
+  offer_from_support() + [handover_line("support", "recruiter", to)]
 }
 
 test "a new manager holds a debrief that was already due, from the handover on" with scenarios {
@@ -81,6 +77,20 @@ test "an offer can be accepted after a handover" with scenarios {
     support  ada        hired 2027-01-06
     """
   expect_report(entries, 0, printed)
+}
+
+test "a handover to the candidate undoes an offer, if it's dated before they applied"
+    with scenarios {
+  entries = offer_from_support() + [handover_line("support", "manager", "ada", on: "2027-01-03")]
+  printed = """
+    No applications.
+
+    Refused
+      line 1: the candidate is this job's manager
+      line 2: the candidate never applied for this job
+      line 3: the candidate has no open application for this job
+    """
+  expect_report(entries, 1, printed)
 }
 
 test "a former manager may apply, and their successor finds the interviewer" with scenarios {

@@ -1,14 +1,8 @@
 // The report's list of noes that no debrief has seen.
 import server/scenarios
 import ./lines { change_line, debrief_line, departure_line, scorecard_line, seating_line }
-import ./runs { example_jobs, expect_report }
-
-// The example's jobs, and a new one that lists bob.
-fn with_sales() -> List<u8> {
-  sales = `{"id": "sales", "recruiter": "raj", "manager": "max", "fresh_days": 30, "wait_days": 30,`
-    + `"stages": [{"name": "chat", "skills": [{"name": "teamwork", "panel": ["ann", "bob"]}]}]}`
-  concat([example_jobs.cut_last(']').0, ", {sales}]"])
-}
+import ./runs { expect_report }
+import ./samples { offer_from_mobile, with_sales }
 
 // Bob departed, and came back only to support, so he isn't on the panel for sales.
 fn no_from_returner() -> List<Text> {
@@ -23,13 +17,8 @@ fn no_from_returner() -> List<Text> {
 }
 
 fn no_after_offer() -> List<Text> {
-  [
-    change_line("apply", "ada", "mobile", on: "2027-01-04"),
-    scorecard_line("ada", "mobile", "s1 coding cy yes", on: "2027-01-04"),
-    scorecard_line("ada", "mobile", "s2 design dee yes", on: "2027-01-04"),
-    change_line("offer", "ada", "mobile"),
-    scorecard_line("ada", "mobile", "s3 coding dee no", interviewed: "2027-01-04"),
-  ]
+  offer_from_mobile()
+    + [scorecard_line("ada", "mobile", "s3 coding dee no", interviewed: "2027-01-04")]
 }
 
 fn debriefed_no() -> List<Text> {
@@ -56,7 +45,7 @@ test "an ineligible no is listed once the application is ready for offer" with s
     printed,
     on: "2027-01-04",
     later: later,
-    all_jobs: with_sales(),
+    all_jobs: with_sales(["ann", "bob"]),
   )
 }
 
@@ -68,7 +57,7 @@ test "an ineligible no doesn't stop an offer, and is listed beside it" with scen
     Noes that no debrief has seen
       ada for sales, teamwork: no from bob on 2027-01-04 (s2)
     """
-  expect_report(no_from_returner(), 0, printed, all_jobs: with_sales())
+  expect_report(no_from_returner(), 0, printed, all_jobs: with_sales(["ann", "bob"]))
 }
 
 test "a no counts, and isn't listed, if somebody who came back has joined the panel"
@@ -82,7 +71,29 @@ test "a no counts, and isn't listed, if somebody who came back has joined the pa
     Refused
       line 6: max has yet to find another interviewer for teamwork
     """
-  expect_report(entries, 1, printed, all_jobs: with_sales())
+  expect_report(entries, 1, printed, all_jobs: with_sales(["ann", "bob"]))
+}
+
+test "a tie ends when its no expires, and the no is listed beside the offer" with scenarios {
+  entries = [
+    change_line("apply", "ada", "mobile", on: "2026-12-06"),
+    scorecard_line("ada", "mobile", "s1 coding cy no", on: "2026-12-06"),
+    scorecard_line("ada", "mobile", "s2 coding dee yes", on: "2026-12-07"),
+    scorecard_line("ada", "mobile", "s3 design dee yes", on: "2026-12-07"),
+    change_line("offer", "ada", "mobile"),
+    change_line("offer", "ada", "mobile", on: "2027-01-06"),
+  ]
+  printed = """
+    JOB     CANDIDATE  STAGE               HELD UP BY  NEXT STEP         MISSING
+    mobile  ada        offered 2027-01-06  ada         answer the offer
+
+    Noes that no debrief has seen
+      ada for mobile, coding: no from cy on 2026-12-06 (s1)
+
+    Refused
+      line 5: max has yet to find another interviewer for coding
+    """
+  expect_report(entries, 1, printed)
 }
 
 test "a no that's filed after the offer is listed, with or without --scorecards" with scenarios {
@@ -94,6 +105,17 @@ test "a no that's filed after the offer is listed, with or without --scorecards"
       ada for mobile, coding: no from dee on 2027-01-04 (s3)
     """
   expect_report(no_after_offer(), 0, printed, each("", "--scorecards"))
+}
+
+test "a no that's filed under another job after the offer isn't listed" with scenarios {
+  entries = offer_from_mobile()
+    + [change_line("apply", "ada", "backend"), scorecard_line("ada", "backend", "s3 coding cy no")]
+  printed = """
+    JOB      CANDIDATE  STAGE               HELD UP BY  NEXT STEP               MISSING
+    backend  ada        screen              ann         interview for teamwork  teamwork (1), coding (1)
+    mobile   ada        offered 2027-01-05  ada         answer the offer
+    """
+  expect_report(entries, 0, printed)
 }
 
 test "a no isn't listed once the offer is accepted" with scenarios {
