@@ -2,19 +2,17 @@
 import random { Rng }
 import time { Date }
 import ./candidates { Status }
-import ./evidence { Assessment, Flaw }
+import ./evidence { Flaw }
 import ./jobs { Job, Quorum, Role, Skill, Stage }
 import ./log {
   Absence, Change, Closing, Debrief, Departure, Entry, Filing, Handover, Line, Seating,
 }
 import ./model { Model }
 import ./names { Name }
-import ./panels { Seat }
-import ./pipeline { Pipeline }
-import ./progress { Step }
+import ./playback
 import ./refusals { Refusal }
 import ./samples { day, name }
-import ./standing { Report, Standing }
+import ./standing { Report }
 
 fn pick<T: Copy>(edit rng: Rng, choices: [T]) -> T { choices[rng.below(choices.size)] }
 
@@ -195,10 +193,10 @@ fn random_handover(edit rng: Rng, plain: Model, today: Int) -> Entry {
 type Topic = hiring | panels | staff
 
 // An entry, and what the model made of it.
-data Turn { entry: Entry, refusal: Refusal?, report: Report }
-data History { all_jobs: List<Job>, turns: List<Turn> }
+pub data Turn { entry: Entry, refusal: Refusal?, report: Report }
+pub data History { all_jobs: List<Job>, turns: List<Turn> }
 
-fn random_history(seed: u64) -> History {
+pub fn random_history(seed: u64) -> History {
   var rng = random.new(seed), today = 1, turns = List<Turn>()
   all_jobs = shuffled(edit rng, "backend mobile data web")[..1 + rng.below(4)]
     .map(id => random_job(edit rng, id))
@@ -230,185 +228,14 @@ fn random_history(seed: u64) -> History {
   History { all_jobs, turns }
 }
 
-fn Pipeline.refusal(edit self, entry: Entry) -> Refusal? {
-  @record(entry) catch refusal { return refusal }
-  none
-}
-
 fn compare(history: History) {
-  var hiring = Pipeline.new(history.all_jobs)
-  for turn in history.turns {
-    expect hiring.refusal(turn.entry) == turn.refusal
-    expect standing.report(hiring, turn.report.date) == turn.report
+  for at, played in playback.play(history) {
+    expect played.refusal == history.turns[at].refusal
+    expect played.report() == history.turns[at].report
   }
 }
 
 test "the library agrees with the model" (seed: u64) { compare(random_history(seed)) }
-
-// This asks nothing of the model, which could share a mistake. A refusal names people too.
-test "nobody is told to take a step in their own hiring, but to answer an offer" (seed: u64) {
-  history = random_history(seed)
-  var hiring = Pipeline.new(history.all_jobs)
-  for turn in history.turns {
-    if hiring.refusal(turn.entry) is some(:too_early(step)) {
-      expect turn.entry is :offer(Change { candidate, .. }) | :debrief(Debrief { candidate, .. })
-        and step.holder != candidate
-    }
-
-    for row in standing.report(hiring, turn.report.date).standings {
-      expect row.next?.holder != row.candidate or row.next?.action == :answer_offer
-    }
-  }
-}
-
-// All that a report makes of the scorecards, which leaves out who is there to ask.
-fn judgments(report: Report) -> List<Assessment> {
-  report.standings
-    .flat_map(row => row.skills)
-    .map(skill => Assessment { ..skill, unheard: [], away: [], is_panel_empty: false })
-}
-
-// Like the last test, the next two ask nothing of the model.
-test "leaving, departing or going away changes no scorecard's standing, then or later" (seed: u64) {
-  history = random_history(seed)
-  var hiring = Pipeline.new(history.all_jobs)
-  for turn in history.turns {
-    before = copy hiring
-    _ = hiring.refusal(turn.entry)
-    if turn.entry is not :leave(_) | :depart(_) | :away(_) { continue }
-    for days in [0, 1, 12] {
-      on = turn.report.date.plus_days(days) else panic("a test's days are on the calendar")
-      expect judgments(standing.report(hiring, on)) == judgments(standing.report(before, on))
-    }
-  }
-}
-
-// Whether the last of these recorded entries to say so has them away, or off that panel.
-fn is_unavailable(recorded: [Entry], seat: Seat, today: Date) -> Bool {
-  var is_off = false, is_away = false
-  for entry in recorded {
-    match entry {
-      :join(seating) if seating.seat() == seat => is_off = false
-      :leave(seating) if seating.seat() == seat => is_off = true
-      :depart(departure) if departure.interviewer == seat.interviewer => {
-        is_off = true
-        is_away = false
-      }
-      :away(absence) if absence.interviewer == seat.interviewer => is_away = today < absence.back
-      else => {}
-    }
-  }
-
-  is_off or is_away
-}
-
-test "neither a report nor a refusal asks for somebody who is away or has left" (seed: u64) {
-  history = random_history(seed)
-  var hiring = Pipeline.new(history.all_jobs), recorded = List<Entry>()
-  for turn in history.turns {
-    refusal = hiring.refusal(turn.entry)
-    if refusal is none { recorded.push(turn.entry) }
-    if refusal
-        is some(:too_early(Step { action: :interview(skill) | :break_tie(skill), holder, .. })) {
-      expect turn.entry is :offer(Change { job, date, .. }) | :debrief(Debrief { job, date, .. })
-        and not is_unavailable(recorded, Seat { job, skill, interviewer: holder }, date)
-    }
-
-    report = standing.report(hiring, turn.report.date)
-    for row in report.standings {
-      var asked = row.skills.flat_map(each => each.unheard.map(who => (each.skill, who)))
-      if row.next is some(Step { action: :interview(skill) | :break_tie(skill), holder, .. }) {
-        asked.push((skill, holder))
-      }
-
-      for (skill, interviewer) in asked {
-        expect not is_unavailable(recorded, Seat { job: row.job, skill, interviewer }, report.date)
-      }
-    }
-  }
-}
-
-// Returns the row with any step of this role left to the successor.
-fn handed_over(row: Standing, handover: Handover) -> Standing {
-  step = row.next else return row
-  role: Role = match step.action {
-    :debrief | :find_interviewer(_) => :manager
-    :make_offer => :recruiter
-    :interview(_) | :break_tie(_) | :answer_offer => return row
-  }
-
-  if row.job != handover.job or role != handover.role { return row }
-  Standing { ..row, next: Step { ..step, holder: handover.to } }
-}
-
-// This too asks nothing of the model. It covers debriefs, offers, hires, scorecards and other jobs.
-test "a handover changes nothing in a report but who holds that role's steps" (seed: u64) {
-  history = random_history(seed)
-  var hiring = Pipeline.new(history.all_jobs)
-  for turn in history.turns {
-    before = copy hiring
-    if hiring.refusal(turn.entry) is not none { continue }
-    :handover(handover) = turn.entry else continue
-    for days in [0, 1, 12] {
-      on = turn.report.date.plus_days(days) else panic("a test's days are on the calendar")
-      was = standing.report(before, on)
-      expect standing.report(hiring, on)
-        == Report { ..was, standings: was.standings.map(row => handed_over(row, handover)) }
-    }
-  }
-}
-
-// The ids of the scorecards that the report puts before the manager at this debrief.
-fn shown_at(debrief: Debrief, report: Report, all_jobs: [Job]) -> List<Name> {
-  skills = all_jobs
-    .filter(job => job.id == debrief.job)
-    .flat_map(job => job.stages.filter(stage => stage.name == debrief.stage))
-    .flat_map(stage => stage.skills.map(skill => skill.name))
-  report.standings
-    .filter(row => row.job == debrief.job and row.candidate == debrief.candidate)
-    .flat_map(row => row.skills.filter(each => skills.has(each.skill)))
-    .flat_map(each => each.counted.map(card => card.id))
-}
-
-// Nor does this ask the model. It follows each no from its entry, whatever becomes of it.
-test "no offer is due or standing over a no that nobody has been shown" (seed: u64) {
-  history = random_history(seed)
-  var hiring = Pipeline.new(history.all_jobs), noes = List<Filing>()
-  var debriefed = Map<(Name, Name), List<Name>>()
-  for turn in history.turns {
-    if hiring.refusal(turn.entry) is none {
-      match turn.entry {
-        :scorecard(filing) if filing.verdict == :no => noes.push(filing)
-        :apply(change) => debriefed[(change.candidate, change.job)] = []
-        :debrief(debrief) => debriefed[(debrief.candidate, debrief.job)].append(
-          shown_at(debrief, standing.report(hiring, debrief.date), history.all_jobs)
-        )
-        else => {}
-      }
-    }
-
-    for row in standing.report(hiring, turn.report.date).standings {
-      if row.status != :offered and row.next?.action != :make_offer { continue }
-      shown = row.unseen_noes.map(card => card.id) + debriefed[(row.candidate, row.job)]
-      for no in noes {
-        if no.candidate == row.candidate and no.job == row.job { expect shown.has(no.id) }
-      }
-    }
-  }
-}
-
-// This counts the rows, as a recruiter who is counting seats would.
-test "no report has one person hired twice for one job" (seed: u64) {
-  history = random_history(seed)
-  var hiring = Pipeline.new(history.all_jobs)
-  for turn in history.turns {
-    _ = hiring.refusal(turn.entry)
-    hires = standing.report(hiring, turn.report.date).standings
-      .filter(row => row.status == :hired)
-      .map(row => (row.job, row.candidate))
-    expect Set.of(hires).size == hires.size
-  }
-}
 
 // What the command is given.
 pub data Input { all_jobs: List<Job>, lines: List<Line>, today: Date }
