@@ -1,15 +1,12 @@
-// Compares the library with the plain model on random jobs and histories.
+// Draws random jobs and histories, for the tests in comparisons.tests and harms.tests.
 import random { Rng }
 import time { Date }
-import ./candidates { Status }
-import ./evidence { Flaw }
 import ./jobs { Job, Quorum, Role, Skill, Stage }
 import ./log {
   Absence, Change, Closing, Debrief, Departure, Entry, Filing, Handover, Line, Seating,
 }
 import ./model { Model }
 import ./names { Name }
-import ./playback
 import ./refusals { Refusal }
 import ./samples { day, name }
 import ./standing { Report }
@@ -66,10 +63,10 @@ fn random_job(edit rng: Rng, id: Name) -> Job {
   }
 }
 
-type Kind = apply | scorecard | debrief | offer | accept | withdraw | reject | close
+type HiringEvent = apply | scorecard | debrief | offer | accept | withdraw | reject | close
 
-// Evenly drawn steps would close every job long before anybody got an offer.
-table kind_for(percent: Int) -> Kind {
+// Evenly drawn events would close every job long before anybody got an offer.
+table hiring_event(percent: Int) -> HiringEvent {
   0..=24  => :apply
   25..=54 => :scorecard
   55..=66 => :debrief
@@ -115,15 +112,15 @@ fn helpful_entry(edit rng: Rng, report: Report) -> Entry? {
   }
 }
 
-// Returns any entry, which is often one that has to be refused.
-fn random_entry(edit rng: Rng, plain: Model, today: Int) -> Entry {
-  opening = pick(edit rng, plain.all_jobs)
-  stage = pick(edit rng, opening.stages)
+// Returns an entry about an application, or one that closes a job. It often has to be refused.
+fn random_hiring_entry(edit rng: Rng, plain: Model, today: Int) -> Entry {
+  chosen = pick(edit rng, plain.all_jobs)
+  stage = pick(edit rng, chosen.stages)
   date = day(if rng.below(30) == 0 { today - 1 } else { today })
-  job = if rng.below(30) == 0 { name("unknown") } else { opening.id }
+  job = if rng.below(30) == 0 { name("unknown") } else { chosen.id }
   candidate = pick(edit rng, names(people))
   about = Change { date, job, candidate }
-  match kind_for(rng.below(100)) {
+  match hiring_event(rng.below(100)) {
     :apply => :apply(about)
     :scorecard => {
       skill = pick(edit rng, stage.skills.map(each => each.name))
@@ -216,7 +213,7 @@ pub fn random_history(seed: u64) -> History {
       :staff => random_handover(edit rng, plain, today)
       :hiring => {
         helpful = if rng.below(2) == 0 { helpful_entry(edit rng, report) } else { none }
-        helpful else random_entry(edit rng, plain, today)
+        helpful else random_hiring_entry(edit rng, plain, today)
       }
     }
 
@@ -227,15 +224,6 @@ pub fn random_history(seed: u64) -> History {
 
   History { all_jobs, turns }
 }
-
-fn compare(history: History) {
-  for at, played in playback.play(history) {
-    expect played.refusal == history.turns[at].refusal
-    expect played.report() == history.turns[at].report
-  }
-}
-
-test "the library agrees with the model" (seed: u64) { compare(random_history(seed)) }
 
 // What the command is given.
 pub data Input { all_jobs: List<Job>, lines: List<Line>, today: Date }
@@ -253,18 +241,14 @@ pub fn random_input(seed: u64) -> Input {
   Input { all_jobs, lines, today: day(1 + rng.below(45)) }
 }
 
-test "a replay agrees with the model, whatever the order of the dates" (seed: u64) {
-  Input { all_jobs, lines, today } = random_input(seed)
-  expect standing.replay(all_jobs, lines, today) == model.replay(all_jobs, lines, today)
-}
-
-test "a replay agrees with the model when the dates are years apart" (seed: u64) {
+// Draws a log whose entries are years apart, on both sides of 1970, and in no order.
+pub fn random_input_over_years(seed: u64) -> Input {
   var rng = random.new(seed), lines = List<Line>()
   plain = Model.new([random_job(edit rng, name("backend"))])
   for number in 1..=65 {
     on = rng.below(40_000) - 25_000
     entry = if number <= 50 {
-      random_entry(edit rng, plain, on)
+      random_hiring_entry(edit rng, plain, on)
     } else if number <= 60 {
       random_panel_entry(edit rng, plain, on)
     } else {
@@ -274,109 +258,5 @@ test "a replay agrees with the model when the dates are years apart" (seed: u64)
     lines.push(Line { number, entry })
   }
 
-  today = day(rng.below(15_000))
-  expect standing.replay(plain.all_jobs, lines, today) == model.replay(plain.all_jobs, lines, today)
-}
-
-// Describes what a turn came to.
-fn sights(turn: Turn) -> List<Text> {
-  var seen = List<Text>()
-  if turn.refusal is some(refusal) { seen.push("{refusal}") }
-  for row in turn.report.standings {
-    seen.push("is {row.status}.")
-    if row.next is some(step) {
-      seen.push("{step.action} at {step.stage else name("the end")}")
-    }
-
-    if row.next is some(step) and step.holder == name("mia") { seen.push("mia to {step.action}") }
-    if turn.refusal is none
-        and turn.entry is :handover(handover)
-        and (handover.job, handover.to) == (row.job, row.candidate) {
-      seen.push("handed to one who is {row.status}")
-    }
-
-    if row.next?.action == :make_offer { seen.push("passed {row.skills.size} skills") }
-    if row.unseen_noes.size > 1 { seen.push("lists several noes while {row.status}") }
-    for card in row.unseen_noes {
-      if card.date > row.since and row.status == :offered { seen.push("lists a later no") }
-      for each in row.skills.flat_map(skill => skill.set_aside) {
-        if each.scorecard == card { seen.push("lists a no that's {each.flaw}") }
-      }
-    }
-
-    seen.push("has {row.skills.count(skill => skill.finding != :settled)} gaps")
-    for skill in row.skills {
-      seen.push("counts {skill.counted.size}")
-      if skill.unheard.is_empty() and skill.away.size > 1 { seen.push("all who are left are away") }
-      if skill.is_panel_empty and skill.finding != :settled { seen.push("the panel is empty") }
-      if skill.counted.any(card => card.job != row.job) { seen.push("reuses") }
-      seen.extend(skill.set_aside.map(each => "{each.flaw}"))
-    }
-  }
-
-  seen
-}
-
-test "random histories reach every status, step and refusal, even with long jobs" {
-  set_time_limit(120s)
-  var reached = Set<Text>()
-  for seed in 0..200 {
-    history = random_history(u64(seed))
-    compare(history)
-    for turn in history.turns { reached.extend(sights(turn)) }
-  }
-
-  wanted = Status.all.map(status => "is {status}.")
-    + Flaw.all.flat_map(flaw => ["{flaw}", "lists a no that's {flaw}"])
-    + [
-      "interview for",
-      "break the tie",
-      "find another",
-      "hold the debrief at round 3",
-      "make the offer",
-      "answer the offer",
-      "passed 7 skills",
-      "has 7 gaps",
-      "counts 5",
-      "reuses",
-      "lists several noes while in_progress",
-      "lists several noes while offered",
-      "lists a later no",
-      "the log has already reached 2027-01-02",
-      "there's no job called unknown",
-      "the job closed on 2027-01-02",
-      "the job has no skill called coding",
-      "the scorecard was filed before its interview",
-      "has been filed already",
-      "no job has ann on its panel for coding",
-      "no job has de on its panel for",
-      "the candidate is this job's manager",
-      "the candidate is this job's recruiter",
-      "the candidate already has an open application for this job",
-      "the candidate was hired for this job on 2027-01-",
-      "the candidate was rejected for",
-      "the candidate never applied for this job",
-      "the candidate has no open application for this job",
-      "the job has no stage called lunch",
-      "has yet to",
-      "the candidate already has an offer for this job",
-      "the candidate has no offer for this job",
-      "flo is already on this job's panel for",
-      "ann isn't on this job's panel for",
-      "ann isn't on any panel",
-      "the absence ends before it begins",
-      "all who are left are away",
-      "the panel is empty",
-      "mia is already this job's manager",
-      "mia is already this job's recruiter",
-      "ada has an application in progress for this job",
-      "mia has yet to hold the debrief",
-      "mia to find another interviewer",
-      "mia to hold the debrief",
-      "mia to make the offer",
-      "handed to one who is offered",
-      "handed to one who is hired",
-      "no job has ann on its panel for coding on 2027-01-",
-    ]
-  expect wanted.filter(words => not reached.any(sight => sight.contains(words))) == []
+  Input { all_jobs: plain.all_jobs, lines, today: day(rng.below(15_000)) }
 }
