@@ -328,14 +328,14 @@ internal fn Candidate.debrief(
   }
 
   at = @find_in_progress(job)
-  opening = @applications[at].job
-  stage = opening.stages.first_where(stage => stage.name == stage_name)
+  application = @applications[at]
+  stage = application.job.stages.first_where(stage => stage.name == stage_name)
     else fail Refusal.unknown_stage(stage_name)
-  if progress.next_interview(opening, staff, stage, @dossier, panels, today) is some(step) {
+  if progress.next_interview(application.job, staff, stage, @dossier, panels, today) is some(step) {
     fail Refusal.too_early(step)
   }
 
-  seen = @dossier.counted_ids(opening, stage, panels, today)
+  seen = @dossier.counted_ids(application.job, stage, panels, today)
   @applications[at].debriefed.extend(seen)
 }
 

@@ -70,25 +70,6 @@ pub spec fn Job.has_on_panel(self, interviewer: Name, skill_name: Name) -> Bool 
   }
 }
 
-// Returns each interviewer on the job's panels, paired with each skill that they're listed for.
-internal fn Job.panelists(self) -> List<(Name, Name)> {
-  claim every pair in result { @has_on_panel(pair.0, pair.1) }
-  claim every stage in @stages {
-    every skill in stage.skills {
-      every interviewer in skill.panel { result.has((interviewer, skill.name)) }
-    }
-  }
-
-  var pairs = List<(Name, Name)>()
-  for stage in @stages {
-    for skill in stage.skills {
-      for interviewer in skill.panel { pairs.push((interviewer, skill.name)) }
-    }
-  }
-
-  pairs
-}
-
 fn are_distinct(names: [Name]) -> Bool { Set.of(names).size == names.size }
 
 // Reads a JSON list of jobs. An unknown field is refused, since a misspelled "debrief" or

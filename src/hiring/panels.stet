@@ -15,6 +15,32 @@ pub spec fn Seat.is_listed(self, all_jobs: [Job]) -> Bool {
   any job in all_jobs { job.id == @job and job.has_on_panel(@interviewer, @skill) }
 }
 
+// Returns the seats that a job starts with, in the order of its panels.
+fn listed_seats(job: Job) -> List<Seat> {
+  claim every seat in result {
+    seat.job == job.id and job.has_on_panel(seat.interviewer, seat.skill)
+  }
+
+  claim every stage in job.stages {
+    every skill in stage.skills {
+      every interviewer in skill.panel {
+        result.has(Seat { job: job.id, skill: skill.name, interviewer })
+      }
+    }
+  }
+
+  var seats = List<Seat>()
+  for stage in job.stages {
+    for skill in stage.skills {
+      for interviewer in skill.panel {
+        seats.push(Seat { job: job.id, skill: skill.name, interviewer })
+      }
+    }
+  }
+
+  seats
+}
+
 type Move = joined(Date) | left(Date)
 
 // The days of joining and of leaving are both spent on the panel.
@@ -83,15 +109,14 @@ internal fn Panels.new(all_jobs: [Job]) -> Panels {
       if panels.tenure(seat) is some(tenure) { tenure.is_listed and tenure.moves.is_empty() }
     }
 
-    pairs = job.panelists()
-    for done, (interviewer, skill) in pairs {
+    seats = listed_seats(job)
+    for done, listed in seats {
       invariant every seat: Seat {
         (panels.tenure(seat) is not none)
-          == (seat.is_listed(all_jobs[..at])
-            or (seat.job == job.id and pairs[..done].has((seat.interviewer, seat.skill))))
+          == (seat.is_listed(all_jobs[..at]) or seats[..done].has(seat))
       }
 
-      panels.put(Seat { job: job.id, skill, interviewer }, Tenure { is_listed: true })
+      panels.put(listed, Tenure { is_listed: true })
     }
   }
 
@@ -192,19 +217,18 @@ internal fn Panels.away(self, today: Date) -> List<Away> {
   away
 }
 
-fn Panels.put(edit self, seat: Seat, take tenure: Tenure) {
-  claim identical(@back_on, old @back_on)
-  claim @tenure(seat) == old tenure
-  claim every other: Seat { other == seat or @tenure(other) == (old self).tenure(other) }
-
-  @rosters.get_or_insert((seat.job, seat.skill), Map())[seat.interviewer] = tenure
-  @jobs_of.get_or_insert(seat.interviewer, Map()).get_or_insert(seat.skill, Set()).add(seat.job)
-}
-
 // Every seat but this one is as it was, and so is every absence.
 spec fn Panels.differs_only_in(self, before: Panels, seat: Seat) -> Bool {
   identical(@back_on, before.back_on)
     and every other: Seat { other == seat or @tenure(other) == before.tenure(other) }
+}
+
+fn Panels.put(edit self, seat: Seat, take tenure: Tenure) {
+  claim @differs_only_in(old self, seat)
+  claim @tenure(seat) == old tenure
+
+  @rosters.get_or_insert((seat.job, seat.skill), Map())[seat.interviewer] = tenure
+  @jobs_of.get_or_insert(seat.interviewer, Map()).get_or_insert(seat.skill, Set()).add(seat.job)
 }
 
 // Puts the interviewer last on the panel, even if they've been on it before.
