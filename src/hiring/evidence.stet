@@ -79,26 +79,6 @@ pub spec fn Dossier.covers(self, job: Job, panels: Panels, today: Date) -> Bool 
   }
 }
 
-// No evidence is lost by adding scorecards, or by a change to the panels that's later than the day.
-internal proof fn still_covers(
-  before: Dossier,
-  after: Dossier,
-  job: Job,
-  was: Panels,
-  now: Panels,
-  day: Date,
-) {
-  require before.covers(job, was, day), after.candidate == before.candidate
-  require every card in before.scorecards { after.scorecards.has(card) }
-  require every seat: Seat {
-    every earlier: Date {
-      if earlier <= day and was.was_held(seat, earlier) { now.was_held(seat, earlier) }
-    }
-  }
-
-  claim after.covers(job, now, day)
-}
-
 // It goes by the panel of the job that's judging the scorecard, on the day of the interview.
 fn Dossier.is_eligible(self, card: Scorecard, job: Job, panels: Panels) -> Bool {
   seat = Seat { job: job.id, skill: card.skill, interviewer: card.interviewer }

@@ -2,11 +2,11 @@
 
 pub module
 
-part pipeline_specs
+part pipeline_proofs, pipeline_specs
 
 import time { Date }
 import ./candidates { Application, Candidate, Status }
-import ./evidence { Scorecard }
+import ./evidence { Dossier, Scorecard }
 import ./jobs { Job, Staff }
 import ./log { Absence, Change, Closing, Debrief, Departure, Entry, Filing, Handover, Seating }
 import ./names { Name }
@@ -175,6 +175,8 @@ pub fn Pipeline.record(edit self, entry: Entry) fails Refusal {
     }
   }
 
+  // `allows` implies the next two claims. They're stated without it so that a slip there, even one
+  // that the code shares, can't let anybody apply while waiting, or get an offer before it's due.
   claim if succeeds and entry is :apply(change) {
     not (old self).is_waiting(change.candidate, change.date)
   }
@@ -265,7 +267,8 @@ fn Pipeline.apply(edit self, change: Change) {
     .apply(opening.job, change.date)
   opening.applicants.add(change.candidate)
 
-  // This step splits up a proof that's otherwise slow.
+  // Every application is an old one or is for this job, so the claims below Pipeline's type still
+  // hold. They're slow to prove without this step.
   prove every name, candidate in @candidates {
     every at, application in candidate.applications {
       if (old self).applications_of(name).get(at) is some(was) {
@@ -304,6 +307,7 @@ fn Pipeline.file(edit self, filing: Filing) {
   candidate.file(card)
   @scorecard_ids.add(filing.id)
 
+  // Pipeline claims that every offer had its evidence, and the new scorecard takes none away.
   prove every name, now in @candidates {
     every application in now.applications {
       if application.status == :offered {
@@ -312,9 +316,7 @@ fn Pipeline.file(edit self, filing: Filing) {
     }
   } by {
     if (old @candidates).get(name) is some(was) {
-      evidence.still_covers(
-        was.dossier, now.dossier, application.job, @panels, @panels, application.since,
-      )
+      filing_keeps_cover(was.dossier, now.dossier, application.job, @panels, application.since)
     }
   }
 }
@@ -374,73 +376,9 @@ fn Pipeline.close(edit self, closing: Closing) {
     @candidates[person].close_job(closing.job, closing.date)
   }
 
-  // These steps split up a proof that's otherwise slow.
-  prove every name, was in old @candidates {
-    @candidates.get(name) is some(candidate)
-      and candidate.has_moved(was, closing.job, :job_closed, closing.date)
-  }
-
-  prove every name, candidate in @candidates {
-    every at, application in candidate.applications {
-      (old @candidates).get(name) is some(was)
-        and identical(application.job, was.applications[at].job)
-    }
-  }
-
-  prove every name, candidate in @candidates {
-    every at, application in candidate.applications {
-      if application.status == :offered {
-        (old @candidates).get(name) is some(was)
-          and identical(application, was.applications[at])
-          and identical(candidate.dossier, was.dossier)
-      }
-    }
-  }
-
-  prove every _, candidate in @candidates {
-    every application in candidate.applications {
-      (old @openings).get(application.job.id) is some(was) and identical(application.job, was.job)
-    }
-  }
-
-  prove every id, was in old @openings {
-    @openings.get(id) is some(now) and identical(now.job, was.job)
-  }
-
-  prove every name, candidate in @candidates {
-    every application in candidate.applications {
-      @openings.get(application.job.id) is some(now)
-        and identical(application.job, now.job)
-        and now.applicants.has(name)
-    }
-  }
-
-  prove every _, candidate in @candidates {
-    every application in candidate.applications {
-      if application.status.is_open {
-        (old self).is_hiring(application.job.id) and application.job.id != closing.job
-      }
-    }
-  }
-
-  prove every person: Name {
-    every at, now in @applications_of(person) {
-      (old self).applications_of(person).get(at) is some(was)
-        and identical(now.debriefed, was.debriefed)
-    }
-  }
-
-  prove every id: Name { @staff(id) == (old self).staff(id) }
-  prove every name, candidate in @candidates {
-    every application in candidate.applications {
-      if application.status == :in_progress {
-        (old self).staff(application.job.id) is some(staff) and not staff.includes(name)
-      }
-    }
-  }
-
-  prove @applications_follow(old self, :close(closing))
-  prove @waits_follow(old self, :close(closing))
+  // The first lemma is for the claims below Pipeline's type, and the second for this method's own.
+  proof closing_keeps_claims(old self, @candidates, closing)
+  proof closing_follows(old self, self, closing)
 }
 
 fn Pipeline.check_panel(self, job: Name, skill: Name) {
