@@ -42,7 +42,9 @@ fi
 grep -q 'wait.*internal' out || { echo "refused for another reason: $(cat out)"; exit 1; }
 
 # The rules are proved of Pipeline.record, so any other way to make a change would get around them.
-for module in src/hiring/*.stet; do stet doc "$module" --quiet; done > interface
+# A module's page includes its parts.
+modules=$(grep -L '^part of ' src/hiring/*.stet)
+for module in $modules; do stet doc "$module" --quiet; done > interface
 editors=$(sed -nE 's/^(pub|export) [a-z_ ]*fn ([^(<]*).*[( ]edit .*/\2/p' interface)
 if [ "$editors" != Pipeline.record ]; then
   echo "only Pipeline.record should change anything for a caller, but these do:" $editors
