@@ -36,27 +36,22 @@ pub fn replay(all_jobs: [Job], lines: [Line], today: Date) -> Replay fails Dupli
   claim if succeeds {
     every line in lines {
       if line.entry is :apply(change) and change.date <= today {
-        any each in result.refused { each.line == line } or any row in result.report.standings {
+        is_refused(result.refused, line) or any row in result.report.standings {
           row.job == change.job and row.candidate == change.candidate and row.applied == change.date
         }
       }
     }
   }
 
-  // Every scorecard that's shown is as the log has it, and counts once for an application.
+  // Every scorecard that's shown is as the log has it, whether it counts, is set aside or is an
+  // unseen no.
   claim if succeeds {
-    every row in result.report.standings {
-      row.counts_each_once() and every skill in row.skills {
-        every card in skill.counted { is_logged(lines, row.candidate, card) }
-          and every each in skill.set_aside { is_logged(lines, row.candidate, each.scorecard) }
-      }
-    }
+    every row in result.report.standings { row.shows_only_logged(lines) }
   }
 
+  // No scorecard counts twice for an application.
   claim if succeeds {
-    every row in result.report.standings {
-      every card in row.unseen_noes { is_logged(lines, row.candidate, card) }
-    }
+    every row in result.report.standings { row.counts_each_once() }
   }
 
   // Nobody waits unless the log rejects them, so nobody waits because a job closed.
@@ -70,7 +65,7 @@ pub fn replay(all_jobs: [Job], lines: [Line], today: Date) -> Replay fails Dupli
   claim if succeeds {
     every line in lines {
       if line.entry is :reject(change) and change.date <= today {
-        any each in result.refused { each.line == line }
+        is_refused(result.refused, line)
           or has_served(all_jobs, change, today)
           or any each in result.report.waiting { each.candidate == change.candidate }
       }
@@ -119,16 +114,15 @@ pub fn replay(all_jobs: [Job], lines: [Line], today: Date) -> Replay fails Dupli
   for at, line in due {
     invariant every played in due[..at] {
       if played.entry is :apply(change) {
-        any each in refused { each.line == played }
-          or any application in hiring.applications_of(change.candidate) {
-            application.job.id == change.job and application.applied == change.date
-          }
+        is_refused(refused, played) or any application in hiring.applications_of(change.candidate) {
+          application.job.id == change.job and application.applied == change.date
+        }
       }
     }
 
     invariant every played in due[..at] {
       if played.entry is :reject(change) {
-        any each in refused { each.line == played }
+        is_refused(refused, played)
           or has_served(all_jobs, change, today)
           or hiring.is_waiting(change.candidate, today)
       }
@@ -136,7 +130,7 @@ pub fn replay(all_jobs: [Job], lines: [Line], today: Date) -> Replay fails Dupli
 
     invariant every played in due[..at] {
       if played.entry is :scorecard(filing) {
-        any each in refused { each.line == played }
+        is_refused(refused, played)
           or hiring.scorecards_of(filing.candidate).has(filing.scorecard())
       }
     }

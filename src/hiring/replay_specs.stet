@@ -14,6 +14,14 @@ pub spec fn is_logged(lines: [Line], person: Name, card: Scorecard) -> Bool {
   }
 }
 
+// The log files each scorecard that the row shows for that row's candidate.
+spec fn Standing.shows_only_logged(self, lines: [Line]) -> Bool {
+  every skill in @skills {
+    every card in skill.counted { is_logged(lines, @candidate, card) }
+      and every each in skill.set_aside { is_logged(lines, @candidate, each.scorecard) }
+  } and every card in @unseen_noes { is_logged(lines, @candidate, card) }
+}
+
 // A line of the log rejects this person, and its job's waiting period is running.
 pub spec fn is_recently_rejected(
   all_jobs: [Job],
@@ -37,6 +45,13 @@ pub spec fn has_served(all_jobs: [Job], rejection: Change, today: Date) -> Bool 
     job.id == rejection.job and time.days_between(rejection.date, today) >= job.wait_days
   }
 }
+
+// It takes two specs to describe a panel, since these can't always tell who held a seat. They see a
+// line's date but not its place in that day, and `is_refused` can't tell two equal lines apart. So
+// they give bounds, which only differ after a refused join, leave or depart, or for a seat that's
+// joined and vacated on one day. `may_have_held` is the upper one, and keeps an outsider's
+// scorecard from supporting an offer. `must_have_held` is the lower one, and keeps a panel member's
+// from being overlooked.
 
 // The seat was listed, or joined by this day, and wasn't then vacated before it. This goes by dates
 // alone, so it overlooks a seat that's vacated on the day that it was joined.
