@@ -101,116 +101,34 @@ pub fn replay(all_jobs: [Job], lines: [Line], today: Date) -> Replay fails Dupli
     every row in result.report.standings { row.is_impartial() }
   }
 
-  var due = lines.filter(line => line.entry.date() <= today)
-  due.sort_by_int(line => line.entry.date().day_number())
-
+  due = lines_due(lines, today)
   var hiring = Pipeline.new(all_jobs), refused = List<Refused>()
-  prove every line in due { lines.has(line) and line.entry.date() <= today }
-  prove every line in lines {
-    if line.entry.date() <= today { due.has(line) }
-  }
-
   proof panels_start(hiring.panels, all_jobs)
   for at, line in due {
-    invariant every played in due[..at] {
-      if played.entry is :apply(change) {
-        is_refused(refused, played) or any application in hiring.applications_of(change.candidate) {
-          application.job.id == change.job and application.applied == change.date
-        }
-      }
-    }
-
-    invariant every played in due[..at] {
-      if played.entry is :reject(change) {
-        is_refused(refused, played)
-          or has_served(all_jobs, change, today)
-          or hiring.is_waiting(change.candidate, today)
-      }
-    }
-
-    invariant every played in due[..at] {
-      if played.entry is :scorecard(filing) {
-        is_refused(refused, played)
-          or hiring.scorecards_of(filing.candidate).has(filing.scorecard())
-      }
-    }
-
-    invariant every seat: Seat {
-      every day: Date {
-        if hiring.panels.was_held(seat, day) { hiring.job(seat.job) is not none }
-      }
-    }
-
+    invariant has_lost_nothing(hiring, all_jobs, due[..at], refused, today)
+    invariant has_invented_nothing(hiring, all_jobs, lines, today)
     invariant are_as_played(hiring.panels, all_jobs, due[..at], refused)
-    invariant every played in due[..at] {
-      is_refused(refused, played) or hiring.has_reached(played.entry.date())
-    }
-
-    invariant every id: Name {
-      if hiring.job(id) is some(kept) {
-        any job in all_jobs { job.id == id and identical(kept, Frozen.of(job)) }
-      }
-    }
-
-    invariant every person: Name {
-      every card in hiring.scorecards_of(person) { is_logged(lines, person, card) }
-    }
-
-    invariant every person: Name {
-      if hiring.is_waiting(person, today) { is_recently_rejected(all_jobs, lines, person, today) }
-    }
 
     spec before = hiring
-    prove identical(due[..at + 1], due[..at] + [line])
-    hiring.record(line.entry) catch refusal {
-      proof panels_after_refusal(hiring.panels, all_jobs, due[..at], refused, Refused {
-        line,
-        refusal,
-      })
-
-      refused.push(Refused { line, refusal })
-      continue
-    }
-
-    proof panels_after_record(before, hiring, all_jobs, due[..at], refused, line)
+    spec refused_before = refused
+    hiring.record(line.entry) catch refusal { refused.push(Refused { line, refusal }) }
+    proof panels_after_line(before, hiring, all_jobs, due, at, refused_before, refused)
   }
-
-  proof panels_at_end(hiring.panels, all_jobs, lines, due, refused, today)
 
   current = report(hiring, today) catch _ { panic("no later entry was recorded") }
-  prove every row in current.standings {
-    if row.status == :offered {
-      hiring.job(row.job) is some(job)
-        and is_covered(lines, row.candidate, job, hiring.panels, row.since)
-    }
-  } by {
-    if hiring.job(row.job) is some(job)
-        and hiring.candidates.get(row.candidate) is some(candidate) {
-      log_covers(lines, candidate.dossier, job, hiring.panels, row.since)
-    }
-  }
-
-  prove every row in current.standings {
-    if row.status == :in_progress {
-      hiring.job(row.job) is some(job) and row.hears_log(lines, refused, job, hiring.panels, today)
-    }
-  }
-
-  prove every person: Name {
-    every application in hiring.applications_of(person) {
-      any row in current.standings {
-        row.job == application.job.id
-          and row.candidate == person
-          and row.applied == application.applied
-      }
-    }
-  }
-
-  prove every person: Name {
-    every card in hiring.scorecards_of(person) { may_be_eligible(card, all_jobs, lines, refused) }
-  } by {
-    log_seats(card, hiring.panels, all_jobs, lines, refused, today)
-  }
-
+  proof panels_at_end(hiring.panels, all_jobs, lines, due, refused, today)
+  proof report_agrees_with_log(hiring, current, all_jobs, lines, due, refused, today)
   Replay { report: current, refused, later: lines.size - due.size }
+}
+
+// Returns the lines that are dated up to today, in the order to play them.
+fn lines_due(lines: [Line], today: Date) -> List<Line> {
+  claim every line in result { lines.has(line) and line.entry.date() <= today }
+  claim every line in lines {
+    if line.entry.date() <= today { result.has(line) }
+  }
+
+  var due = lines.filter(line => line.entry.date() <= today)
+  due.sort_by_int(line => line.entry.date().day_number())
+  due
 }

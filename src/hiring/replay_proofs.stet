@@ -2,7 +2,66 @@
 
 part of standing
 
-// The same, for every day, of the lines that have been played.
+// Each line that has been played was refused, or else the pipeline has reached its date, and has
+// the application, waiting period or scorecard that it brought.
+spec fn has_lost_nothing(
+  hiring: Pipeline,
+  all_jobs: [Job],
+  played: [Line],
+  refused: [Refused],
+  today: Date,
+) -> Bool {
+  every line in played {
+    is_refused(refused, line) or hiring.has_reached(line.entry.date())
+  }
+    and every line in played {
+      if line.entry is :apply(change) {
+        is_refused(refused, line) or any application in hiring.applications_of(change.candidate) {
+          application.job.id == change.job and application.applied == change.date
+        }
+      }
+    }
+    and every line in played {
+      if line.entry is :reject(change) {
+        is_refused(refused, line)
+          or has_served(all_jobs, change, today)
+          or hiring.is_waiting(change.candidate, today)
+      }
+    }
+    and every line in played {
+      if line.entry is :scorecard(filing) {
+        is_refused(refused, line) or hiring.scorecards_of(filing.candidate).has(filing.scorecard())
+      }
+    }
+}
+
+// The pipeline's jobs are from the list, and its seats are in those jobs. Its scorecards and
+// waiting periods are from the log.
+spec fn has_invented_nothing(
+  hiring: Pipeline,
+  all_jobs: [Job],
+  lines: [Line],
+  today: Date,
+) -> Bool {
+  every id: Name {
+    if hiring.job(id) is some(kept) {
+      any job in all_jobs { job.id == id and identical(kept, Frozen.of(job)) }
+    }
+  }
+    and every seat: Seat {
+      every day: Date {
+        if hiring.panels.was_held(seat, day) { hiring.job(seat.job) is not none }
+      }
+    }
+    and every person: Name {
+      every card in hiring.scorecards_of(person) { is_logged(lines, person, card) }
+    }
+    and every person: Name {
+      if hiring.is_waiting(person, today) { is_recently_rejected(all_jobs, lines, person, today) }
+    }
+}
+
+// What `are_as_logged` says, but for every day, and of the lines that have been played.
 spec fn are_as_played(panels: Panels, all_jobs: [Job], played: [Line], refused: [Refused]) -> Bool {
   opaque
   every seat: Seat {
@@ -19,6 +78,45 @@ spec fn are_as_played(panels: Panels, all_jobs: [Job], played: [Line], refused: 
 proof fn panels_start(panels: Panels, all_jobs: [Job]) {
   require pipeline.are_as_listed(panels, all_jobs)
   claim are_as_played(panels, all_jobs, [], [])
+}
+
+// The panels stay as played after one more line, whether it's recorded or refused.
+proof fn panels_after_line(
+  before: Pipeline,
+  after: Pipeline,
+  all_jobs: [Job],
+  due: [Line],
+  at: Int,
+  refused_before: [Refused],
+  refused: [Refused],
+) {
+  require 0 <= at < due.size, are_as_played(before.panels, all_jobs, due[..at], refused_before)
+  require if identical(refused, refused_before) {
+    after.panels_follow(before, due[at].entry) and every line in due[..at] {
+      is_refused(refused, line) or line.entry.date() <= due[at].entry.date()
+    }
+  } else {
+    identical(after.panels, before.panels)
+      and refused.last() is some(added)
+      and added.line == due[at]
+      and identical(refused, refused_before + [added])
+  }
+
+  claim are_as_played(after.panels, all_jobs, due[..at + 1], refused)
+
+  prove identical(due[..at + 1], due[..at] + [due[at]])
+
+  if identical(refused, refused_before) {
+    panels_after_record(before, after, all_jobs, due[..at], refused, due[at])
+  } else {
+    panels_after_refusal(
+      before.panels,
+      all_jobs,
+      due[..at],
+      refused_before,
+      refused[refused.size - 1],
+    )
+  }
 }
 
 proof fn panels_after_record(
@@ -89,4 +187,65 @@ proof fn log_seats(
   }
 
   claim may_be_eligible(card, all_jobs, lines, refused)
+}
+
+// Carries what `report` claims of the pipeline over to the log that was played into it.
+proof fn report_agrees_with_log(
+  hiring: Pipeline,
+  current: Report,
+  all_jobs: [Job],
+  lines: [Line],
+  due: [Line],
+  refused: [Refused],
+  today: Date,
+) {
+  require report(hiring, today) returns reported and identical(reported, current)
+  require has_lost_nothing(hiring, all_jobs, due, refused, today)
+  require has_invented_nothing(hiring, all_jobs, lines, today)
+  require are_as_logged(hiring.panels, all_jobs, lines, refused, today)
+  require not (hiring.latest is some(latest) and today < latest)
+  require every line in lines {
+    if line.entry.date() <= today { due.has(line) }
+  }
+
+  // Each offer's evidence is in the log.
+  claim every row in current.standings {
+    if row.status == :offered {
+      hiring.job(row.job) is some(job)
+        and is_covered(lines, row.candidate, job, hiring.panels, row.since)
+    }
+  } by {
+    if hiring.job(row.job) is some(job)
+        and hiring.candidates.get(row.candidate) is some(candidate) {
+      log_covers(lines, candidate.dossier, job, hiring.panels, row.since)
+    }
+  }
+
+  // Each row in progress hears the log's scorecards.
+  claim every row in current.standings {
+    if row.status == :in_progress {
+      hiring.job(row.job) is some(job) and row.hears_log(lines, refused, job, hiring.panels, today)
+    }
+  }
+
+  // Each row shows only the log's scorecards.
+  claim every row in current.standings { row.shows_only_logged(lines) }
+
+  // Each application that was recorded has a row.
+  claim every person: Name {
+    every application in hiring.applications_of(person) {
+      any row in current.standings {
+        row.job == application.job.id
+          and row.candidate == person
+          and row.applied == application.applied
+      }
+    }
+  }
+
+  // Each scorecard that was recorded is from somebody whom the log may have had on a panel.
+  claim every person: Name {
+    every card in hiring.scorecards_of(person) { may_be_eligible(card, all_jobs, lines, refused) }
+  } by {
+    log_seats(card, hiring.panels, all_jobs, lines, refused, today)
+  }
 }
