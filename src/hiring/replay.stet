@@ -103,10 +103,11 @@ pub fn replay(all_jobs: [Job], lines: [Line], today: Date) -> Replay fails Dupli
 
   due = lines_due(lines, today)
   var hiring = Pipeline.new(all_jobs), refused = List<Refused>()
-  proof panels_start(hiring.panels, all_jobs)
   for at, line in due {
     invariant has_lost_nothing(hiring, all_jobs, due[..at], refused, today)
     invariant has_invented_nothing(hiring, all_jobs, lines, today)
+
+    // The prover can find this one by itself, but the lemmas about panels make no sense without it.
     invariant are_as_played(hiring.panels, all_jobs, due[..at], refused)
 
     spec before = hiring

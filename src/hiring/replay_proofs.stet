@@ -75,11 +75,6 @@ spec fn are_as_played(panels: Panels, all_jobs: [Job], played: [Line], refused: 
   }
 }
 
-proof fn panels_start(panels: Panels, all_jobs: [Job]) {
-  require pipeline.are_as_listed(panels, all_jobs)
-  claim are_as_played(panels, all_jobs, [], [])
-}
-
 // The panels stay as played after one more line, whether it's recorded or refused.
 proof fn panels_after_line(
   before: Pipeline,
@@ -104,8 +99,6 @@ proof fn panels_after_line(
 
   claim are_as_played(after.panels, all_jobs, due[..at + 1], refused)
 
-  prove identical(due[..at + 1], due[..at] + [due[at]])
-
   if identical(refused, refused_before) {
     panels_after_record(before, after, all_jobs, due[..at], refused, due[at])
   } else {
@@ -119,6 +112,7 @@ proof fn panels_after_line(
   }
 }
 
+// A recorded line changes the panels as it says, and no recorded line is dated after it.
 proof fn panels_after_record(
   before: Pipeline,
   after: Pipeline,
@@ -136,6 +130,7 @@ proof fn panels_after_record(
   claim are_as_played(after.panels, all_jobs, played + [line], refused)
 }
 
+// A refused line changes no panel, and both bounds allow for that.
 proof fn panels_after_refusal(
   panels: Panels,
   all_jobs: [Job],
@@ -147,6 +142,7 @@ proof fn panels_after_refusal(
   claim are_as_played(panels, all_jobs, played + [added.line], refused + [added])
 }
 
+// The lines that weren't played are dated after today, so they can't affect a day up to it.
 proof fn panels_at_end(
   panels: Panels,
   all_jobs: [Job],
@@ -164,12 +160,14 @@ proof fn panels_at_end(
   claim are_as_logged(panels, all_jobs, lines, refused, today)
 }
 
+// If a dossier covers a job, so does the log that its scorecards came from.
 proof fn log_covers(lines: [Line], dossier: Dossier, job: Job, panels: Panels, day: Date) {
   require dossier.covers(job, panels, day)
   require every card in dossier.scorecards { is_logged(lines, dossier.candidate, card) }
   claim is_covered(lines, dossier.candidate, job, panels, day)
 }
 
+// Somebody who was on a panel in the pipeline may have been on one by the log.
 proof fn log_seats(
   card: Scorecard,
   panels: Panels,
