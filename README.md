@@ -193,101 +193,54 @@ folder. Then write `import hiring/standing`, and `import hiring/standing/jobs` a
 other modules.
 
 ## What's proved, and what's tested
-The proofs begin once the jobs and the log have been read, and end at the report's data, before it's
-printed. They cover every input, for calls that return.
+These are the rules that a recruiter relies on. One that's proved *of the log* holds from the log's
+entries to the report. One that's proved *of each step* holds for recording an entry and for making
+a report, and it's only tested that the command puts those steps together correctly.
 
-**Proved of `standing.replay`,** from the log's entries to the report:
-- Whoever is listed with an unanswered offer had, on the day it was made, a current scorecard in the
-  log from an eligible interviewer for every skill of that job.
-- Every scorecard that's shown is one that the log files for that person, with the same date and
-  verdict. None counts twice for an application.
-- No scorecard in the log, up to the report's day, is overlooked. Unless it's refused, each of that
-  person's applications in progress counts it, if it's current and its interviewer is eligible
-  there. Only one that's no older, from the same interviewer for the same skill, can take its place.
-- Each scorecard in the log, up to the report's day, is listed as refused if no job had its
-  interviewer on the panel for its skill on the day of the interview.
-- Nobody is listed as waiting unless the log has a rejection of them that's recent enough. So nobody
-  waits because a job closed.
-- Each rejection in the log, up to the report's day, is either refused or has its candidate listed
-  as waiting until its period is over.
-- Each application in the log, up to the report's day, is either refused or has a row with its job,
-  candidate and date.
-- No row is held up by its own candidate, except to answer an offer. So none names somebody to hold
-  their own debrief, find their own interviewer or make their own offer.
+- **Nobody gets an offer without evidence.** It's proved of the log that whoever has an unanswered
+  offer had, on the day it was made, a current scorecard from an eligible interviewer for every
+  skill. It's proved of each step that an offer also waits for enough scorecards, for every tie to
+  end and for each debrief that's due, and that nobody is hired without one.
+- **A reused scorecard keeps its date, and counts once for an application.** This is proved of the
+  log, and so is that every scorecard that's shown is one that the log files for that person.
+- **No interviewer goes unheard.** It's proved of the log that an application in progress counts
+  each current, eligible scorecard that wasn't refused, or else one that's no older from the same
+  interviewer for that skill. Which of their two on one day counts is only tested.
+- **Only a rejection starts a waiting period, so closing a job never does.** It's proved of the log
+  that nobody is listed as waiting unless it has a recent enough rejection of them, and that each
+  such rejection is refused or has them listed. It's proved of each step that a rejection bars
+  applying for just its job's `wait_days`. The job and dates that are shown are only tested.
+- **Every application is listed, and each open one has a next step.** It's proved of the log that
+  each is refused or has a row. Its status, stage, missing evidence, next step and holder are proved
+  of each step, but which skill and interviewer come first in a stage is only tested.
+- **Nobody holds a step in their own hiring, except to answer an offer.** This is proved of the log
+  for the report's rows. Who is named in a refusal is only tested.
+- **Nobody is asked for an interview while they're away or off that panel.** This is proved of each
+  step for the report's rows, and so is the list of those who are away. That an absence begins on
+  its `date` is only tested.
+- **A scorecard from somebody who was on no panel for its skill that day is refused.** This is
+  proved of the log.
+- **Leaving, departing or going away makes no filed scorecard ineligible.** This is proved of each
+  step.
+- **A handover undoes no debrief, offer or hire that was played before it.** This is proved of each
+  step, and so is that it changes no scorecard, panel or other job.
+- **The noes that no debrief has seen are listed while an offer is due or unanswered.** It's proved
+  of each step that just the right ones are. Their order, and that none repeats, are only tested.
+- **Nobody is hired twice for one job.** This is proved of each step.
+- **An entry is recorded just when it's valid and in order, and one that's refused changes
+  nothing.** This is proved of each step, and so is what each kind of entry changes. The reason
+  that's given for a refusal is only tested.
 
-These rules don't settle who is eligible after a refused `join`, `leave` or `depart`, or after
-somebody joins and leaves a panel on the same day. The next list does.
+Who is eligible is only proved of each step after a refused `join`, `leave` or `depart`, or after
+somebody joins and leaves a panel on one day.
 
-The next two lists are proved of the library's two steps: recording an entry, and making a report.
-The command uses `replay` to put them together. It's only tested that `replay` records each entry
-that's due, in order, lists the right ones as refused, and returns the report unchanged. So for the
-command, it's only tested that a row has the right status and next step, that it names the latest
-manager or recruiter, that nobody who is away is asked, and that the right noes are listed.
+The proofs cover every input, for calls that return, and it isn't proved that the program never
+panics. They begin once the files have been read, and end before the report is printed. So reading,
+matching names and printing are only tested. So are the order of the report, the count of later
+entries, and which scorecards are listed as not counting, and why. The limits on a job's fields,
+such as that it lists a skill once, are checked whenever a job is read or built.
 
-**Proved of `Pipeline.record`:**
-- An entry is recorded exactly when it's valid and in order of date. One that's refused changes
-  nothing. The reason that it's given, and who is named in that reason, are only tested.
-- An application is valid when its job is open, the person is neither its manager nor its recruiter
-  now, they aren't in a waiting period, they have no open application for that job, and they haven't
-  been hired for it.
-- Nobody is hired twice for one job.
-- An offer is valid when its application is in progress, and each skill has enough scorecards and no
-  tie. A debrief must also have seen each no that counts, and in a stage with `debrief`, each yes.
-- Each entry changes statuses and their dates as the table of events says, and changes no others. So
-  nobody is hired without an offer, and a closed job has no open application.
-- A rejection bars that person for its job's `wait_days`. No other entry changes a waiting period.
-- A scorecard is added once, as it was filed, and never changes. One with a used `id` is refused,
-  and so is one from somebody who was on no job's panel for its skill on the day of the interview.
-  Any job's panel will do, even a closed job's.
-- Panels start as the jobs list them, with nobody away. `join`, `leave`, `depart` and `away` are
-  valid just when "Changing a panel" says, and change who is on a panel on each day, and who is
-  away, as it says. No other entry changes either.
-- Leaving, departing or going away never changes whether the interviewer of a filed scorecard is
-  eligible, for any job. Joining can only make them so, for an interview on that same day.
-- A job starts with the manager and recruiter that it names. A `handover` is valid just when
-  "Handing a job over" says, and gives that one role in that one job to the person in `to`. No other
-  entry changes who has a role.
-- A handover changes no application, debrief, scorecard or panel, no job's rules, and no other job.
-  So it never undoes a debrief, an offer or a hire, or changes which scorecards count.
-- A debrief sees just the scorecards that count for its stage that day, and only for its own
-  application.
-
-**Proved of `standing.report`:**
-- It lists every application and no others, each with its status and dates. One in progress has an
-  assessment of each of its job's skills, which says what counts, what's missing, and whether
-  anybody is on the panel now.
-- For each skill, one scorecard counts from each eligible interviewer who has a current one, and
-  none of theirs that's current is later.
-- Every open application has a next step. Before the offer, that's in the first stage that isn't
-  passed, and is held by an interviewer who hasn't been heard, or else by the manager for a debrief
-  or when there's nobody to ask. The offer is the recruiter's, and the answer is the candidate's. No
-  other step is ever the candidate's own. The manager and recruiter are those who have the roles
-  now.
-- Nobody holds an interview or a tie-break, or is listed as one to ask, while they're away or off
-  that panel.
-- A row that's ready for offer or offered lists just the noes recorded for its candidate under its
-  job that none of that application's debriefs has seen. No other row lists any.
-- It lists just the people who are away, each with the day that they're back.
-- It lists just the people who are in a waiting period, each with one that ends when they're free.
-
-**Only tested,** besides those named above:
-- Reading the files, matching names, and all of the printing, including the date on which a waiting
-  period ends.
-- That an `away` is played on its `date`, and not on its `back`.
-- Which job and rejection a waiting period is shown with, and the count of later entries.
-- The order of the report, and which skill and interviewer come first in a stage, including that
-  somebody who joins comes last.
-- The order of a row's unseen noes, and that each is listed only once.
-- Which of an interviewer's two scorecards for one day counts, and listing those that don't count,
-  with the reason.
-
-The tests compare the library, and all that the command prints, with a plain model
-(src/hiring/model.tests). They use random histories of 100 to 160 entries, for up to four random
-jobs of up to seven skills. The built command is also run on a log of 241,000 entries, which takes
-about a second, and on one of 188,000 in which 120,000 seats are vacated and half of them filled
-again, which takes about two. A third, with 100,000 handovers of a job that 40,000 people apply for,
-takes under a second. So does a fourth, of 200,000 entries, with 20,000 noes to list and 20,000
-applications from people who were hired.
-
-**Checked at run time:** the limits on a job's fields, such as that it lists a skill once, as the
-job is read or built. That the program never panics isn't proved.
+The tests compare the library, and all that the command prints, with a plain model on random
+histories of 100 to 160 entries. Four scripts run the built command on logs of about 200,000
+entries, which take it under two seconds each. `stet prove --thorough` checks the proofs, and
+`stet test --thorough --scripts` runs all of the tests.
