@@ -27,38 +27,40 @@ They speak of entries in the order that they're played, which is by date.
 12. Nobody is hired twice for one job.
 
 ## Other rules
-- A waiting period bars new applications for every job, for the rejecting job's `wait_days`. Open
-  applications carry on, even to an offer.
-- A panel is split only by a tie. Two against one needs a debrief, but no further interview. A split
-  may end because a scorecard expires, or because its interviewer files a later one that's
-  eligible, for any job.
+README.md gives most of the rules. These are the rest.
+
+### Applications and offers
+- A waiting period bars only new applications. Open ones carry on, even to an offer, and a refused
+  one isn't queued, so the candidate applies again when the period is over.
+- Of a person's waiting periods, the report shows the one that ends last. If two end together, it
+  shows the one whose application came first.
+- Accepting an offer doesn't close the job, which may have several seats.
+- A closed job can't be reopened, and refuses every entry but a scorecard, including a rejection.
+
+### Scorecards and debriefs
+- A scorecard covers one skill, which has to be one of its job's. Its `id` is used once in the log.
+- A scorecard needs an application for its job, but is still accepted after that application has
+  ended.
+- Of one interviewer's two scorecards for the same skill and day, the one filed last counts.
+- Noes are reused as yeses are, even from a rejected application, and both are judged by the
+  `fresh_days` of the job that reuses them. Debriefs aren't reused.
+- A debrief is refused until its stage has enough scorecards and no tie. Stages may be interviewed
+  and debriefed out of order.
 - The manager's debrief may override any number of noes, even if every scorecard is a no.
-- Those who were on a job's panel for a skill on the day of the interview are eligible, apart from
-  the candidate. A reused scorecard is judged by the panel and `fresh_days` of the job that reuses
-  it.
+
+### Panels and roles
 - Those whom a job lists have been on its panel since before any interview.
-- A scorecard is refused by the entries played so far. So if it's logged above its interviewer's
-  first `join`, even on the same day, it has to be logged again.
 - Scorecards that count are shown in panel order. Somebody who has left keeps their place in that
   order, unless they join again.
-- Of the entries that change a panel, only `depart` ends an absence. Somebody who is away may join a
-  panel, and is still listed as away after a `leave` from their last one.
-- Being away only affects who is asked for an interview. A manager or recruiter who is away, or has
-  departed, still holds their job's other steps until a `handover`, and may be handed a job.
+- Somebody who is away may join or leave a panel. Neither ends the absence, so they're still listed
+  as away after a `leave` from their last one.
 - If nobody is left to ask, `--scorecards` says "nobody is on the panel" when that job's panel for
   the skill is empty now. Otherwise, unless it's because they're away, it says "everyone who is
   eligible has been heard", even when the panel's only member is the candidate.
-- A handover takes effect at its place in the log, so an entry above it on the same day is judged
-  with the predecessor in the role, and that entry's refusal goes on naming them.
-- A handover to somebody whose application for that job is in progress is refused, as "ada has an
-  application in progress for this job". It's accepted once they have an offer, or their application
-  has ended.
-- Somebody who is handed a job while they have its offer may still accept or decline it.
-- Closing a job ends its unanswered offers.
-- A rejection logged before its job closes starts a waiting period, even on the same day.
-- A scorecard with a new `id` is a new interview, on the date that it gives.
-- The whole log is judged by the jobs as they're listed now, which give each panel, manager and
-  recruiter as they start.
+- Somebody who is away, or has departed, may be handed a job. So may somebody who has its offer, and
+  they may still accept or decline that.
+
+### Names
 - Names ignore case, invisible characters, surrounding spaces, and the kind and number of spaces
   between words. They're shown in lower case, without what's ignored. Apart from the matches below,
   any other difference makes another name, such as a missing apostrophe or a Turkish İ for i. Two
@@ -70,21 +72,9 @@ They speak of entries in the order that they're played, which is by date.
 - σ, ς and Σ match each other. Wherever a name is shown, a sigma with a letter just before it and
   none just after it is ς, and any other is σ. An accent is part of the character that it's on, and
   an apostrophe isn't a letter. Names are sorted as if every sigma were σ.
-- A scorecard covers one skill, which has to be one of its job's. Its `id` is used once in the log.
-- A scorecard needs an application for its job, but is still accepted after that application has
-  ended or the job has closed.
-- Of one interviewer's two scorecards for the same skill and day, the one filed last counts.
-- Noes are reused as yeses are, even from a rejected application. Debriefs aren't reused.
-- A debrief is refused until its stage has enough scorecards and no tie. Stages may be interviewed
-  and debriefed out of order.
-- An offer stands once it's made, even if a scorecard then expires or a no comes in.
-- Accepting an offer doesn't close the job, which may have several seats.
-- A closed job can't be reopened, and refuses every entry but a scorecard, including a rejection.
-- Of a person's waiting periods, the report shows the one that ends last. If two end together, it
-  shows the one whose application came first.
-- An entry that breaks several rules is refused with just one reason.
-- Somebody who was hired for a job, and applies for it during a waiting period, is refused as hired.
-- Somebody who is both a job's manager and its recruiter, and applies for it, is refused as its
-  manager.
-- A refused application isn't queued. The candidate applies again when the waiting period is over.
+
+### Refusals and errors
+- An entry that breaks several rules is refused with just one reason. An applicant who is both the
+  job's manager and its recruiter is refused as its manager. One who was hired for the job, and is
+  in a waiting period, is refused as hired.
 - An unknown field, or a log line that can't be read, stops the command with no report.

@@ -1,13 +1,18 @@
 # Hiring Pipeline Standing
 
-A library, with a small command, that tells recruiters what each application needs next. Give it
-the jobs and a log of what has happened. It reuses a person's recent scorecards across their
-applications, spots split panels, applies waiting periods after rejection, and lists each
-application's stage, its missing evidence and the person holding it up.
+This is a library, with a small command, that tells recruiters what each application needs next.
+You give it the jobs and a log of what has happened, and it lists each application's stage, its
+missing evidence and the person holding it up. It reuses a person's recent scorecards across their
+applications, spots split panels, and applies waiting periods after rejection.
+
+A job has *stages*, and each stage has *skills*. A skill's *panel* is the people who may interview
+for it, and a *scorecard* is one interviewer's yes or no on one skill. At a *debrief*, the job's
+manager sees a stage's scorecards and decides to go on.
 
 ## Running it
-Build it with `stet build`, and try the example:
+In this folder, build the command and run it on the example's jobs and log:
 
+    $ stet build
     $ tmp/main example/jobs.json example/log.jsonl --on 2027-01-06
     Standing on 2027-01-06, without 5 later entries
 
@@ -30,43 +35,45 @@ The command exits with 0 if there were none, 1 if there were, 2 if the input can
 if the report couldn't be written.
 
 ## The jobs
-A JSON list, as in [example/jobs.json](example/jobs.json).
+The jobs are a JSON list, as in [example/jobs.json](example/jobs.json).
 
 | Of a | Field | Meaning |
 |-|-|-|
 | job | `id`, `recruiter`, `manager` | The recruiter makes offers, and the manager holds debriefs. These are the two that it starts with. |
 | | `fresh_days` | A scorecard is current until it's more than this many days old. |
 | | `wait_days` | Somebody who is rejected may apply again, for any job, this many days later. |
-| | `stages` | One or more, in order. |
-| stage | `name`, `skills` | One or more skills. A job lists each skill once. |
-| | `debrief` | Whether it ends in a debrief even if everybody says yes. The default is false. |
-| skill | `name`, `panel` | The interviewers that it starts with, in the order to ask them. |
-| | `scorecards` | How many of them have to be heard. The default is 1. |
+| | `stages` | A job has one or more stages, in order. |
+| stage | `name`, `skills` | A stage has one or more skills. A job lists each skill once. |
+| | `debrief` | If it's true, the stage ends in a debrief even if everybody says yes. The default is false. |
+| skill | `name`, `panel` | The panel starts with these interviewers, in the order to ask them. |
+| | `scorecards` | This many of them have to be heard. The default is 1. |
 
 ## The log
-One JSON object on each line, as in [example/log.jsonl](example/log.jsonl). Each has a `date` and an
-`event`. Entries are played in order of date, and within a day in the order of their lines.
+The log has one JSON object on each line, as in [example/log.jsonl](example/log.jsonl). Each of
+these entries has a `date` and an `event`. They're played in order of date, and within a day in the
+order of their lines.
 
-These have a `job`, and all but `close` have a `candidate`:
+These events have a `job`, and all but `close` have a `candidate`:
 
 | Event | Other fields | Meaning |
 |-|-|-|
-| `apply` | | Opens an application. |
+| `apply` | | It opens an application. |
 | `scorecard` | `id`, `skill`, `interviewer`, `verdict` (`yes` or `no`), and `interviewed` if the interview was before `date` | Log it once, under the job that it was held for. Other applications find it by themselves. |
 | `debrief` | `stage` | The manager has seen that stage's scorecards, and wants to go on. |
-| `offer` | | Allowed once every stage is passed. |
-| `accept` | | Hires the candidate, and ends their other applications. |
-| `withdraw` | | Ends the application, or declines its offer. |
-| `reject` | | Ends the application, even one with an offer, and starts the waiting period. |
-| `close` | | Ends the job's open applications, with no waiting period. |
+| `offer` | | It's allowed once every stage is passed. |
+| `accept` | | It hires the candidate, and ends their other applications. |
+| `withdraw` | | It ends the application, or declines its offer. |
+| `reject` | | It ends the application, even one with an offer, and starts the waiting period. |
+| `close` | | It ends the job's open applications, even those with an offer, and starts no waiting period. |
 
-An application is refused if it's from that job's manager or recruiter at the time, under the name
-that the job or their `handover` gives them. They may apply for other jobs, and a panel member or a
-former manager or recruiter may apply for the job.
+An application is refused if the job has closed, or if the person is in a waiting period or already
+has an open application for that job. So is one from that job's manager or recruiter at the time,
+under the name that the job or their `handover` gives them. They may apply for other jobs, and a
+panel member or a former manager or recruiter may apply for the job.
 
-It's also refused if it's from somebody who has been hired for that job. They may still apply for
-other jobs. The log doesn't say when an employee leaves, so this never lapses, and rehiring them
-takes a job with a new `id`.
+An application is also refused if it's from somebody who has been hired for that job. They may still
+apply for other jobs. The log doesn't say when an employee leaves, so this never lapses, and
+rehiring them takes a job with a new `id`.
 
 A scorecard is refused if, by the entries played so far, no job in the list, open or closed, had its
 interviewer on the panel for its skill on the day of the interview. That catches a misspelled name.
@@ -81,12 +88,12 @@ again. Each has an `interviewer`, and no `candidate`.
 
 | Event | Other fields | Meaning |
 |-|-|-|
-| `join` | `job`, `skill` | Puts them last on that panel. |
-| `leave` | `job`, `skill` | Takes them off it, even if too few remain. They may join again. |
-| `depart` | | Takes them off every panel, even a closed job's, and ends any absence. |
+| `join` | `job`, `skill` | It puts them last on that panel. |
+| `leave` | `job`, `skill` | It takes them off it, even if too few remain. They may join again. |
+| `depart` | | It takes them off every panel, even a closed job's, and ends any absence. |
 | `away` | `back`, a date | Nobody asks them for an interview, for any job, from this entry through the day before `back`. It replaces any earlier absence, so a `back` equal to its `date` ends one early. |
 
-For example:
+Here ann joins a panel, and dee goes away for two days:
 
     {"date": "2027-01-05", "event": "join", "job": "mobile", "skill": "coding", "interviewer": "ann"}
     {"date": "2027-01-05", "event": "away", "interviewer": "dee", "back": "2027-01-07"}
@@ -109,19 +116,21 @@ past again. It has no `candidate`:
 
 `role` is `manager` or `recruiter`. From this entry on, the person in `to` has that role in that
 job, and their predecessor doesn't. They hold its steps, even for applications that are already in
-progress, and later refusals name them. Earlier entries are judged as they were, so debriefs, offers
-and hires stand, and the same scorecards count.
+progress, and later refusals name them. Entries that are played before it are judged as they were,
+even on the same day, so their debriefs, offers and hires stand, and the same scorecards count.
 
 They needn't be on a panel. One person may have both roles, and a job may be handed over again, or
 handed back. Being away or departing hands nothing over.
 
 A handover needs an open job, and is refused for somebody who has that role already. It's also
 refused for somebody whose own application for that job is in progress, since they'd hold their own
-debrief or make their own offer. Log it again once they have an offer or the application has ended.
+debrief or make their own offer. The reason reads "ada has an application in progress for this job".
+Log it again once they have an offer or the application has ended.
 
 ## How a stage is passed
 For each skill, each interviewer's latest scorecard that's both current and eligible counts,
-whichever job it was written for. The first of these that applies is the next step:
+whichever job it was written for. So a tie may end because a scorecard expires, or because its
+interviewer files a later one. The first of these that applies is the next step:
 
 1. A skill has too few scorecards, or as many yeses as noes. It's held up by the first person who is
    on the panel now, isn't away, isn't the candidate and hasn't been heard, or by the manager if
@@ -130,7 +139,8 @@ whichever job it was written for. The first of these that applies is the next st
    held up by the manager.
 
 After the last stage it's held up by the recruiter, and after the offer by the candidate. Until the
-offer, an application falls back to an earlier stage if a scorecard that it needs expires.
+offer, an application falls back to an earlier stage if a scorecard that it needs expires. An offer
+stands once it's made, even if a scorecard then expires or a no comes in.
 
 ## Noes that no debrief has seen
 A no that doesn't count can't hold up an offer, and nor can one that's filed after it. So while an
@@ -162,7 +172,8 @@ report, they're each row's `unseen_noes`.
 - **Log a `join` for somebody who came back, even if a new job lists them.** The input can't say
   when a job was added, so an old `depart` also applies to a job that's added later. Until they join
   its panel, their scorecards don't count for it.
-- **Log a `join` above the scorecards that rely on it,** even on the same day.
+- **Log a `join` above the scorecards that rely on it,** even on the same day. A scorecard that's
+  refused for coming first has to be logged again.
 
 ## Limits
 - **A no that's filed under another job after an offer isn't listed beside that offer,** even if it
@@ -180,8 +191,8 @@ report, they're each row's `unseen_noes`.
   hired.
 
 ## The library
-It's in src/hiring/, and uses no files and no clock. `standing.replay(jobs, lines, today)` does
-what the command does, and returns the report as data. To go an entry at a time, make a
+The library is in src/hiring/, and uses no files and no clock. `standing.replay(jobs, lines, today)`
+does what the command does, and returns the report as data. To go an entry at a time, make a
 `Pipeline.new(jobs)`, call its `record(entry)`, which fails with a `Refusal`, and ask
 `standing.report(pipeline, today)`. [example/reminders.stet](example/reminders.stet) does that.
 A pipeline's `candidates` can be read, but only `record` changes them, and only `report` and
