@@ -205,8 +205,9 @@ other modules.
 
 ## What's proved, and what's tested
 These are the rules that a recruiter relies on. One that's proved *of the log* holds from the log's
-entries to the report. One that's proved *of each step* holds for recording an entry and for making
-a report, and it's only tested that the command puts those steps together correctly.
+entries, up to the report's day, to the report. One that's proved *of each step* holds for recording
+an entry and for making a report, and it's only tested that `replay`, which the command calls, puts
+those steps together correctly.
 
 - **Nobody gets an offer without evidence.** It's proved of the log that whoever has an unanswered
   offer had, on the day it was made, a current scorecard from an eligible interviewer for every
@@ -242,8 +243,8 @@ a report, and it's only tested that the command puts those steps together correc
   nothing.** This is proved of each step, and so is what each kind of entry changes. The reason
   that's given for a refusal is only tested.
 
-Who is eligible is only proved of each step after a refused `join`, `leave` or `depart`, or after
-somebody joins and leaves a panel on one day.
+After a refused `join`, `leave` or `depart`, or after somebody joins and leaves a panel on one day,
+the proofs of the log don't settle who is eligible. Only those of each step do.
 
 The proofs cover every input, for calls that return, and it isn't proved that the program never
 panics. They begin once the files have been read, and end before the report is printed. So reading,
